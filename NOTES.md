@@ -1,0 +1,22 @@
+# Notes
+
+## Open questions
+- **Is a line that looks like a continuation prompt always one, directly after a command line?**
+  The spec only says when it isn't. We say yes, so if `cat` prints `> quoted` as its first line, that
+  joins the command. Telling them apart would take each language's grammar.
+- **What if one program's prompt is another's continuation prompt,** as with Node's `> ` and the
+  shell's? After a command that starts Node, we take it as Node's prompt. Otherwise Node could never
+  be entered.
+- **Which wildcards?** The spec names none. We use `[..]` within a line and `...` for whole lines, and
+  the caller can choose others.
+
+## Rules that must always hold
+1. Nothing that I pasted is lost or doubled: each line has one class, and the pieces rebuild the
+   transcript byte for byte.
+2. A command that I copy has no prompt in it, and is indented as it was typed.
+3. Output isn't joined to my command because it looks like a continuation prompt, unless it comes
+   directly after a command line.
+4. Each command is credited to the program that it was typed into, and output that only shows the
+   prompt of a program that I never started stays output.
+5. Fresh output passes if it differs only where the transcript has a wildcard, and fails otherwise.
+6. No transcript, however odd, is refused or crashes my tool.

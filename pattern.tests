@@ -1,0 +1,93 @@
+fn prompt_of(sources: [Str], line: Str) -> Text? {
+  size = try prompt_size(sources.map(source => parse_prompt(source)), line)
+  line[..size]
+}
+
+test "variable parts take a directory or a counter" {
+  expect prompt_of(["In [<number>]: "], "In [12]: x") == "In [12]: "
+  expect prompt_of(["In [<number>]: "], "In []: x") is none
+  expect prompt_of(["<word>@<word>:<text>$ "], "zoë@pc:~/My Files$ ls") == "zoë@pc:~/My Files$ "
+  expect prompt_of(["<word>@<word>:<text>$ "], "mail zoë@pc: 5$ due") is none
+  expect prompt_of(["<spaces>...: "], "   ...:     pass") == "   ...: "
+  expect prompt_of(["<<<number>> "], "<3> go") == "<3> "
+}
+
+test "a prompt doesn't run on into its command" {
+  expect prompt_of(["<text>$ "], "~$ echo 5$ each") == "~$ "
+  expect prompt_of(["<text>$ ", "<text># "], "root:/# echo $ x") == "root:/# "
+  expect prompt_of(["<text># ", "<text>$ "], "~$ ls # all") == "~$ "
+}
+
+test "a short prompt doesn't leave part of a longer one" {
+  expect prompt_of([">", ">>> "], ">>> 1") == ">>> "
+  expect prompt_of(["$ ", "$"], "$ ls") == "$ "
+  expect prompt_of([">", ">>> "], ">>>") == ">>>"
+}
+
+test "a prompt with nothing after it may have lost its spaces" {
+  expect prompt_of([">>> "], ">>>") == ">>>"
+  expect prompt_of([">>> "], ">>>1") is none
+  expect prompt_of(["    "], "") is none
+  expect prompt_of(["<number> "], "12") is none
+}
+
+test "a faulty pattern is refused" {
+  expect parse("<dir>$ ") fails :unknown_part("dir")
+  expect parse("<word") fails :unclosed_part
+  expect parse("a\nb") fails :line_break
+  expect parse_prompt(each("", "$<spaces>")) fails :no_closing_text
+}
+
+test "many variable parts don't make a near miss slow" {
+  expect prompt_of(["<text>a".repeat(20) + "b<text>$ "], "a".repeat(2000) + "$ ") is none
+}
+
+// Returns every sequence of up to `size` of the pieces.
+fn sequences(pieces: [Text], size: Int) -> List<List<Text>> {
+  var all: List<List<Text>> = [[]], done = 0
+  while all[done].size < size {
+    for piece in pieces { all.push(all[done] + [piece]) }
+    done += 1
+  }
+
+  all
+}
+
+// The model tries every way to share the characters among the parts.
+fn model_matches(parts: [Text], chars: [Char]) -> Bool {
+  part = parts.first() else return chars.is_empty()
+  for size in 0..=chars.size {
+    taken = chars[..size]
+    fits = match part {
+      "<number>" => size > 0 and taken.all(char => char.is_digit())
+      "<word>" => size > 0 and not taken.has(' ')
+      "<spaces>" => taken.all(char => char == ' ')
+      "<text>" => true
+      else => taken == part.char_list()
+    }
+
+    if fits and model_matches(parts[1..], chars[size..]) { return true }
+  }
+
+  false
+}
+
+test "every small pattern agrees with the model on every small line" {
+  lines = sequences(["1", "é", " ", "$"], 4)
+  for parts in sequences(["<number>", "<word>", "<spaces>", "<text>", "é", "$"], 3) {
+    whole = parse(parts.join(""))
+    prompt = parse_prompt(parts.join("") + "$ ")
+    for pieces in lines {
+      line = pieces.join("")
+      chars = line.char_list()
+      expect whole.matches(line) == model_matches(parts, chars)
+
+      var wanted: Int? = if model_matches(parts + ["$"], chars) { line.size } else { none }
+      for size in reverse 0..=chars.size {
+        if model_matches(parts + ["$ "], chars[..size]) { wanted = pieces[..size].join("").size }
+      }
+
+      expect prompt_size([prompt], line) == wanted
+    }
+  }
+}

@@ -1,0 +1,51 @@
+// How a caller describes a program's prompts.
+
+import ./pattern { Pattern }
+
+// A program that shows prompts. In a pattern, <number> stands for one or more digits, <word> for
+// one or more characters that aren't whitespace, <spaces> for any spaces and tabs, <text> for any
+// text, and << for a plain <.
+pub data Program {
+  name: Text,
+  // Patterns for the prompts at which a command begins, such as "In [<number>]: ". Each has to end
+  // with fixed text. Include the space before the command, or it counts as indentation.
+  prompts: List<Text>,
+  // Patterns for the prompts at which a command goes on, such as "... ".
+  continuations: List<Text> = [],
+}
+
+pub type BadDescription =
+  | no_prompts(program: Text)
+  | bad_pattern(program: Text, source: Text, problem: pattern.Problem)
+
+BadDescription is Shown {
+  fn text(self) -> Text {
+    match self {
+      :no_prompts(program) => "{program} has no prompts"
+      :bad_pattern(program, source, problem) => "in {program}'s pattern \"{source}\", {problem}"
+    }
+  }
+}
+
+// A Program that has been checked, with its patterns parsed.
+pub data Rules { name: Text, prompts: List<Pattern>, continuations: List<Pattern> }
+
+pub fn compile(program: Program) -> Rules fails BadDescription {
+  if program.prompts.is_empty() { fail :no_prompts(program.name) }
+
+  Rules {
+    name: program.name,
+    prompts: program.parse_all(program.prompts, pattern.parse_prompt),
+    continuations: program.parse_all(program.continuations, pattern.parse_prompt),
+  }
+}
+
+fn Program.parse_all(
+  self,
+  sources: [Text],
+  parse: fn(Str) -> Pattern fails pattern.Problem,
+) -> List<Pattern> fails BadDescription {
+  sources.map(source => parse(source) catch problem {
+    fail BadDescription.bad_pattern(@name, source, problem)
+  })
+}

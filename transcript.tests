@@ -1,0 +1,46 @@
+fn shell() -> Program {
+  Program { name: "shell", prompts: ["$ "], continuations: ["> "] }
+}
+
+fn kinds(program: Program, text: Str) -> List<Kind> {
+  Splitter(program).split(text).lines.map(line => line.kind)
+}
+
+test "a line is cut into its prompt, text and ending" {
+  splitter = Splitter(shell())
+  session = splitter.split("$ if true; then\r\n>   ls; fi\na\rb")
+  expect session.lines == [
+    Line { number: 1, kind: :command, prompt: "$ ", text: "if true; then", ending: "\r\n" },
+    Line { number: 2, kind: :continuation, prompt: "> ", text: "  ls; fi", ending: "\n" },
+    Line { number: 3, kind: :output, prompt: "", text: "a\rb", ending: "" },
+  ]
+}
+
+test "a continuation prompt only counts directly after a command line" {
+  expect kinds(shell(), "$ a\n> b\n> c") == [:command, :continuation, :continuation]
+  expect kinds(shell(), "$ diff a b\n0a1\n> b\n> c") == [:command, :output, :output, :output]
+  expect kinds(shell(), "$ npm test\n\n> jest") == [:command, :output, :output]
+  expect kinds(shell(), "> quoted") == [:output]
+}
+
+test "a stray continuation prompt is output, even if it would pass for a main prompt" {
+  mysql = Program { name: "mysql", prompts: ["<text>> "], continuations: ["    -> "] }
+  expect kinds(mysql, "db> select\n    -> 1;\n1\n    -> 2")
+    == [:command, :continuation, :output, :output]
+}
+
+test "an empty transcript has no lines" { expect kinds(shell(), "").is_empty() }
+
+test "any text is rebuilt" (text: Text) { expect Splitter(shell()).split(text).rebuild() == text }
+
+test "a faulty description is refused, and the message says where" {
+  expect Splitter(Program { name: "sh", prompts: [] }) fails :no_prompts("sh")
+
+  _ = Splitter(Program { ..shell(), continuations: ["<dir>> "] }) catch problem {
+    expect "{problem}"
+      == `in shell's pattern "<dir>> ", <dir> isn't one of <number>, <word>, <spaces> and <text>`
+    return
+  }
+
+  expect false
+}

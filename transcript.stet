@@ -32,3 +32,48 @@ pub fn Transcript.rebuild(self) -> Text {
   for line in @lines { text.add(line.rebuild()) }
   text
 }
+
+// Returns the lines before the first command, such as a banner. They're classed as output.
+pub fn Transcript.preamble(self) -> [Line] { @lines[..next_command(@lines, 0)] }
+
+// Returns each command with its output. With the preamble, these hold every line once.
+pub fn Transcript.exchanges(self) -> List<Exchange> {
+  var exchanges = List<Exchange>(), start = next_command(@lines, 0)
+  while start < @lines.size {
+    end = next_command(@lines, start + 1)
+    exchanges.push(Exchange { lines: @lines[start..end] })
+    start = end
+  }
+
+  exchanges
+}
+
+// Returns the index of the first command at or after `start`, or else the number of lines.
+fn next_command(all: [Line], start: Size) -> Size {
+  require start <= all.size
+
+  all[start..].find_where(line => line.kind is :command).map(at => start + at) else all.size
+}
+
+// A command line, then its continuation lines, and then its output.
+pub type Exchange { pub readonly lines: [Line] } where not lines.is_empty()
+
+// The prompt at which the command began.
+pub fn Exchange.prompt(self) -> Str { @lines[0].prompt }
+
+pub fn Exchange.line_number(self) -> Size { @lines[0].number }
+
+// Returns the command as it was typed, with no prompts. LF separates its lines.
+pub fn Exchange.command(self) -> Text {
+  @lines.filter(line => line.kind is not :output).map(line => line.text).join("\n")
+}
+
+// Returns what the command printed. Each line ends with LF.
+pub fn Exchange.output(self) -> Text {
+  var text = ""
+  for line in @lines {
+    if line.kind is :output { text.add("{line.text}\n") }
+  }
+
+  text
+}

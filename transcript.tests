@@ -44,3 +44,38 @@ test "a faulty description is refused, and the message says where" {
 
   expect false
 }
+
+fn commands(program: Program, text: Str) -> List<Text> {
+  Splitter(program).split(text).exchanges().map(exchange => exchange.command())
+}
+
+fn python() -> Program {
+  Program { name: "python", prompts: [">>> "], continuations: ["... "] }
+}
+
+test "an exchange has a command and the output up to the next one" {
+  splitter = Splitter(shell())
+  session = splitter.split("Last login: Monday\n$ cd /\r\n$ ls\r\nbin\r\n\r\n  etc")
+  expect session.preamble().map(line => line.text) == ["Last login: Monday"]
+
+  [change, list] = session.exchanges() else panic("there are two commands")
+  expect change.command() == "cd /" and change.output() == ""
+  expect list.command() == "ls" and list.output() == "bin\n\n  etc\n"
+  expect list.prompt() == "$ " and list.line_number() == 3
+}
+
+test "a continued command keeps its indentation, and the empty line that ends it" {
+  expect commands(python(), ">>> if x:\n...     a()\n... \tb()\n...\n1\n...\n")
+    == ["if x:\n    a()\n\tb()\n"]
+  expect commands(shell(), "$  secret  ") == [" secret  "]
+}
+
+test "a prompt at which nothing was typed is an empty command" {
+  expect commands(shell(), "$\n$ ls\na\n$ ") == ["", "ls", ""]
+}
+
+test "a transcript with no prompt is all preamble" {
+  splitter = Splitter(shell())
+  session = splitter.split("a\nb\n")
+  expect session.preamble().size == 2 and session.exchanges().is_empty()
+}

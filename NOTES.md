@@ -20,3 +20,14 @@
    prompt of a program that I never started stays output.
 5. Fresh output passes if it differs only where the transcript has a wildcard, and fails otherwise.
 6. No transcript, however odd, is refused or crashes my tool.
+
+## Other rules
+- A line ends with LF or CR LF. A CR by itself, and a color code, are ordinary text.
+- A prompt at which nothing was typed is an exchange with an empty command. It may have lost its
+  trailing spaces.
+- A prompt is the shortest start of the line that its pattern matches. If several of a program's
+  patterns match, the one whose closing fixed text begins first wins, and then the longest.
+- A line that matches both a continuation prompt and a main prompt of the running program counts as
+  the continuation prompt.
+- A line joiner stays in the copied command. A line that has a main prompt starts a new command, even
+  after a joiner.

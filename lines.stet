@@ -10,7 +10,7 @@ pub data Line {
   // The first line is number 1.
   number: Size,
   kind: Kind,
-  // This is empty in a line of output.
+  // This is empty in a line of output, and in one that only a line joiner made a continuation.
   prompt: Str,
   // What was typed or printed, with its indentation.
   text: Str,
@@ -20,11 +20,14 @@ pub data Line {
 
 pub fn Line.rebuild(self) -> Text { "{@prompt}{@text}{@ending}" }
 
+// What the line before was. A joined command is a command line that ended with a line joiner.
+type Previous = output | command | joined_command
+
 pub fn classify(rules: Rules, text: Str) -> List<Line> {
-  var lines = List<Line>(), is_after_command = false
+  var lines = List<Line>(), previous = Previous.output
   for at, pasted in text.split_inclusive('\n') {
     (content, ending) = cut_ending(pasted)
-    (kind, prompt_size) = read(rules, content, is_after_command)
+    (kind, prompt_size) = read(rules, content, previous)
     lines.push(Line {
       number: at + 1,
       kind,
@@ -33,7 +36,13 @@ pub fn classify(rules: Rules, text: Str) -> List<Line> {
       ending,
     })
 
-    is_after_command = kind is not :output
+    previous = if kind is :output {
+      :output
+    } else if rules.joins_next_line(content[prompt_size..]) {
+      :joined_command
+    } else {
+      :command
+    }
   }
 
   lines
@@ -45,11 +54,13 @@ fn cut_ending(line: Str) -> (Str, Str) {
 }
 
 // Returns a line's class, and the size of its prompt.
-fn read(rules: Rules, line: Str, is_after_command: Bool) -> (Kind, Size) {
+fn read(rules: Rules, line: Str, previous: Previous) -> (Kind, Size) {
   if pattern.prompt_size(rules.continuations, line) is some(size) {
-    return if is_after_command { (:continuation, size) } else { (:output, 0) }
+    return if previous is :output { (:output, 0) } else { (:continuation, size) }
   }
 
   if pattern.prompt_size(rules.prompts, line) is some(size) { return (:command, size) }
-  (:output, 0)
+
+  // This comes last, so that a stray joiner can't pull the next prompt into its command.
+  (if previous is :joined_command { :continuation } else { :output }, 0)
 }

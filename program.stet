@@ -12,6 +12,9 @@ pub data Program {
   prompts: List<Text>,
   // Patterns for the prompts at which a command goes on, such as "... ".
   continuations: List<Text> = [],
+  // A character, such as a shell's backslash, that carries a command on to the next line even if
+  // that line has no prompt. Two in a row cancel out.
+  line_joiner: Char? = none,
 }
 
 pub type BadDescription =
@@ -28,7 +31,12 @@ BadDescription is Shown {
 }
 
 // A Program that has been checked, with its patterns parsed.
-pub data Rules { name: Text, prompts: List<Pattern>, continuations: List<Pattern> }
+pub data Rules {
+  name: Text,
+  prompts: List<Pattern>,
+  continuations: List<Pattern>,
+  line_joiner: Char?,
+}
 
 pub fn compile(program: Program) -> Rules fails BadDescription {
   if program.prompts.is_empty() { fail :no_prompts(program.name) }
@@ -37,6 +45,7 @@ pub fn compile(program: Program) -> Rules fails BadDescription {
     name: program.name,
     prompts: program.parse_all(program.prompts, pattern.parse_prompt),
     continuations: program.parse_all(program.continuations, pattern.parse_prompt),
+    line_joiner: program.line_joiner,
   }
 }
 
@@ -48,4 +57,12 @@ fn Program.parse_all(
   sources.map(source => parse(source) catch problem {
     fail BadDescription.bad_pattern(@name, source, problem)
   })
+}
+
+// Whether this line of a command says that another follows.
+pub fn Rules.joins_next_line(self, typed: Str) -> Bool {
+  joiner = @line_joiner else return false
+  var rest = typed, is_odd = false
+  while rest.next_back() == joiner { is_odd = not is_odd }
+  is_odd
 }

@@ -1,5 +1,5 @@
 fn shell() -> Program {
-  Program { name: "shell", prompts: ["$ "], continuations: ["> "] }
+  Program { name: "shell", prompts: ["$ "], continuations: ["> "], line_joiner: '\\' }
 }
 
 fn kinds(program: Program, text: Str) -> List<Kind> {
@@ -78,4 +78,19 @@ test "a transcript with no prompt is all preamble" {
   splitter = Splitter(shell())
   session = splitter.split("a\nb\n")
   expect session.preamble().size == 2 and session.exchanges().is_empty()
+}
+
+test "a line joiner continues a command, with or without a prompt" {
+  expect commands(shell(), "$ cc \\\r\n    -O2 \\\n> a.c\nok\n") == ["cc \\\n    -O2 \\\na.c"]
+  expect commands(shell(), "$ ls \\") == ["ls \\"]
+}
+
+test "a line joiner does nothing when it's doubled, in output, or in a program without one" {
+  expect kinds(shell(), "$ echo \\\\\n\\\nmore") == [:command, :output, :output]
+  expect kinds(shell(), "$ echo \\\\\\\nmore") == [:command, :continuation]
+  expect kinds(python(), ">>> 1 \\\nmore") == [:command, :output]
+}
+
+test "a stray line joiner doesn't pull the next prompt into its command" {
+  expect commands(shell(), "$ ls \\\n$ pwd") == ["ls \\", "pwd"]
 }

@@ -31,3 +31,5 @@
   the continuation prompt.
 - A line joiner stays in the copied command. A line that has a main prompt starts a new command, even
   after a joiner.
+- Indentation that all the lines share, apart from blank ones, is a margin, and belongs to no prompt,
+  command or output. There's no margin if a main prompt's pattern begins with a space or a tab.

@@ -5,11 +5,13 @@ import ./program { Rules }
 
 pub type Kind = command | continuation | output
 
-// A line as it was pasted is its prompt, text and ending, in that order.
+// A line as it was pasted is its margin, prompt, text and ending, in that order.
 pub data Line {
   // The first line is number 1.
   number: Size,
   kind: Kind,
+  // The indentation that the whole transcript shares, and on the first line, any byte order mark.
+  margin: Str,
   // This is empty in a line of output, and in one that only a line joiner made a continuation.
   prompt: Str,
   // What was typed or printed, with its indentation.
@@ -18,19 +20,28 @@ pub data Line {
   ending: Str,
 }
 
-pub fn Line.rebuild(self) -> Text { "{@prompt}{@text}{@ending}" }
+pub fn Line.rebuild(self) -> Text { "{@margin}{@prompt}{@text}{@ending}" }
 
 // What the line before was. A joined command is a command line that ended with a line joiner.
 type Previous = output | command | joined_command
 
 pub fn classify(rules: Rules, text: Str) -> List<Line> {
+  // If a prompt begins with a space, the shared indentation may be part of it.
+  indentation = if rules.prompts.any(prompt => prompt.is_indented()) {
+    ""
+  } else {
+    shared_indentation(text)
+  }
+
   var lines = List<Line>(), previous = Previous.output
   for at, pasted in text.split_inclusive('\n') {
-    (content, ending) = cut_ending(pasted)
+    (margin, rest) = cut_margin(pasted, indentation, is_first: at == 0)
+    (content, ending) = cut_ending(rest)
     (kind, prompt_size) = read(rules, content, previous)
     lines.push(Line {
       number: at + 1,
       kind,
+      margin,
       prompt: content[..prompt_size],
       text: content[prompt_size..],
       ending,
@@ -46,6 +57,27 @@ pub fn classify(rules: Rules, text: Str) -> List<Line> {
   }
 
   lines
+}
+
+const spaces = ascii_set(" \t")
+
+// Blank lines don't count, since editors strip their indentation.
+fn shared_indentation(text: Str) -> Str {
+  var shared: Str? = none
+  for line in text.lines() {
+    rest = line.trim_start_chars(spaces)
+    if rest.is_empty() { continue }
+    own = line[..line.size - rest.size]
+    shared = (shared else own).common_prefix(own)
+  }
+
+  shared else ""
+}
+
+fn cut_margin(line: Str, indentation: Str, is_first: Bool) -> (Str, Str) {
+  unmarked = if is_first { line.trim_prefix("\u{feff}") } else { line }
+  size = line.size - unmarked.size + unmarked.common_prefix(indentation).size
+  (line[..size], line[size..])
 }
 
 fn cut_ending(line: Str) -> (Str, Str) {

@@ -66,6 +66,9 @@ pub fn parse_prompt(source: Str) -> Pattern fails Problem {
   prompt
 }
 
+// Whether the pattern begins with a fixed space or tab.
+pub fn Pattern.is_indented(self) -> Bool { @opening.get(0) is some(' ' | '\t') }
+
 fn Class.accepts(self, char: Char) -> Bool {
   match self {
     :exactly(wanted) => char == wanted

@@ -10,9 +10,23 @@ test "a line is cut into its prompt, text and ending" {
   splitter = Splitter(shell())
   session = splitter.split("$ if true; then\r\n>   ls; fi\na\rb")
   expect session.lines == [
-    Line { number: 1, kind: :command, prompt: "$ ", text: "if true; then", ending: "\r\n" },
-    Line { number: 2, kind: :continuation, prompt: "> ", text: "  ls; fi", ending: "\n" },
-    Line { number: 3, kind: :output, prompt: "", text: "a\rb", ending: "" },
+    Line {
+      number: 1,
+      kind: :command,
+      margin: "",
+      prompt: "$ ",
+      text: "if true; then",
+      ending: "\r\n",
+    },
+    Line {
+      number: 2,
+      kind: :continuation,
+      margin: "",
+      prompt: "> ",
+      text: "  ls; fi",
+      ending: "\n",
+    },
+    Line { number: 3, kind: :output, margin: "", prompt: "", text: "a\rb", ending: "" },
   ]
 }
 
@@ -93,4 +107,23 @@ test "a line joiner does nothing when it's doubled, in output, or in a program w
 
 test "a stray line joiner doesn't pull the next prompt into its command" {
   expect commands(shell(), "$ ls \\\n$ pwd") == ["ls \\", "pwd"]
+}
+
+test "the indentation of the whole transcript isn't part of a command or its output" {
+  splitter = Splitter(python())
+  text = "    >>> if x:\n    ...     show()\n      a\n\n  \n    >>> 1\n      >>> 2\n"
+  session = splitter.split(text)
+  expect session.exchanges().map(exchange => exchange.command()) == ["if x:\n    show()", "1"]
+  expect session.exchanges().map(exchange => exchange.output()) == ["  a\n\n\n", "  >>> 2\n"]
+  expect session.rebuild() == text
+}
+
+test "a prompt that begins with spaces keeps them" {
+  expect commands(Program { name: "cram", prompts: ["  $ "] }, "  $ ls\n  a\n") == ["ls"]
+}
+
+test "a byte order mark doesn't hide the first prompt" {
+  text = each("\u{feff}$ ls\n$ pwd", "\u{feff}\t$ ls\n\t$ pwd")
+  expect commands(shell(), text) == ["ls", "pwd"]
+  expect Splitter(shell()).split(text).rebuild() == text
 }

@@ -1,4 +1,4 @@
-// How a caller describes a program's prompts.
+// How a caller describes a program: its prompts, and how it's entered and left.
 
 import ./pattern { Pattern }
 
@@ -15,15 +15,29 @@ pub data Program {
   // A character, such as a shell's backslash, that carries a command on to the next line even if
   // that line has no prompt. Two in a row cancel out.
   line_joiner: Char? = none,
+  // Patterns for the commands that start this program, such as "python3" and "psql <text>". If
+  // there are none, its prompt is enough to enter it.
+  started_by: List<Text> = [],
+  // Whether those commands also work inside this program, as "ssh <word>" does in a shell.
+  starts_itself: Bool = false,
+  // Patterns for the commands that end this program, such as "exit()".
+  ended_by: List<Text> = [],
+  // Whether only those commands end it. Otherwise, so does the prompt of a program that it's
+  // inside.
+  needs_exit: Bool = false,
 }
 
 pub type BadDescription =
+  | no_programs
+  | same_name(program: Text)
   | no_prompts(program: Text)
   | bad_pattern(program: Text, source: Text, problem: pattern.Problem)
 
 BadDescription is Shown {
   fn text(self) -> Text {
     match self {
+      :no_programs => "no program was described"
+      :same_name(program) => "two programs are named {program}"
       :no_prompts(program) => "{program} has no prompts"
       :bad_pattern(program, source, problem) => "in {program}'s pattern \"{source}\", {problem}"
     }
@@ -36,9 +50,22 @@ pub data Rules {
   prompts: List<Pattern>,
   continuations: List<Pattern>,
   line_joiner: Char?,
+  started_by: List<Pattern>,
+  starts_itself: Bool,
+  ended_by: List<Pattern>,
+  needs_exit: Bool,
 }
 
-pub fn compile(program: Program) -> Rules fails BadDescription {
+pub fn compile_all(programs: [Program]) -> List<Rules> fails BadDescription {
+  if programs.is_empty() { fail :no_programs }
+  for at, program in programs {
+    if programs[..at].any(other => other.name == program.name) { fail :same_name(program.name) }
+  }
+
+  programs.map(program => compile(program))
+}
+
+fn compile(program: Program) -> Rules fails BadDescription {
   if program.prompts.is_empty() { fail :no_prompts(program.name) }
 
   Rules {
@@ -46,6 +73,10 @@ pub fn compile(program: Program) -> Rules fails BadDescription {
     prompts: program.parse_all(program.prompts, pattern.parse_prompt),
     continuations: program.parse_all(program.continuations, pattern.parse_prompt),
     line_joiner: program.line_joiner,
+    started_by: program.parse_all(program.started_by, pattern.parse),
+    starts_itself: program.starts_itself,
+    ended_by: program.parse_all(program.ended_by, pattern.parse),
+    needs_exit: program.needs_exit,
   }
 }
 
@@ -65,4 +96,12 @@ pub fn Rules.joins_next_line(self, typed: Str) -> Bool {
   var rest = typed, is_odd = false
   while rest.next_back() == joiner { is_odd = not is_odd }
   is_odd
+}
+
+pub fn Rules.is_started_by(self, command: Str) -> Bool {
+  @started_by.any(start => start.matches(command.trim()))
+}
+
+pub fn Rules.is_ended_by(self, command: Str) -> Bool {
+  @ended_by.any(end => end.matches(command.trim()))
 }

@@ -1,27 +1,30 @@
-// Splits a pasted console session into prompts, commands, continuation lines and output.
+// Splits a pasted console session into prompts, commands, continuation lines and output,
+// following the prompt as it changes from one program to another.
 
 pub module
 
 import ./lines
 import ./pattern
 import ./program
+import ./tracker
 
 pub type Program = program.Program
 pub type BadDescription = program.BadDescription
 pub type PatternProblem = pattern.Problem
 pub type Line = lines.Line
-pub type Kind = lines.Kind
+pub type Kind = tracker.Kind
 
-// Splits the transcripts of the program that it's given. Make one, and use it for many.
-pub type Splitter { rules: program.Rules }
+// Splits transcripts of the programs that it's given. Make one, and use it for many.
+pub type Splitter { programs: List<program.Rules> }
 
-pub fn Splitter.new(description: Program) -> Splitter fails BadDescription {
-  Splitter { rules: program.compile(description) }
+// The first program is the outermost one, which is usually a shell.
+pub fn Splitter.new(programs: [Program]) -> Splitter fails BadDescription {
+  Splitter { programs: program.compile_all(programs) }
 }
 
-// Classes each line of a transcript. The result borrows the text.
+// Classes each line of a transcript. The result borrows the text and the splitter.
 pub fn Splitter.split(self, text: Str) -> Transcript {
-  Transcript { lines: lines.classify(@rules, text) }
+  Transcript { lines: lines.classify(@programs, text) }
 }
 
 pub type Transcript { pub readonly lines: List<Line> }
@@ -57,6 +60,12 @@ fn next_command(all: [Line], start: Size) -> Size {
 
 // A command line, then its continuation lines, and then its output.
 pub type Exchange { pub readonly lines: [Line] } where not lines.is_empty()
+
+// The name of the program that the command was typed into.
+pub fn Exchange.program(self) -> Str { @lines[0].program }
+
+// How many programs that one is inside.
+pub fn Exchange.depth(self) -> Size { @lines[0].depth }
 
 // The prompt at which the command began.
 pub fn Exchange.prompt(self) -> Str { @lines[0].prompt }

@@ -3,31 +3,18 @@ fn shell() -> Program {
 }
 
 fn kinds(program: Program, text: Str) -> List<Kind> {
-  Splitter(program).split(text).lines.map(line => line.kind)
+  Splitter([program]).split(text).lines.map(line => line.kind)
 }
 
 test "a line is cut into its prompt, text and ending" {
-  splitter = Splitter(shell())
+  splitter = Splitter([shell()])
   session = splitter.split("$ if true; then\r\n>   ls; fi\na\rb")
-  expect session.lines == [
-    Line {
-      number: 1,
-      kind: :command,
-      margin: "",
-      prompt: "$ ",
-      text: "if true; then",
-      ending: "\r\n",
-    },
-    Line {
-      number: 2,
-      kind: :continuation,
-      margin: "",
-      prompt: "> ",
-      text: "  ls; fi",
-      ending: "\n",
-    },
-    Line { number: 3, kind: :output, margin: "", prompt: "", text: "a\rb", ending: "" },
-  ]
+  expect session.lines.map(line => (line.number, line.kind, line.prompt, line.text, line.ending))
+    == [
+      (1, :command, "$ ", "if true; then", "\r\n"),
+      (2, :continuation, "> ", "  ls; fi", "\n"),
+      (3, :output, "", "a\rb", ""),
+    ]
 }
 
 test "a continuation prompt only counts directly after a command line" {
@@ -45,12 +32,14 @@ test "a stray continuation prompt is output, even if it would pass for a main pr
 
 test "an empty transcript has no lines" { expect kinds(shell(), "").is_empty() }
 
-test "any text is rebuilt" (text: Text) { expect Splitter(shell()).split(text).rebuild() == text }
+test "any text is rebuilt" (text: Text) { expect Splitter([shell()]).split(text).rebuild() == text }
 
 test "a faulty description is refused, and the message says where" {
-  expect Splitter(Program { name: "sh", prompts: [] }) fails :no_prompts("sh")
+  expect Splitter([Program { name: "sh", prompts: [] }]) fails :no_prompts("sh")
+  expect Splitter([]) fails :no_programs
+  expect Splitter([shell(), python(), shell()]) fails :same_name("shell")
 
-  _ = Splitter(Program { ..shell(), continuations: ["<dir>> "] }) catch problem {
+  _ = Splitter([Program { ..shell(), continuations: ["<dir>> "] }]) catch problem {
     expect "{problem}"
       == `in shell's pattern "<dir>> ", <dir> isn't one of <number>, <word>, <spaces> and <text>`
     return
@@ -60,7 +49,7 @@ test "a faulty description is refused, and the message says where" {
 }
 
 fn commands(program: Program, text: Str) -> List<Text> {
-  Splitter(program).split(text).exchanges().map(exchange => exchange.command())
+  Splitter([program]).split(text).exchanges().map(exchange => exchange.command())
 }
 
 fn python() -> Program {
@@ -68,7 +57,7 @@ fn python() -> Program {
 }
 
 test "an exchange has a command and the output up to the next one" {
-  splitter = Splitter(shell())
+  splitter = Splitter([shell()])
   session = splitter.split("Last login: Monday\n$ cd /\r\n$ ls\r\nbin\r\n\r\n  etc")
   expect session.preamble().map(line => line.text) == ["Last login: Monday"]
 
@@ -89,7 +78,7 @@ test "a prompt at which nothing was typed is an empty command" {
 }
 
 test "a transcript with no prompt is all preamble" {
-  splitter = Splitter(shell())
+  splitter = Splitter([shell()])
   session = splitter.split("a\nb\n")
   expect session.preamble().size == 2 and session.exchanges().is_empty()
 }
@@ -110,7 +99,7 @@ test "a stray line joiner doesn't pull the next prompt into its command" {
 }
 
 test "the indentation of the whole transcript isn't part of a command or its output" {
-  splitter = Splitter(python())
+  splitter = Splitter([python()])
   text = "    >>> if x:\n    ...     show()\n      a\n\n  \n    >>> 1\n      >>> 2\n"
   session = splitter.split(text)
   expect session.exchanges().map(exchange => exchange.command()) == ["if x:\n    show()", "1"]
@@ -125,5 +114,5 @@ test "a prompt that begins with spaces keeps them" {
 test "a byte order mark doesn't hide the first prompt" {
   text = each("\u{feff}$ ls\n$ pwd", "\u{feff}\t$ ls\n\t$ pwd")
   expect commands(shell(), text) == ["ls", "pwd"]
-  expect Splitter(shell()).split(text).rebuild() == text
+  expect Splitter([shell()]).split(text).rebuild() == text
 }

@@ -1,0 +1,85 @@
+import transcript { Program, Splitter }
+
+fn shell() -> Program {
+  Program {
+    name: "sh",
+    prompts: ["$ ", "<word>@<word>:<text>$ "],
+    continuations: ["> "],
+    line_joiner: '\\',
+    started_by: ["bash", "ssh <word>"],
+    starts_itself: true,
+    ended_by: ["exit"],
+  }
+}
+
+fn python() -> Program {
+  Program {
+    name: "py",
+    prompts: [">>> "],
+    continuations: ["... "],
+    started_by: ["python3"],
+    ended_by: ["exit()"],
+  }
+}
+
+fn node() -> Program {
+  Program { name: "node", prompts: ["> "], started_by: ["node", "node <text>"] }
+}
+
+fn pdb() -> Program { Program { name: "pdb", prompts: ["(Pdb) "] } }
+
+// Shows each command with its program and depth.
+fn follow(text: Str, programs: [Program] = [shell(), python(), node(), pdb()]) -> List<Text> {
+  Splitter(programs)
+    .split(text)
+    .exchanges()
+    .map(each => "{each.program()}{each.depth()} {each.command()}")
+}
+
+test "a program is entered and left" {
+  expect follow("$ python3 \nPython 3\n>>> 1\n1\n>>> exit()\n$ ls")
+    == ["sh0 python3 ", "py1 1", "py1 exit()", "sh0 ls"]
+}
+
+test "the prompt of a program that isn't running is output" {
+  expect follow("$ cat doc\n>>> 1\n$ ls") == ["sh0 cat doc", "sh0 ls"]
+  expect follow("$ python3\n>>> exit()\n$ cat doc\n>>> 1")
+    == ["sh0 python3", "py1 exit()", "sh0 cat doc"]
+}
+
+test "only the running program's continuation prompts count" {
+  expect follow("$ python3\n>>> a\n> b\n$ c\n... d") == ["sh0 python3", "py1 a", "sh0 c"]
+}
+
+test "a start or an exit that fails changes nothing" {
+  expect follow("$ python3\nnot found\n$ cat doc\n>>> 1") == ["sh0 python3", "sh0 cat doc"]
+  expect follow(">>> exit()\nNameError\n>>> 1") == ["py1 exit()", "py1 1"]
+  expect follow("$ exit\n$ ls") == ["sh0 exit", "sh0 ls"]
+}
+
+test "an outer prompt ends any number of programs" {
+  expect follow("$ python3\n>>> f()\n(Pdb) up\n$ ls")
+    == ["sh0 python3", "py1 f()", "pdb2 up", "sh0 ls"]
+}
+
+test "a program that needs an exit can print an outer prompt" {
+  programs = [shell(), Program { ..python(), needs_exit: true }, pdb()]
+  expect follow(">>> price\n$ 5\n>>> f()\n(Pdb) p\n$ 6\n>>> exit()\n$ ls", programs)
+    == ["py1 price", "py1 f()", "pdb2 p", "py1 exit()", "sh0 ls"]
+}
+
+test "commands show the depth when the prompt doesn't change" {
+  expect follow("$ ssh db\nme@db:~$ bash\nme@db:~$ exit\nme@db:~$ exit\nlogout\n$ ls")
+    == ["sh0 ssh db", "sh1 bash", "sh2 exit", "sh1 exit", "sh0 ls"]
+  expect follow(">>> python3\nNameError\n>>> 1") == ["py1 python3", "py1 1"]
+}
+
+test "Node's prompt isn't taken for the shell's continuation prompt, or the other way round" {
+  expect follow("$ node\n> 1\n1\n> 2") == ["sh0 node", "node1 1", "node1 2"]
+  expect follow("$ node \\\n> -i\nWelcome\n> 1") == ["sh0 node \\\n-i", "node1 1"]
+  expect follow("$ echo 'a\n> b'\na\n> c") == ["sh0 echo 'a\nb'"]
+}
+
+test "a transcript may begin inside a program" {
+  expect follow("Python 3\n>>> 1\n1\n$ ls") == ["py1 1", "sh0 ls"]
+}

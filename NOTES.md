@@ -40,3 +40,6 @@
   for, a start that it asked for, the running program, those outside it from the innermost, and then
   those that need no start command, as listed.
 - A transcript that begins inside a program other than the first has it at depth 1.
+- A comparison ignores CRs at the end of a line, and a missing final LF. Blank lines at the end of the
+  expected output are dropped, and fresh output may have spare ones there. Other whitespace counts.
+- After a `...`, a mismatch is reported at the place where the most lines matched.

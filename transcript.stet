@@ -1,18 +1,26 @@
 // Splits a pasted console session into prompts, commands, continuation lines and output,
-// following the prompt as it changes from one program to another.
+// following the prompt as it changes from one program to another. Fresh output can then be
+// compared with the transcript's, which may have wildcards.
 
 pub module
 
+import ./expected
 import ./lines
 import ./pattern
 import ./program
 import ./tracker
+
+pub type Marker = expected.Marker
 
 pub type Program = program.Program
 pub type BadDescription = program.BadDescription
 pub type PatternProblem = pattern.Problem
 pub type Line = lines.Line
 pub type Kind = tracker.Kind
+pub type Wildcards = expected.Wildcards
+pub type Expected = expected.Expected
+pub type ExpectedLine = expected.ExpectedLine
+pub type Mismatch = expected.Mismatch
 
 // Splits transcripts of the programs that it's given. Make one, and use it for many.
 pub type Splitter { programs: List<program.Rules> }
@@ -85,4 +93,10 @@ pub fn Exchange.output(self) -> Text {
   }
 
   text
+}
+
+// Parses the wildcards in the command's output, so that fresh output can be compared with it.
+pub fn Exchange.expected(self, wildcards: Wildcards = Wildcards {}) -> Expected {
+  printed = @lines.filter(line => line.kind is :output).map(line => line.text)
+  expected.parse(printed, wildcards, @line_number() + @lines.size - printed.size)
 }

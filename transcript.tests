@@ -116,3 +116,30 @@ test "a byte order mark doesn't hide the first prompt" {
   expect commands(shell(), text) == ["ls", "pwd"]
   expect Splitter([shell()]).split(text).rebuild() == text
 }
+
+test "fresh output is compared with an exchange's, by the transcript's line numbers" {
+  splitter = Splitter([shell()])
+  session = splitter.split("  $ cd\n  $ make \\\n  > all\n  ...\n  done in [..]s\n\n  $ ls")
+  wanted = session.exchanges()[1].expected()
+  expect wanted.matches("cc a.c\ndone in 3s\n")
+  expect wanted.mismatch("cc a.c\nfailed\n") == :differs(5, 2)
+  expect session.exchanges()[0].expected().mismatch("no such folder") == :extra(1)
+}
+
+fn matches_itself(output: Str) -> Bool {
+  splitter = Splitter([shell()]) catch _ { panic("the shell is well described") }
+  text = "$ run\n{output}"
+  session = splitter.split(text)
+  exchanges = session.exchanges()
+  wanted = exchanges[0].expected()
+
+  // Output that has a prompt in it is only partly this command's.
+  is_whole = exchanges.size == 1 and exchanges[0].command() == "run"
+  wanted.matches(exchanges[0].output()) and (not is_whole or wanted.matches(output))
+}
+
+test "any output matches itself" (output: Text) { expect matches_itself(output) }
+
+test "output with a byte order mark, a stray CR or a wildcard matches itself" {
+  expect matches_itself(each("\u{feff}a\n", "OK\r\r\n", "50%\r", "[[..]..]\n...\n"))
+}

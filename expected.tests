@@ -1,0 +1,88 @@
+fn expecting(text: Str, wildcards: Wildcards = Wildcards {}) -> Expected {
+  parse(text.lines(), wildcards, 1)
+}
+
+test "wildcards are parsed" {
+  expect expecting("a...\n  ...\ntook [..]s, [..]\n\n").lines
+    == [:exact("a..."), :any_lines, :wild("took ", ["s, "], "")]
+}
+
+test "a wildcard in a line stays in its line" {
+  expect expecting("took [..]s").matches(each("took 12s", "took s", "took 1s 2s"))
+  expect not expecting("took [..]s").matches(each("took 1\n2s", "took 12s!", " took 1s", ""))
+  expect not expecting("ab[..]ba").matches("aba")
+}
+
+test "a wildcard for lines takes any number of them" {
+  expect expecting("a\n...\nz").matches(each("a\nz", "a\nb\nc\nz\n", "a\nz\nz"))
+  expect not expecting("a\n...\nz").matches(each("a", "z", "a\nz\nb", "b\na\nz"))
+  expect not expecting("a\n...\na").matches("a")
+}
+
+test "line endings and blank lines at the end don't count, but other whitespace does" {
+  expect expecting("a\nb\n\n").matches(each("a\r\nb\r\n", "a\nb", "a\nb\n \n\n\n"))
+  expect not expecting("a\nb").matches(each("a \nb", "a\n\nb", "\na\nb", "a\n b"))
+}
+
+test "the markers can be changed or turned off" {
+  doctest = Wildcards { any_text: "..." }
+  expect expecting("<at 0x...>\n...", doctest).matches("<at 0x7f>\na\nb")
+
+  literal = Wildcards { any_text: none, any_lines: none }
+  expect expecting("v[..]\n...", literal).matches("v[..]\n...")
+  expect not expecting("v[..]\n...", literal).matches(each("v[1]\n...", "v[..]\na"))
+}
+
+test "a mismatch says where it is" {
+  expect expecting("a\nb").mismatch("a\nc") == :differs(2, 2)
+  expect expecting("a\nb").mismatch("a\n\n") == :missing(2)
+  expect expecting("a").mismatch("a\nb") == :extra(2)
+  expect expecting("...\nb\nc\n...").mismatch("a\na\nb\nx\ny") == :differs(3, 4)
+  expect expecting("...\nb\n...").mismatch("a\nc") == :missing(2)
+  expect expecting("...\nz").mismatch("a\nb\nc") == :differs(2, 3)
+}
+
+// Returns every text of up to `size` of the pieces.
+fn texts(pieces: [Text], size: Int) -> List<Text> {
+  if size == 0 { return [""] }
+  shorter = texts(pieces, size - 1)
+  pieces.flat_map(piece => shorter.map(rest => piece + rest)) + [""]
+}
+
+// The model tries every amount that each wildcard could take.
+fn model_line(wanted: [u8], line: [u8]) -> Bool {
+  if wanted.strip_prefix("[..]") is some(rest) {
+    return model_line(rest, line) or (line.size > 0 and model_line(wanted, line[1..]))
+  }
+
+  if wanted.is_empty() or line.is_empty() { return wanted == line }
+  wanted[0] == line[0] and model_line(wanted[1..], line[1..])
+}
+
+fn model(wanted: [Str], fresh: [Str]) -> Bool {
+  if wanted.all(line => line == "") { return fresh.all(line => line == "") }
+  if wanted[0] == "..." {
+    return model(wanted[1..], fresh) or (fresh.size > 0 and model(wanted, fresh[1..]))
+  }
+
+  fresh.size > 0 and model_line(wanted[0], fresh[0]) and model(wanted[1..], fresh[1..])
+}
+
+test "every small line agrees with the model" {
+  lines = texts(["a", "é"], 5)
+  for wanted in texts(["a", "é", "[..]"], 6) {
+    parsed = parse_line(wanted, Wildcards {})
+    for line in lines { expect parsed.accepts(line) == model_line(wanted, line) }
+  }
+}
+
+test "every small output agrees with the model" {
+  outputs = texts(["a\n", "b\n", "\n"], 4)
+  for wanted in texts(["a\n", "b\n", "\n", "[..]\n", "...\n"], 5) {
+    parsed = expecting(wanted)
+    wanted_lines = wanted.lines()
+    for fresh in outputs {
+      expect parsed.matches(fresh) == model(wanted_lines, fresh.lines())
+    }
+  }
+}

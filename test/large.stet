@@ -1,0 +1,55 @@
+// Runs very long transcripts through the built package. If a step took quadratic time, this would
+// take hours instead of seconds.
+import transcript { Program, Splitter }
+
+const count = 500_000
+
+fn check(name: Str, is_right: fn() -> Bool) {
+  start = Clock.monotonic()
+  if not is_right() { panic("wrong answer") }
+  Console.print("{name}: {Clock.monotonic() - start}")
+}
+
+fn main() {
+  shell = Program {
+    name: "shell",
+    prompts: ["$ ", "<word>@<word>:<text>$ "],
+    continuations: ["> "],
+    line_joiner: '\\',
+    started_by: ["bash"],
+    starts_itself: true,
+  }
+
+  python = Program { name: "python", prompts: [">>> "], started_by: ["python3"] }
+  splitter = Splitter([shell, python])
+
+  check("many exchanges", () => {
+    text = "ana@pc:~/src$ python3\nPython 3.12\n>>> 1 + 1\n2\n".repeat(count)
+    session = splitter.split(text)
+    exchanges = session.exchanges()
+    session.rebuild() == text
+      and exchanges.size == 2 * count
+      and exchanges.all(exchange => exchange.expected().matches(exchange.output()))
+  })
+
+  check("deep nesting", () => {
+    text = "$ bash\n>>> not started\n".repeat(count)
+    splitter.split(text).exchanges().last()?.depth() == count - 1
+  })
+
+  check("a long command", () => {
+    text = "$ a\\\n" + "> a\\\n".repeat(count)
+    splitter.split(text).exchanges()[0].command() == "a\\\n".repeat(count) + "a\\"
+  })
+
+  check("a long line that's nearly a prompt", () => {
+    text = "a@b:$".repeat(4 * count) + "x"
+    splitter.split(text).exchanges().is_empty()
+  })
+
+  check("many wildcards", () => {
+    text = "$ run\n" + "...\nstep [..] ok\n".repeat(count) + "a[..]".repeat(count)
+    fresh = "noise\nstep 1 ok\n".repeat(count) + "ab".repeat(count)
+    splitter.split(text).exchanges()[0].expected().matches(fresh)
+  })
+}

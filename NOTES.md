@@ -22,7 +22,7 @@
 6. No transcript, however odd, is refused or crashes my tool.
 
 ## Other rules
-- A line ends with LF or CR LF. A CR by itself, and a color code, are ordinary text.
+- A line ends at LF, and CRs at its end are part of its ending. Other CRs, and color codes, are text.
 - A prompt at which nothing was typed is an exchange with an empty command. It may have lost its
   trailing spaces.
 - A prompt is the shortest start of the line that its pattern matches. If several of a program's
@@ -40,6 +40,6 @@
   for, a start that it asked for, the running program, those outside it from the innermost, and then
   those that need no start command, as listed.
 - A transcript that begins inside a program other than the first has it at depth 1.
-- A comparison ignores CRs at the end of a line, and a missing final LF. Blank lines at the end of the
+- A comparison ignores line endings, or the lack of a last one. Blank lines at the end of the
   expected output are dropped, and fresh output may have spare ones there. Other whitespace counts.
 - After a `...`, a mismatch is reported at the place where the most lines matched.

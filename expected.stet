@@ -1,10 +1,8 @@
 // Expected output with wildcards, and comparing fresh output with it.
 
-pub type Marker = Text where not it.is_empty(), "can't be empty"
+import ./lines { without_ending }
 
-// A terminal turns a program's CR LF into CR CR LF, so any number of CRs is part of a line's
-// ending.
-const endings = ascii_set("\r\n")
+pub type Marker = Text where not it.is_empty(), "can't be empty"
 
 // How wildcards are written. Set one to none if its marker is just text in your transcripts.
 pub data Wildcards {
@@ -25,9 +23,7 @@ pub type Expected { pub readonly lines: List<ExpectedLine>, first_line_number: S
 
 pub fn parse(lines: [Str], wildcards: Wildcards, first_line_number: Size) -> Expected {
   Expected {
-    lines: lines[..content_end(lines)].map(
-      line => parse_line(line.trim_end_chars(endings), wildcards)
-    ),
+    lines: lines[..content_end(lines)].map(line => parse_line(line, wildcards)),
     first_line_number,
   }
 }
@@ -85,7 +81,7 @@ pub fn Expected.matches(self, fresh: Str) -> Bool { @mismatch(fresh) is none }
 
 // Returns none if the fresh output matches.
 pub fn Expected.mismatch(self, fresh: Str) -> Mismatch? {
-  fresh_lines = fresh.split_inclusive('\n').map(line => line.trim_end_chars(endings))
+  fresh_lines = fresh.split_inclusive('\n').map(line => without_ending(line))
   fresh_end = content_end(fresh_lines)
 
   // A block is the lines up to the next `any_lines`. The earliest place for each block leaves the

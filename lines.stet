@@ -18,7 +18,7 @@ pub data Line {
   prompt: Str,
   // What was typed or printed, with its indentation.
   text: Str,
-  // LF or CR LF, or nothing if the transcript ends without one.
+  // The LF and any CRs before it. The last line may have no LF.
   ending: Str,
 }
 
@@ -56,7 +56,7 @@ fn shared_indentation(text: Str) -> Str {
   var shared: Str? = none
   for line in text.lines() {
     rest = line.trim_start_chars(spaces)
-    if rest.is_empty() { continue }
+    if without_ending(rest).is_empty() { continue }
     own = line[..line.size - rest.size]
     shared = (shared else own).common_prefix(own)
   }
@@ -70,7 +70,12 @@ fn cut_margin(line: Str, indentation: Str, is_first: Bool) -> (Str, Str) {
   (line[..size], line[size..])
 }
 
+const endings = ascii_set("\r\n")
+
+// A terminal turns a program's CR LF into CR CR LF, so any number of CRs is part of the ending.
+pub fn without_ending(line: Str) -> Str { line.trim_end_chars(endings) }
+
 fn cut_ending(line: Str) -> (Str, Str) {
-  content = line.strip_suffix("\r\n") else line.trim_suffix("\n")
+  content = without_ending(line)
   (content, line[content.size..])
 }

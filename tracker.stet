@@ -19,6 +19,9 @@ type Level {
 // Where a prompt puts the session: at a depth that's already open, or in a new program.
 type Move = to_depth(Size) | enter(Size)
 
+// What a line turned out to be. The sizes are those of its prompt.
+type Reading = command(Move, Size) | continuation(Size) | output
+
 pub type Tracker {
   programs: [Rules],
   levels: List<Level> = [Level { program: 0, ways_out: [] }],
@@ -38,41 +41,48 @@ pub fn Tracker.program(self) -> Size { @levels[@depth()].program }
 
 // Reads the next line. Returns its class, and the size of its prompt.
 pub fn Tracker.read(edit self, line: Str) -> (Kind, Size) {
-  (kind, prompt_size) = @classify(line)
-  typed = line[prompt_size..]
-  if kind is :command {
-    @announced = @moves_announced_by(typed)
-    @has_seen_command = true
+  match @classify(line) {
+    :command(move, size) => {
+      @go(move)
+      @announced = @moves_announced_by(line[size..])
+      @has_seen_command = true
+      @previous = @after_typing(line[size..])
+      (:command, size)
+    }
+    :continuation(size) => {
+      @previous = @after_typing(line[size..])
+      (:continuation, size)
+    }
+    :output => {
+      @previous = :output
+      (:output, 0)
+    }
   }
-
-  @previous = if kind is :output {
-    :output
-  } else if @programs[@program()].joins_next_line(typed) {
-    :joined_command
-  } else {
-    :command
-  }
-
-  (kind, prompt_size)
 }
 
-fn Tracker.classify(edit self, line: Str) -> (Kind, Size) {
+fn Tracker.after_typing(self, typed: Str) -> Previous {
+  if @programs[@program()].joins_next_line(typed) { :joined_command } else { :command }
+}
+
+fn Tracker.classify(self, line: Str) -> Reading {
   continuation = pattern.prompt_size(@programs[@program()].continuations, line)
-  if @previous is :joined_command and continuation is some(size) { return (:continuation, size) }
+  if @previous is :joined_command and continuation is some(size) { return :continuation(size) }
 
   // This comes before continuation prompts, since Node's "> " looks like the shell's.
-  for move in copy @announced {
-    if @try_move(move, line) is some(size) { return (:command, size) }
+  for move in @announced {
+    if @prompt_after(move, line) is some(size) { return :command(move, size) }
   }
 
   if continuation is some(size) {
-    return if @previous is :output { (:output, 0) } else { (:continuation, size) }
+    return if @previous is :output { :output } else { :continuation(size) }
   }
 
-  if @try_unannounced_moves(line) is some(size) { return (:command, size) }
+  for move in @unannounced_moves() {
+    if @prompt_after(move, line) is some(size) { return :command(move, size) }
+  }
 
   // This comes last, so that a stray joiner can't pull the next prompt into its command.
-  (if @previous is :joined_command { :continuation } else { :output }, 0)
+  if @previous is :joined_command { :continuation(0) } else { :output }
 }
 
 fn Tracker.moves_announced_by(self, command: Str) -> List<Move> {
@@ -91,48 +101,52 @@ fn Tracker.moves_announced_by(self, command: Str) -> List<Move> {
   moves
 }
 
-fn Tracker.try_unannounced_moves(edit self, line: Str) -> Size? {
-  if @try_move(:to_depth(@depth()), line) is some(size) { return size }
+// Returns the moves that need no command, the likeliest first.
+fn Tracker.unannounced_moves(self) -> List<Move> {
+  var moves: List<Move> = [:to_depth(@depth())]
 
   // Ctrl-D and a crash leave no command in the transcript.
   if not @programs[@program()].needs_exit {
-    for depth in copy @levels[@depth()].ways_out {
-      if @try_move(:to_depth(depth), line) is some(size) { return size }
-    }
+    for depth in @levels[@depth()].ways_out { moves.push(:to_depth(depth)) }
   }
 
   // A transcript may begin inside any program.
   for index in 1..@programs.size {
-    if not @has_seen_command or @programs[index].started_by.is_empty() {
-      if @try_move(:enter(index), line) is some(size) { return size }
-    }
+    if not @has_seen_command or @programs[index].started_by.is_empty() { moves.push(:enter(index)) }
   }
 
-  none
+  moves
 }
 
-// Makes the move if the line has the prompt that it leads to, and returns that prompt's size.
-fn Tracker.try_move(edit self, move: Move, line: Str) -> Size? {
-  program = match move {
+fn Tracker.program_after(self, move: Move) -> Size {
+  match move {
     :to_depth(depth) => @levels[depth].program
     :enter(index) => index
   }
-
-  size = try pattern.prompt_size(@programs[program].prompts, line)
-  match move {
-    :to_depth(depth) => @levels.truncate(depth + 1)
-    :enter(_) => @enter(program)
-  }
-
-  size
 }
 
-fn Tracker.enter(edit self, program: Size) {
-  parent = @program()
-  var ways_out: List<Size> = [@depth()]
-  if not @programs[parent].needs_exit {
-    ways_out.append(@levels[@depth()].ways_out.filter(depth => @levels[depth].program != parent))
+// If the line has a prompt of the program that the move leads to, returns that prompt's size.
+fn Tracker.prompt_after(self, move: Move, line: Str) -> Size? {
+  pattern.prompt_size(@programs[@program_after(move)].prompts, line)
+}
+
+// Makes a move, which uses up those that were announced.
+fn Tracker.go(edit self, move: Move) {
+  @announced.clear()
+  match move {
+    :to_depth(depth) => @levels.truncate(depth + 1)
+    :enter(program) => @levels.push(Level { program, ways_out: @ways_back() })
+  }
+}
+
+// Returns the ways out of a program that's entered now.
+fn Tracker.ways_back(self) -> List<Size> {
+  running = @program()
+  var ways: List<Size> = [@depth()]
+  if @programs[running].needs_exit { return ways }
+  for depth in @levels[@depth()].ways_out {
+    if @levels[depth].program != running { ways.push(depth) }
   }
 
-  @levels.push(Level { program, ways_out })
+  ways
 }

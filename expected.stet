@@ -18,13 +18,13 @@ pub type ExpectedLine =
   | wild(first: Text, middle: List<Text>, last: Text)
   | any_lines
 
-// `first_line_number` is where the output begins in its transcript.
-pub type Expected { pub readonly lines: List<ExpectedLine>, first_line_number: Size }
+// `lines_before` counts the lines of the transcript that come before the output.
+pub type Expected { pub readonly lines: List<ExpectedLine>, lines_before: Size }
 
-pub fn parse(lines: [Str], wildcards: Wildcards, first_line_number: Size) -> Expected {
+pub fn parse(lines: [Str], wildcards: Wildcards, lines_before: Size) -> Expected {
   Expected {
     lines: lines[..content_end(lines)].map(line => parse_line(line, wildcards)),
-    first_line_number,
+    lines_before,
   }
 }
 
@@ -59,11 +59,11 @@ fn ExpectedLine.accepts(self, line: Str) -> Bool {
 
 // Where fresh output departs from the transcript. Lines are numbered from 1.
 pub type Mismatch =
-  | differs(transcript_line: Size, fresh_line: Size)
+  | differs(transcript_line: Int, fresh_line: Int)
   // The fresh output ended with no match for this line.
-  | missing(transcript_line: Size)
+  | missing(transcript_line: Int)
   // The fresh output goes on after all that was expected.
-  | extra(fresh_line: Size)
+  | extra(fresh_line: Int)
 
 Mismatch is Shown {
   fn text(self) -> Text {
@@ -99,7 +99,7 @@ pub fn Expected.mismatch(self, fresh: Str) -> Mismatch? {
     used = at + matched
 
     if matched < size {
-      transcript_line = @first_line_number + start + matched
+      transcript_line = @lines_before + start + matched + 1
       is_missing = used >= fresh_end or (matched == 0 and not is_first and not is_last)
       return if is_missing {
         :missing(transcript_line)

@@ -1,5 +1,5 @@
 fn expecting(text: Str, wildcards: Wildcards = Wildcards {}) -> Expected {
-  parse(text.lines(), wildcards, 1)
+  parse(text.lines(), wildcards, 0)
 }
 
 test "wildcards are parsed" {

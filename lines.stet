@@ -22,31 +22,71 @@ pub data Line {
   ending: Str,
 }
 
-pub fn Line.rebuild(self) -> Text { "{@margin}{@prompt}{@text}{@ending}" }
+pub fn Line.rebuild(self) -> Text {
+  claim result == @pasted()
+
+  "{@margin}{@prompt}{@text}{@ending}"
+}
+
+pub spec fn Line.pasted(self) -> List<u8> { @margin.bytes + @prompt + @text + @ending }
+
+// Whether each line of the text is exactly one of these, in order.
+pub spec fn are_lines_of(lines: [Line], text: [u8]) -> Bool {
+  lines.flat_map(line => line.pasted()) == text
+    and (every at, line in lines { line.number == at + 1 and is_one_line(line.pasted()) })
+    and every at in 1..lines.size { lines[at - 1].pasted().last() == '\n' }
+}
+
+spec fn is_one_line(text: [u8]) -> Bool {
+  text.size > 0 and every at in 0..text.size - 1 { text[at] != '\n' }
+}
 
 pub fn classify(programs: [Rules], text: Str) -> List<Line> {
+  require not programs.is_empty()
+  claim are_lines_of(result, text)
+
   // If a prompt begins with a space, the shared indentation may be part of it.
   has_indented_prompt = programs.any(rules => rules.prompts.any(prompt => prompt.is_indented()))
   indentation = if has_indented_prompt { "" } else { shared_indentation(text) }
 
-  var lines = List<Line>(), tracker = Tracker(programs)
-  for at, pasted in text.split_inclusive('\n') {
-    (margin, rest) = cut_margin(pasted, indentation, is_first: at == 0)
-    (content, ending) = cut_ending(rest)
-    (kind, prompt_size) = tracker.read(content)
-    lines.push(Line {
-      number: at + 1,
-      kind,
-      program: programs[tracker.program()].name,
-      depth: tracker.depth(),
-      margin,
-      prompt: content[..prompt_size],
-      text: content[prompt_size..],
-      ending,
-    })
+  var lines = List<Line>(), tracker = Tracker(programs), done = 0
+  while done < text.size {
+    invariant done <= text.size and are_lines_of(lines, text.bytes[..done])
+    invariant done == text.size or lines.is_empty() or lines[lines.size - 1].pasted().last() == '\n'
+
+    pasted = first_line(text[done..])
+    lines.push(read_line(edit tracker, pasted, lines.size + 1, indentation))
+    done += pasted.size
   }
 
   lines
+}
+
+// Returns the text up to and including its first LF.
+fn first_line(text: Str) -> Str {
+  require not text.is_empty()
+  claim result.size <= text.size and result == text.bytes[..result.size] and is_one_line(result)
+  claim result.size == text.size or result.bytes.last() == '\n'
+
+  if text.bytes.find('\n') is some(at) { text[..at + 1] } else { text }
+}
+
+fn read_line(edit tracker: Tracker, pasted: Str, number: Size, indentation: Str) -> Line {
+  claim result.pasted() == pasted and result.number == number
+
+  (margin, rest) = cut_margin(pasted, indentation, is_first: number == 1)
+  (content, ending) = cut_ending(rest)
+  (kind, prompt_size) = tracker.read(content)
+  Line {
+    number,
+    kind,
+    program: tracker.program_name(),
+    depth: tracker.depth(),
+    margin,
+    prompt: content[..prompt_size],
+    text: content[prompt_size..],
+    ending,
+  }
 }
 
 const spaces = ascii_set(" \t")

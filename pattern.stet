@@ -10,6 +10,7 @@ type Step { class: Class, repeats: Bool = false }
 // `opening` and `closing` are the fixed text before the first variable part and after the last. If
 // there's no variable part, each is the whole text.
 pub type Pattern { steps: List<Step>, opening: Text, closing: Text }
+  claim @closing.size - @closing.trim_end_chars(" ").size <= @steps.size
 
 pub type Problem = unknown_part(Text) | unclosed_part | line_break | no_closing_text
 
@@ -126,6 +127,8 @@ type Found { closing_at: Int, end: Size }
 // Finds the shortest start of the line that matches, so that no variable part runs on into the
 // command.
 fn Pattern.find_at_start(self, line: Str) -> Found? {
+  claim if result is some(found) { line.is_boundary(found.end) }
+
   mark = @closing.trim_end_chars(" ")
   if not (line.starts_with(@opening.trim_end_chars(" ")) and line.contains(mark)) { return none }
 
@@ -152,6 +155,8 @@ fn Pattern.find_at_start(self, line: Str) -> Found? {
 // If several match, the one whose closing text comes first wins, so that "root:/# echo $ x" isn't
 // cut at the "$ ". Among those the longest wins, so that ">" doesn't leave ">>" of a ">>>".
 pub fn prompt_size(prompts: [Pattern], line: Str) -> Size? {
+  claim if result is some(size) { line.is_boundary(size) }
+
   var best: Found? = none
   for prompt in prompts {
     found = prompt.find_at_start(line) else continue

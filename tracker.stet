@@ -30,14 +30,32 @@ pub type Tracker {
   announced: List<Move> = [],
   has_seen_command: Bool = false,
 }
+  claim not @levels.is_empty()
+  claim every depth, level in @levels {
+    level.program < @programs.size and every way in level.ways_out { way < depth }
+  }
+  claim every move in @announced { move.is_within(@levels.size, @programs.size) }
+
+spec fn Move.is_within(self, level_count: Int, program_count: Int) -> Bool {
+  match self {
+    :to_depth(depth) => depth < level_count
+    :enter(index) => index < program_count
+  }
+}
 
 // The first program is the outermost.
-pub fn Tracker.new(programs: [Rules]) -> Tracker { Tracker { programs } }
+pub fn Tracker.new(programs: [Rules]) -> Tracker {
+  require not programs.is_empty()
+
+  Tracker { programs }
+}
 
 pub fn Tracker.depth(self) -> Size { @levels.size - 1 }
 
+pub fn Tracker.program_name(self) -> Str { @programs[@program()].name }
+
 // Returns the running program's index.
-pub fn Tracker.program(self) -> Size { @levels[@depth()].program }
+fn Tracker.program(self) -> Size { @levels[@depth()].program }
 
 // Reads the next line. Returns its class, and the size of its prompt.
 pub fn Tracker.read(edit self, line: Str) -> (Kind, Size) {
@@ -119,6 +137,8 @@ fn Tracker.unannounced_moves(self) -> List<Move> {
 }
 
 fn Tracker.program_after(self, move: Move) -> Size {
+  proved require move.is_within(@levels.size, @programs.size)
+
   match move {
     :to_depth(depth) => @levels[depth].program
     :enter(index) => index
@@ -127,11 +147,15 @@ fn Tracker.program_after(self, move: Move) -> Size {
 
 // If the line has a prompt of the program that the move leads to, returns that prompt's size.
 fn Tracker.prompt_after(self, move: Move, line: Str) -> Size? {
+  proved require move.is_within(@levels.size, @programs.size)
+
   pattern.prompt_size(@programs[@program_after(move)].prompts, line)
 }
 
 // Makes a move, which uses up those that were announced.
 fn Tracker.go(edit self, move: Move) {
+  proved require move.is_within(@levels.size, @programs.size)
+
   @announced.clear()
   match move {
     :to_depth(depth) => @levels.truncate(depth + 1)

@@ -4,6 +4,8 @@
 
 pub module
 
+must not panic
+
 import ./expected
 import ./lines
 import ./pattern
@@ -23,7 +25,7 @@ pub type ExpectedLine = expected.ExpectedLine
 pub type Mismatch = expected.Mismatch
 
 // Splits transcripts of the programs that it's given. Make one, and use it for many.
-pub type Splitter { programs: List<program.Rules> }
+pub type Splitter { programs: List<program.Rules> } where not programs.is_empty()
 
 // The first program is the outermost one, which is usually a shell.
 pub fn Splitter.new(programs: [Program]) -> Splitter fails BadDescription {
@@ -32,6 +34,9 @@ pub fn Splitter.new(programs: [Program]) -> Splitter fails BadDescription {
 
 // Classes each line of a transcript. The result borrows the text and the splitter.
 pub fn Splitter.split(self, text: Str) -> Transcript {
+  // Each line of the text is one Line, which has one class.
+  claim lines.are_lines_of(result.lines, text)
+
   Transcript { lines: lines.classify(@programs, text) }
 }
 
@@ -39,6 +44,8 @@ pub type Transcript { pub readonly lines: List<Line> }
 
 // Puts the pieces back together, which gives the text that was split.
 pub fn Transcript.rebuild(self) -> Text {
+  claim result == @lines.flat_map(line => line.pasted())
+
   var text = ""
   for line in @lines { text.add(line.rebuild()) }
   text
@@ -49,6 +56,8 @@ pub fn Transcript.preamble(self) -> [Line] { @lines[..next_command(@lines, 0)] }
 
 // Returns each command with its output. With the preamble, these hold every line once.
 pub fn Transcript.exchanges(self) -> List<Exchange> {
+  claim @preamble() + result.flat_map(exchange => exchange.lines) == @lines
+
   var exchanges = List<Exchange>(), start = next_command(@lines, 0)
   while start < @lines.size {
     end = next_command(@lines, start + 1)
@@ -67,7 +76,8 @@ fn next_command(all: [Line], start: Size) -> Size {
 }
 
 // A command line, then its continuation lines, and then its output.
-pub type Exchange { pub readonly lines: [Line] } where not lines.is_empty()
+pub type Exchange { pub readonly lines: [Line] }
+  claim not @lines.is_empty() and @lines[0].kind is :command
 
 // The name of the program that the command was typed into.
 pub fn Exchange.program(self) -> Str { @lines[0].program }
@@ -80,23 +90,27 @@ pub fn Exchange.prompt(self) -> Str { @lines[0].prompt }
 
 pub fn Exchange.line_number(self) -> Size { @lines[0].number }
 
-// Returns the command as it was typed, with no prompts. LF separates its lines.
-pub fn Exchange.command(self) -> Text {
-  @lines.filter(line => line.kind is not :output).map(line => line.text).join("\n")
+// The command line and its continuation lines.
+pub fn Exchange.command_lines(self) -> [Line] { @lines[..@output_start()] }
+
+pub fn Exchange.output_lines(self) -> [Line] { @lines[@output_start()..] }
+
+fn Exchange.output_start(self) -> Size {
+  @lines.find_where(line => line.kind is :output) else @lines.size
 }
+
+// Returns the command as it was typed, with no prompts. LF separates its lines.
+pub fn Exchange.command(self) -> Text { @command_lines().map(line => line.text).join("\n") }
 
 // Returns what the command printed. Each line ends with LF.
 pub fn Exchange.output(self) -> Text {
   var text = ""
-  for line in @lines {
-    if line.kind is :output { text.add("{line.text}\n") }
-  }
-
+  for line in @output_lines() { text.add("{line.text}\n") }
   text
 }
 
 // Parses the wildcards in the command's output, so that fresh output can be compared with it.
 pub fn Exchange.expected(self, wildcards: Wildcards = Wildcards {}) -> Expected {
-  printed = @lines.filter(line => line.kind is :output).map(line => line.text)
-  expected.parse(printed, wildcards, @line_number() + @lines.size - printed.size)
+  printed = @output_lines().map(line => line.text)
+  expected.parse(printed, wildcards, lines_before: @lines[@output_start() - 1].number)
 }

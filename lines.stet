@@ -41,9 +41,16 @@ spec fn is_one_line(text: [u8]) -> Bool {
   text.size > 0 and every at in 0..text.size - 1 { text[at] != '\n' }
 }
 
+// Whether each continuation directly follows a command line or another continuation.
+pub spec fn continuations_follow_commands(lines: [Line]) -> Bool {
+  every at, line in lines {
+    if line.kind is :continuation { at > 0 and lines[at - 1].kind is not :output }
+  }
+}
+
 pub fn classify(programs: [Rules], text: Str) -> List<Line> {
   require not programs.is_empty()
-  claim are_lines_of(result, text)
+  claim are_lines_of(result, text) and continuations_follow_commands(result)
 
   // If a prompt begins with a space, the shared indentation may be part of it.
   has_indented_prompt = programs.any(rules => rules.prompts.any(prompt => prompt.is_indented()))
@@ -53,6 +60,9 @@ pub fn classify(programs: [Rules], text: Str) -> List<Line> {
   while done < text.size {
     invariant done <= text.size and are_lines_of(lines, text.bytes[..done])
     invariant done == text.size or lines.is_empty() or lines[lines.size - 1].pasted().last() == '\n'
+    invariant continuations_follow_commands(lines)
+    invariant tracker.is_after_command()
+      == (lines.size > 0 and lines[lines.size - 1].kind is not :output)
 
     pasted = first_line(text[done..])
     lines.push(read_line(edit tracker, pasted, lines.size + 1, indentation))
@@ -73,6 +83,8 @@ fn first_line(text: Str) -> Str {
 
 fn read_line(edit tracker: Tracker, pasted: Str, number: Size, indentation: Str) -> Line {
   claim result.pasted() == pasted and result.number == number
+  claim tracker.is_after_command() == (result.kind is not :output)
+  claim if result.kind is :continuation { (old tracker).is_after_command() }
 
   (margin, rest) = cut_margin(pasted, indentation, is_first: number == 1)
   (content, ending) = cut_ending(rest)

@@ -59,6 +59,25 @@ fn Tracker.program(self) -> Size { @levels[@depth()].program }
 
 // Reads the next line. Returns its class, and the size of its prompt.
 pub fn Tracker.read(edit self, line: Str) -> (Kind, Size) {
+  claim @is_after_command() == (result.0 is not :output)
+  claim if result.0 is :continuation { (old self).is_after_command() }
+
+  // All of the prompt that was found is cut off, and nothing else is.
+  claim match result.0 {
+    :command => pattern.prompt_size(@programs[@program()].prompts, line) == result.1
+    :continuation => (@continuation_prompt(line) else 0) == result.1
+    :output => result.1 == 0
+  }
+
+  // Only a command line changes the program.
+  claim if result.0 is not :command { @levels == old @levels }
+
+  // A continuation prompt continues a command line, and is output anywhere else, unless the latest
+  // command asked for another program.
+  claim if (old @announced).is_empty() and (old self).continuation_prompt(line) is not none {
+    if (old self).is_after_command() { result.0 is :continuation } else { result.0 is :output }
+  }
+
   match @classify(line) {
     :command(move, size) => {
       @go(move)
@@ -78,12 +97,18 @@ pub fn Tracker.read(edit self, line: Str) -> (Kind, Size) {
   }
 }
 
+pub spec fn Tracker.is_after_command(self) -> Bool { @previous is not :output }
+
+fn Tracker.continuation_prompt(self, line: Str) -> Size? {
+  pattern.prompt_size(@programs[@program()].continuations, line)
+}
+
 fn Tracker.after_typing(self, typed: Str) -> Previous {
   if @programs[@program()].joins_next_line(typed) { :joined_command } else { :command }
 }
 
 fn Tracker.classify(self, line: Str) -> Reading {
-  continuation = pattern.prompt_size(@programs[@program()].continuations, line)
+  continuation = @continuation_prompt(line)
   if @previous is :joined_command and continuation is some(size) { return :continuation(size) }
 
   // This comes before continuation prompts, since Node's "> " looks like the shell's.

@@ -41,6 +41,7 @@ pub fn Splitter.split(self, text: Str) -> Transcript {
 }
 
 pub type Transcript { pub readonly lines: List<Line> }
+  claim lines.continuations_follow_commands(@lines)
 
 // Puts the pieces back together, which gives the text that was split.
 pub fn Transcript.rebuild(self) -> Text {
@@ -52,7 +53,11 @@ pub fn Transcript.rebuild(self) -> Text {
 }
 
 // Returns the lines before the first command, such as a banner. They're classed as output.
-pub fn Transcript.preamble(self) -> [Line] { @lines[..next_command(@lines, 0)] }
+pub fn Transcript.preamble(self) -> [Line] {
+  claim every line in result { line.kind is :output }
+
+  @lines[..next_command(@lines, 0)]
+}
 
 // Returns each command with its output. With the preamble, these hold every line once.
 pub fn Transcript.exchanges(self) -> List<Exchange> {
@@ -78,6 +83,8 @@ fn next_command(all: [Line], start: Size) -> Size {
 // A command line, then its continuation lines, and then its output.
 pub type Exchange { pub readonly lines: [Line] }
   claim not @lines.is_empty() and @lines[0].kind is :command
+  claim every at in 1..@lines.size { @lines[at].kind is not :command }
+  claim lines.continuations_follow_commands(@lines)
 
 // The name of the program that the command was typed into.
 pub fn Exchange.program(self) -> Str { @lines[0].program }
@@ -91,9 +98,18 @@ pub fn Exchange.prompt(self) -> Str { @lines[0].prompt }
 pub fn Exchange.line_number(self) -> Size { @lines[0].number }
 
 // The command line and its continuation lines.
-pub fn Exchange.command_lines(self) -> [Line] { @lines[..@output_start()] }
+pub fn Exchange.command_lines(self) -> [Line] {
+  claim result + @output_lines() == @lines
+  claim every line in result { line.kind is not :output }
 
-pub fn Exchange.output_lines(self) -> [Line] { @lines[@output_start()..] }
+  @lines[..@output_start()]
+}
+
+pub fn Exchange.output_lines(self) -> [Line] {
+  claim every line in result { line.kind is :output }
+
+  @lines[@output_start()..]
+}
 
 fn Exchange.output_start(self) -> Size {
   @lines.find_where(line => line.kind is :output) else @lines.size

@@ -88,6 +88,8 @@ pub fn Expected.mismatch(self, fresh: Str) -> Mismatch? {
   // most room for the others.
   var start = 0, used = 0
   loop {
+    decreases @lines.size - start
+
     size = @lines[start..].find_where(line => line is :any_lines) else @lines.size - start
     is_first = start == 0
     is_last = start + size == @lines.size

@@ -58,6 +58,7 @@ pub fn classify(programs: [Rules], text: Str) -> List<Line> {
 
   var lines = List<Line>(), tracker = Tracker(programs), done = 0
   while done < text.size {
+    decreases text.size - done
     invariant done <= text.size and are_lines_of(lines, text.bytes[..done])
     invariant done == text.size or lines.is_empty() or lines[lines.size - 1].pasted().last() == '\n'
     invariant continuations_follow_commands(lines)

@@ -90,7 +90,7 @@ typical comparison, but at worst each expected line after a `...` is tried on ea
   then its continuations, and then its output.
 - A continuation only ever comes directly after a command line or another continuation.
 - Nothing in the package panics, whatever the text and the descriptions, short of running out of
-  memory.
+  memory. Splitting and comparing always finish.
 
 ## What's only tested
 - Finding prompts, so that a copied command has no prompt text and keeps its indentation. Patterns are

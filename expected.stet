@@ -81,6 +81,8 @@ pub fn Expected.matches(self, fresh: Str) -> Bool { @mismatch(fresh) is none }
 
 // Returns none if the fresh output matches.
 pub fn Expected.mismatch(self, fresh: Str) -> Mismatch? {
+  claim terminates
+
   fresh_lines = fresh.split_inclusive('\n').map(line => without_ending(line))
   fresh_end = content_end(fresh_lines)
 

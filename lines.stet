@@ -59,8 +59,13 @@ pub fn classify(programs: [Rules], text: Str) -> List<Line> {
   var lines = List<Line>(), tracker = Tracker(programs), done = 0
   while done < text.size {
     decreases text.size - done
+
+    // The lines so far are just the text that's done.
     invariant done <= text.size and are_lines_of(lines, text.bytes[..done])
     invariant done == text.size or lines.is_empty() or lines[lines.size - 1].pasted().last() == '\n'
+
+    // The tracker remembers the last line's class, which is why the next can't be a stray
+    // continuation.
     invariant continuations_follow_commands(lines)
     invariant tracker.is_after_command()
       == (lines.size > 0 and lines[lines.size - 1].kind is not :output)

@@ -12,14 +12,13 @@ import ./pattern
 import ./program
 import ./tracker
 
-pub type Marker = expected.Marker
-
 pub type Program = program.Program
 pub type BadDescription = program.BadDescription
 pub type PatternProblem = pattern.Problem
 pub type Line = lines.Line
 pub type Kind = tracker.Kind
 pub type Wildcards = expected.Wildcards
+pub type Marker = expected.Marker
 pub type Expected = expected.Expected
 pub type ExpectedLine = expected.ExpectedLine
 pub type Mismatch = expected.Mismatch
@@ -36,6 +35,7 @@ pub fn Splitter.new(programs: [Program]) -> Splitter fails BadDescription {
 pub fn Splitter.split(self, text: Str) -> Transcript {
   // Each line of the text is one Line, which has one class.
   claim lines.are_lines_of(result.lines, text)
+  claim terminates
 
   Transcript { lines: lines.classify(@programs, text) }
 }

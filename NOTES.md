@@ -17,7 +17,8 @@
 3. Output isn't joined to my command because it looks like a continuation prompt, unless it comes
    directly after a command line.
 4. Each command is credited to the program that it was typed into, and output that only shows the
-   prompt of a program that I never started stays output.
+   prompt of a program that I never started stays output. That needs the program to have a
+   `started_by`, and the first prompt of a transcript may be any program's.
 5. Fresh output passes if it differs only where the transcript has a wildcard, and fails otherwise.
 6. No transcript, however odd, is refused or crashes my tool.
 

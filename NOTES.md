@@ -43,4 +43,4 @@
 - A transcript that begins inside a program other than the first has it at depth 1.
 - A comparison ignores line endings, or the lack of a last one. Blank lines at the end of the
   expected output are dropped, and fresh output may have spare ones there. Other whitespace counts.
-- After a `...`, a mismatch is reported at the place where the most lines matched.
+- After a `...`, a mismatch is reported at the first of the places where the most lines matched.

@@ -42,6 +42,22 @@ test "a mismatch says where it is" {
   expect expecting("...\nz").mismatch("a\nb\nc") == :differs(2, 3)
 }
 
+test "a mismatch's line counts all the lines and wildcards before it" {
+  expect expecting("a\nb\n...\nc\n...\nd\ne").mismatch("a\nb\nc\nd\nx") == :differs(7, 5)
+  expect expecting("a\nb\n...\nc\n...").mismatch("a\nb\nx") == :missing(4)
+}
+
+test "of the places where the most lines match, the first is reported" {
+  expect expecting("...\nb\nc\n...").mismatch("b\nx\nb\ny") == :differs(3, 2)
+  expect expecting("...\na\nb\nc\n...").mismatch("a\nx\na\nb\nx\na\nb\nx") == :differs(4, 5)
+}
+
+test "each mismatch has its own message" {
+  expect "{Mismatch.differs(7, 2)}" == "line 2 of the output doesn't match line 7 of the transcript"
+  expect "{Mismatch.missing(7)}" == "the output has nothing for line 7 of the transcript"
+  expect "{Mismatch.extra(2)}" == "the output from line 2 on isn't in the transcript"
+}
+
 // Returns every text of up to `size` of the pieces.
 fn texts(pieces: [Text], size: Int) -> List<Text> {
   if size == 0 { return [""] }

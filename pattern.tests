@@ -12,6 +12,17 @@ test "variable parts take a directory or a counter" {
   expect prompt_of(["<<<number>> "], "<3> go") == "<3> "
 }
 
+test "a tab is one of the spaces, and no whitespace is part of a word" {
+  expect prompt_of(["<spaces>: "], " \t : x") == " \t : "
+  expect prompt_of(["<spaces>: "], "\u{a0}: x") is none
+  expect prompt_of(["<word>: "], each("a\tb: x", "a\u{a0}b: x", "a\u{3000}b: x")) is none
+}
+
+test "a number is made of the digits 0 to 9" {
+  expect prompt_of(["<number>> "], "0123456789> x") == "0123456789> "
+  expect prompt_of(["<number>> "], each("/> x", ":> x", "٣> x")) is none
+}
+
 test "a prompt doesn't run on into its command" {
   expect prompt_of(["<text>$ "], "~$ echo 5$ each") == "~$ "
   expect prompt_of(["<text>$ ", "<text># "], "root:/# echo $ x") == "root:/# "

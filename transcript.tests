@@ -48,6 +48,28 @@ test "a faulty description is refused, and the message says where" {
   expect false
 }
 
+fn refusal(programs: [Program]) -> Text {
+  _ = Splitter(programs) catch problem { return "{problem}" }
+  "accepted"
+}
+
+test "each fault in a description has its own message" {
+  expect refusal([]) == "no program was described"
+  expect refusal([shell(), shell()]) == "two programs are named shell"
+  expect refusal([Program { ..shell(), prompts: [] }]) == "shell has no prompts"
+  expect refusal([Program { ..shell(), started_by: ["sh <a"] }])
+    == `in shell's pattern "sh <a", a < has no > after it (write << for a plain <)`
+  expect refusal([Program { ..shell(), ended_by: ["a\nb"] }])
+    == "in shell's pattern \"a\nb\", a pattern can't hold a line break"
+  expect refusal([
+    each(
+      Program { ..shell(), prompts: ["$<spaces>"] },
+      Program { ..shell(), continuations: ["$<spaces>"] },
+    ),
+  ]) == `in shell's pattern "$<spaces>", a prompt has to end with fixed text`
+  expect refusal([Program { ..shell(), ended_by: ["exit <number>"] }]) == "accepted"
+}
+
 fn commands(program: Program, text: Str) -> List<Text> {
   Splitter([program]).split(text).exchanges().map(exchange => exchange.command())
 }
@@ -88,6 +110,11 @@ test "a line joiner continues a command, with or without a prompt" {
   expect commands(shell(), "$ ls \\") == ["ls \\"]
 }
 
+test "a line joiner also works at the end of a continuation line" {
+  expect commands(shell(), "$ cc \\\n  -O2 \\\n  a.c\nok\n") == ["cc \\\n  -O2 \\\n  a.c"]
+  expect commands(shell(), "$ a |\n> b \\\n  c\nok\n") == ["a |\nb \\\n  c"]
+}
+
 test "a line joiner does nothing when it's doubled, in output, or in a program without one" {
   expect kinds(shell(), "$ echo \\\\\n\\\nmore") == [:command, :output, :output]
   expect kinds(shell(), "$ echo \\\\\\\nmore") == [:command, :continuation]
@@ -107,8 +134,9 @@ test "the indentation of the whole transcript isn't part of a command or its out
   expect session.rebuild() == text
 }
 
-test "a prompt that begins with spaces keeps them" {
+test "a prompt that begins with spaces or a tab keeps them" {
   expect commands(Program { name: "cram", prompts: ["  $ "] }, "  $ ls\n  a\n") == ["ls"]
+  expect commands(Program { name: "make", prompts: ["\t$ "] }, "\t$ ls\n\ta\n") == ["ls"]
 }
 
 test "a byte order mark doesn't hide the first prompt" {
@@ -124,6 +152,14 @@ test "fresh output is compared with an exchange's, by the transcript's line numb
   expect wanted.matches("cc a.c\ndone in 3s\n")
   expect wanted.mismatch("cc a.c\nfailed\n") == :differs(5, 2)
   expect session.exchanges()[0].expected().mismatch("no such folder") == :extra(1)
+}
+
+test "an exchange's output is parsed with the caller's wildcards" {
+  splitter = Splitter([shell()])
+  session = splitter.split("$ run\nv* [..]\n...\n<snip>\n")
+  wanted = session.exchanges()[0].expected(Wildcards { any_text: "*", any_lines: "<snip>" })
+  expect wanted.matches("v1 [..]\n...\na\nb\n")
+  expect not wanted.matches(each("v* a\n...\n<snip>\n", "v* [..]\na\n<snip>\n"))
 }
 
 fn matches_itself(output: Str) -> Bool {

@@ -41,6 +41,11 @@ test "a program is entered and left" {
     == ["sh0 python3 ", "py1 1", "py1 exit()", "sh0 ls"]
 }
 
+test "whitespace around a command doesn't hide an exit" {
+  exit = each("exit ", " exit", "\texit\t")
+  expect follow("$ bash\n$ {exit}\n$ ls") == ["sh0 bash", "sh1 {exit}", "sh0 ls"]
+}
+
 test "the prompt of a program that isn't running is output" {
   expect follow("$ cat doc\n>>> 1\n$ ls") == ["sh0 cat doc", "sh0 ls"]
   expect follow("$ python3\n>>> exit()\n$ cat doc\n>>> 1")

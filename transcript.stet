@@ -62,6 +62,7 @@ pub fn Transcript.preamble(self) -> [Line] {
 // Returns each command with its output. With the preamble, these hold every line once.
 pub fn Transcript.exchanges(self) -> List<Exchange> {
   claim @preamble() + result.flat_map(exchange => exchange.lines) == @lines
+  claim terminates
 
   var exchanges = List<Exchange>(), start = next_command(@lines, 0)
   while start < @lines.size {
@@ -76,8 +77,13 @@ pub fn Transcript.exchanges(self) -> List<Exchange> {
 // Returns the index of the first command at or after `start`, or else the number of lines.
 fn next_command(all: [Line], start: Size) -> Size {
   require start <= all.size
+  claim start <= result <= all.size
 
-  all[start..].find_where(line => line.kind is :command).map(at => start + at) else all.size
+  if all[start..].find_where(line => line.kind is :command) is some(at) {
+    start + at
+  } else {
+    all.size
+  }
 }
 
 // A command line, then its continuation lines, and then its output.

@@ -28,8 +28,8 @@
   trailing spaces.
 - A prompt is the shortest start of the line that its pattern matches. If several of a program's
   patterns match, the one whose closing fixed text begins first wins, and then the longest.
-- A line that matches both a continuation prompt and a main prompt of the running program counts as
-  the continuation prompt.
+- A line that matches both a continuation prompt and a main prompt of one program counts as its
+  continuation prompt, so it never enters that program or returns to it.
 - A line joiner stays in the copied command. A line that has a main prompt starts a new command, even
   after a joiner.
 - Indentation that all the lines share, apart from blank ones, is a margin, and belongs to no prompt,

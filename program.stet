@@ -90,6 +90,13 @@ fn Program.parse_all(
   })
 }
 
+// If the line begins with a prompt at which a command begins, returns its size. A continuation
+// prompt doesn't count, even if it fits such a pattern, as "-> " fits "<text>> ".
+pub fn Rules.main_prompt(self, line: Str) -> Size? {
+  size = try pattern.prompt_size(@prompts, line)
+  if pattern.prompt_size(@continuations, line) is none { size } else { none }
+}
+
 // Whether this line of a command says that another follows.
 pub fn Rules.joins_next_line(self, typed: Str) -> Bool {
   joiner = @line_joiner else return false

@@ -174,7 +174,7 @@ fn Tracker.program_after(self, move: Move) -> Size {
 fn Tracker.prompt_after(self, move: Move, line: Str) -> Size? {
   proved require move.is_within(@levels.size, @programs.size)
 
-  pattern.prompt_size(@programs[@program_after(move)].prompts, line)
+  @programs[@program_after(move)].main_prompt(line)
 }
 
 // Makes a move, which uses up those that were announced.

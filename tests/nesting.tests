@@ -88,3 +88,31 @@ test "Node's prompt isn't taken for the shell's continuation prompt, or the othe
 test "a transcript may begin inside a program" {
   expect follow("Python 3\n>>> 1\n1\n$ ls") == ["py1 1", "sh0 ls"]
 }
+
+// Its continuation prompt also fits the pattern of its main prompt.
+fn mysql() -> Program {
+  Program {
+    name: "mysql",
+    prompts: ["<text>> "],
+    continuations: ["    -> "],
+    started_by: ["mysql"],
+  }
+}
+
+test "a continuation prompt doesn't enter its own program" {
+  expect follow("$ mysql\nWelcome\n    -> drop\ndb> 1", [shell(), mysql()])
+    == ["sh0 mysql", "mysql1 1"]
+  expect follow("Notes\n    -> drop\ndb> 1", [shell(), mysql()]) == ["mysql1 1"]
+  expect follow("$ cat log\na\n    -> drop", [shell(), Program { ..mysql(), started_by: [] }])
+    == ["sh0 cat log"]
+}
+
+test "a continuation prompt doesn't return to its own program" {
+  expect follow("db> f()\n(Pdb) p\na\n    -> drop", [mysql(), pdb()]) == ["mysql0 f()", "pdb1 p"]
+}
+
+test "a continuation prompt is still one after a command that starts the same program again" {
+  programs = [Program { ..mysql(), starts_itself: true }]
+  expect follow("db> mysql\nError\n    -> drop", programs) == ["mysql0 mysql"]
+  expect follow("db> mysql\n    -> more", programs) == ["mysql0 mysql\nmore"]
+}

@@ -1,6 +1,8 @@
 // Fixed text with variable parts, such as "In [<number>]: ". Patterns describe prompts, and the
 // commands that start and end programs.
 
+part proofs/pattern
+
 // What one character of a pattern accepts.
 type Class = exactly(Char) | digit | space | not_space | anything
 
@@ -11,6 +13,39 @@ type Step { class: Class, repeats: Bool = false }
 // there's no variable part, each is the whole text.
 pub type Pattern { steps: List<Step>, opening: Text, closing: Text }
   claim @closing.size - @closing.trim_end_chars(" ").size <= @steps.size
+  claim begin_with(@steps, utf8_chars(@opening)) and end_with(@steps, utf8_chars(@closing))
+
+// Whether the pattern describes all of this text.
+pub spec fn Pattern.stands_for(self, text: [u8]) -> Bool { takes(@steps, utf8_chars(text)) }
+
+// Whether there's a way to share these code points among the steps, in order and with none over.
+spec fn takes(steps: [Step], points: [Int]) -> Bool {
+  decreases steps.size + points.size
+
+  last = steps.last() else return points.is_empty()
+  earlier = steps[..steps.size - 1]
+  if last.repeats and takes(earlier, points) { return true }
+
+  point = points.last() else return false
+  last.class.has(point)
+    and takes(if last.repeats { steps } else { earlier }, points[..points.size - 1])
+}
+
+spec fn Class.has(self, point: Int) -> Bool {
+  match self {
+    :exactly(char) => point == Int(char)
+    :digit => 0x30 <= point <= 0x39
+    :space => point == 0x20 or point == 0x09
+    :not_space => not is_white_space(point)
+    :anything => true
+  }
+}
+
+// Unicode's White_Space property.
+spec fn is_white_space(point: Int) -> Bool {
+  point is 0x09..=0x0d | 0x20 | 0x85 | 0xa0 | 0x1680 | 0x2000..=0x200a
+    or point is 0x2028 | 0x2029 | 0x202f | 0x205f | 0x3000
+}
 
 pub type Problem = unknown_part(Text) | unclosed_part | line_break | no_closing_text
 
@@ -30,6 +65,14 @@ pub fn parse(source: Str) -> Pattern fails Problem {
 
   var steps = List<Step>(), opening: Text? = none, fixed = "", rest = source
   while rest.next_char() is some(char) {
+    // The latest steps are the fixed text, and so are the first, if no variable part has come yet.
+    invariant end_with(steps, utf8_chars(fixed))
+    invariant if opening is some(text) {
+      begin_with(steps, utf8_chars(text))
+    } else {
+      steps.size == utf8_chars(fixed).size
+    }
+
     if char == '<' {
       if rest.strip_prefix("<") is some(after) {
         rest = after
@@ -43,6 +86,7 @@ pub fn parse(source: Str) -> Pattern fails Problem {
       }
     }
 
+    proof utf8_push(fixed, Int(char))
     steps.push(Step { class: :exactly(char) })
     fixed.push_char(char)
   }
@@ -71,6 +115,8 @@ pub fn parse_prompt(source: Str) -> Pattern fails Problem {
 pub fn Pattern.is_indented(self) -> Bool { @opening.get(0) is some(' ' | '\t') }
 
 fn Class.accepts(self, char: Char) -> Bool {
+  claim result == @has(Int(char))
+
   match self {
     :exactly(wanted) => char == wanted
     :digit => char is '0'..='9'
@@ -83,18 +129,39 @@ fn Class.accepts(self, char: Char) -> Bool {
 // Matching follows every way through the pattern at once, so it never has to go back. Item n of
 // `reached` says whether the first n steps can take just the text that has been read so far.
 fn Pattern.start(self) -> List<Bool> {
+  claim tracks(result, @steps, [])
+
   var reached = List.filled(@steps.size + 1, false)
   reached[0] = true
-  for at, step in @steps { reached[at + 1] = step.repeats and reached[at] }
+  for at, step in @steps {
+    invariant reached.size == @steps.size + 1
+    invariant every n in 0..=at { reached[n] == takes(@steps[..n], []) }
+
+    reached[at + 1] = step.repeats and reached[at]
+  }
+
   reached
 }
 
-// Reads one more character. Returns false if no way through the pattern is left.
-fn Pattern.advance(self, edit reached: [Bool], char: Char) -> Bool {
+// Reads the character that comes after `done`. Returns false if no way through the pattern is left.
+fn Pattern.advance(self, edit reached: [Bool], char: Char, done: ProofOnly<List<Int>>) -> Bool {
   require reached.size == @steps.size + 1
+  proved require tracks(reached, @steps, done)
+  claim tracks(reached, @steps, done + [Int(char)])
+  claim result or is_dead_end(@steps, done + [Int(char)])
 
+  spec next = done + [Int(char)]
   var was_before = replace(edit reached[0], false), is_alive = false
   for at, step in @steps {
+    // The items up to this one are for the longer text, and the rest are still for the shorter.
+    invariant every n in 0..=at {
+      reached[n] == takes(@steps[..n], next) and (is_alive or not reached[n])
+    }
+
+    invariant every n in at + 1..=@steps.size { reached[n] == takes(@steps[..n], done) }
+    invariant was_before == takes(@steps[..at], done)
+
+    proof one_more_step(@steps, at, done, Int(char))
     was_after = reached[at + 1]
     reached[at + 1] = if step.repeats {
       reached[at] or (was_after and step.class.accepts(char))
@@ -111,11 +178,24 @@ fn Pattern.advance(self, edit reached: [Bool], char: Char) -> Bool {
 
 // Whether the pattern matches all of the text.
 pub fn Pattern.matches(self, text: Str) -> Bool {
+  claim result == @stands_for(text)
+
+  proof has_fixed_ends(self, text)
   if not (text.starts_with(@opening) and text.ends_with(@closing)) { return false }
 
-  var reached = @start()
-  for char in text.chars {
-    if not @advance(edit reached, char) { return false }
+  var reached = @start(), rest = text
+  spec var done = 0
+  while rest.next_char() is some(char) {
+    invariant text.is_boundary(done) and rest == text.bytes[done..]
+    invariant tracks(reached, @steps, utf8_chars(text.bytes[..done]))
+
+    proof one_more_char(text, done, text.size - rest.size, Int(char))
+    if not @advance(edit reached, char, proof_only(utf8_chars(text.bytes[..done]))) {
+      proof no_longer_start(@steps, text, text.size - rest.size, text.size)
+      return false
+    }
+
+    spec done = text.size - rest.size
   }
 
   reached[@steps.size]
@@ -133,9 +213,15 @@ fn Pattern.find_at_start(self, line: Str) -> Found? {
   if not (line.starts_with(@opening.trim_end_chars(" ")) and line.contains(mark)) { return none }
 
   var reached = @start(), rest = line
+  spec var done = 0
   while rest.next_char() is some(char) {
-    if not @advance(edit reached, char) { return none }
+    invariant line.is_boundary(done) and rest == line.bytes[done..]
+    invariant tracks(reached, @steps, utf8_chars(line.bytes[..done]))
+
     end = line.size - rest.size
+    proof one_more_char(line, done, end, Int(char))
+    if not @advance(edit reached, char, proof_only(utf8_chars(line.bytes[..done]))) { return none }
+    spec done = end
     if reached[@steps.size] { return Found { closing_at: end - @closing.size, end } }
   }
 

@@ -204,23 +204,62 @@ pub fn Pattern.matches(self, text: Str) -> Bool {
 // Where a prompt's closing text begins in a line, and where the prompt ends.
 type Found { closing_at: Int, end: Size }
 
-// Finds the shortest start of the line that matches, so that no variable part runs on into the
-// command.
+// Whether the line begins with this prompt.
+pub spec fn Pattern.begins(self, line: [u8]) -> Bool {
+  (any size in 1..=line.size { @stands_for_start(line, size) }) or @is_bare(line)
+}
+
+// Whether this prompt is the line's first `size` bytes. It's the shortest start that matches, so
+// that no variable part runs on into the command.
+pub spec fn Pattern.is_prompt_of(self, line: [u8], size: Int) -> Bool {
+  line.is_boundary(size)
+    and (every shorter in 1..size { not @stands_for_start(line, shorter) })
+    and (@stands_for_start(line, size) or (size == line.size and @is_bare(line)))
+}
+
+spec fn Pattern.stands_for_start(self, line: [u8], size: Int) -> Bool {
+  size > 0 and line.is_boundary(size) and @stands_for(line[..size])
+}
+
+// Whether the line is all of this prompt but for some spaces at the end of its closing text, which
+// has more than spaces in it.
+spec fn Pattern.is_bare(self, line: [u8]) -> Bool {
+  spaces = @closing.size - @closing.trim_end_chars(" ").size
+  spaces < @closing.size and any lost in 1..=spaces { @stands_for(line + repeated_byte(' ', lost)) }
+}
+
+// Where the closing text begins, if this prompt is the line's first `size` bytes.
+spec fn Pattern.closing_at(self, line: [u8], size: Int) -> Int {
+  if @stands_for_start(line, size) { return size - @closing.size }
+  line.trim_end_chars(" ").size - @closing.trim_end_chars(" ").size
+}
+
 fn Pattern.find_at_start(self, line: Str) -> Found? {
-  claim if result is some(found) { line.is_boundary(found.end) }
+  claim (result is not none) == @begins(line)
+  claim if result is some(found) {
+    @is_prompt_of(line, found.end) and found.closing_at == @closing_at(line, found.end)
+  }
 
   mark = @closing.trim_end_chars(" ")
-  if not (line.starts_with(@opening.trim_end_chars(" ")) and line.contains(mark)) { return none }
+  if not (line.starts_with(@opening.trim_end_chars(" ")) and line.contains(mark)) {
+    proof needs_fixed_ends(self, line)
+    return none
+  }
 
   var reached = @start(), rest = line
   spec var done = 0
   while rest.next_char() is some(char) {
     invariant line.is_boundary(done) and rest == line.bytes[done..]
     invariant tracks(reached, @steps, utf8_chars(line.bytes[..done]))
+    invariant every size in 1..=done { not @stands_for_start(line, size) }
 
     end = line.size - rest.size
     proof one_more_char(line, done, end, Int(char))
-    if not @advance(edit reached, char, proof_only(utf8_chars(line.bytes[..done]))) { return none }
+    if not @advance(edit reached, char, proof_only(utf8_chars(line.bytes[..done]))) {
+      proof no_prompt_after(self, line, end)
+      return none
+    }
+
     spec done = end
     if reached[@steps.size] { return Found { closing_at: end - @closing.size, end } }
   }
@@ -228,7 +267,11 @@ fn Pattern.find_at_start(self, line: Str) -> Found? {
   // Editors strip the spaces after a prompt at which nothing was typed.
   if mark.is_empty() { return none }
   for lost in 1..=@closing.size - mark.size {
+    invariant every fewer in 1..lost { not @stands_for(line.bytes + repeated_byte(' ', fewer)) }
+
+    proof with_lost_spaces(self, line, lost)
     if reached[@steps.size - lost] {
+      proof ends_with_mark(self, line, lost)
       return Found { closing_at: line.size + lost - @closing.size, end: line.size }
     }
   }
@@ -236,15 +279,44 @@ fn Pattern.find_at_start(self, line: Str) -> Found? {
   none
 }
 
-// Returns the size of the prompt that the line begins with, if it begins with one of these.
+pub spec fn has_prompt(prompts: [Pattern], line: [u8]) -> Bool {
+  any prompt in prompts { prompt.begins(line) }
+}
+
+// Whether the line's first `size` bytes are all of one of these prompts, and no more.
 //
 // If several match, the one whose closing text comes first wins, so that "root:/# echo $ x" isn't
 // cut at the "$ ". Among those the longest wins, so that ">" doesn't leave ">>" of a ">>>".
+pub spec fn is_prompt(prompts: [Pattern], line: [u8], size: Int) -> Bool {
+  any prompt in prompts {
+    prompt.is_prompt_of(line, size)
+      and every rival in prompts { rival.gives_way(line, prompt.closing_at(line, size), size) }
+  }
+}
+
+spec fn Pattern.gives_way(self, line: [u8], closing_at: Int, size: Int) -> Bool {
+  every own in 0..=line.size {
+    if @is_prompt_of(line, own) {
+      closing_at < @closing_at(line, own) or (closing_at == @closing_at(line, own) and own <= size)
+    }
+  }
+}
+
+// Returns the size of the prompt that the line begins with, if it begins with one of these.
 pub fn prompt_size(prompts: [Pattern], line: Str) -> Size? {
-  claim if result is some(size) { line.is_boundary(size) }
+  claim (result is not none) == has_prompt(prompts, line)
+  claim if result is some(size) { line.is_boundary(size) and is_prompt(prompts, line, size) }
 
   var best: Found? = none
-  for prompt in prompts {
+  for at, prompt in prompts {
+    // The best so far is one of the prompts that have been tried, and the others give way to it.
+    invariant (best is not none) == has_prompt(prompts[..at], line)
+    invariant if best is some(won) {
+      (any tried in prompts[..at] {
+        tried.is_prompt_of(line, won.end) and tried.closing_at(line, won.end) == won.closing_at
+      }) and every tried in prompts[..at] { tried.gives_way(line, won.closing_at, won.end) }
+    }
+
     found = prompt.find_at_start(line) else continue
     if best is some(other) and (other.closing_at, found.end) <= (found.closing_at, other.end) {
       continue

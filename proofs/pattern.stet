@@ -153,3 +153,98 @@ proof fn has_fixed_ends(pattern: Pattern, text: [u8]) {
     utf8_back(text[closing_start..], pattern.closing)
   }
 }
+
+proof fn spaces_are_chars(count: Int) {
+  require count >= 0
+  decreases count
+  claim is_utf8(repeated_byte(' ', count)) and utf8_chars(repeated_byte(' ', count)).size == count
+  claim every point in utf8_chars(repeated_byte(' ', count)) { point == 0x20 }
+
+  if count > 0 {
+    spaces_are_chars(count - 1)
+    utf8_push(repeated_byte(' ', count - 1), 0x20)
+    prove repeated_byte(' ', count) == repeated_byte(' ', count - 1) + utf8_of(0x20)
+  }
+}
+
+// Putting back a prompt's last spaces is the same as leaving out its last steps.
+proof fn with_lost_spaces(pattern: Pattern, line: Str, lost: Int) {
+  require 1 <= lost <= pattern.closing.size - pattern.closing.trim_end_chars(" ").size
+  claim pattern.stands_for(line.bytes + repeated_byte(' ', lost))
+    == takes(pattern.steps[..pattern.steps.size - lost], utf8_chars(line))
+
+  spaces = repeated_byte(' ', lost)
+  spaces_are_chars(lost)
+  prove pattern.closing.bytes[pattern.closing.size - lost..] == spaces
+  utf8_chars_cut(pattern.closing, pattern.closing.size - lost)
+  utf8_chars_join(line, spaces)
+  takes_closing(pattern.steps, utf8_chars(spaces), utf8_chars(line) + utf8_chars(spaces))
+}
+
+proof fn no_prompt_after(pattern: Pattern, line: Str, done: Int) {
+  require line.is_boundary(done), is_dead_end(pattern.steps, utf8_chars(line.bytes[..done]))
+  claim every size in done..=line.size { not pattern.stands_for_start(line, size) } by {
+    no_longer_start(pattern.steps, line, done, size)
+  }
+
+  claim not pattern.is_bare(line)
+
+  prove every lost in 1..=pattern.closing.size {
+    not pattern.stands_for(line.bytes + repeated_byte(' ', lost))
+  } by {
+    whole = line.bytes + repeated_byte(' ', lost)
+    spaces_are_chars(lost)
+    utf8_join(line, repeated_byte(' ', lost))
+    prove whole[..done] == line.bytes[..done]
+    no_longer_start(pattern.steps, whole, done, whole.size)
+  }
+}
+
+// A line with a prompt has the prompt's fixed ends, apart from spaces that it may have lost.
+proof fn needs_fixed_ends(pattern: Pattern, line: Str) {
+  spec opening = pattern.opening.trim_end_chars(" ")
+  spec mark = pattern.closing.trim_end_chars(" ")
+
+  require not (line.starts_with(opening) and line.contains(mark))
+
+  claim not pattern.begins(line)
+
+  prove every size in 1..=line.size { not pattern.stands_for_start(line, size) } by {
+    if pattern.stands_for_start(line, size) {
+      utf8_chars_cut(line, size)
+      has_fixed_ends(pattern, line.bytes[..size])
+      prove appears_at(line, mark, size - pattern.closing.size)
+    }
+  }
+
+  prove every lost in 1..=pattern.closing.size - mark.size {
+    mark.size == 0 or not pattern.stands_for(line.bytes + repeated_byte(' ', lost))
+  } by {
+    whole = line.bytes + repeated_byte(' ', lost)
+    spaces_are_chars(lost)
+    utf8_join(line, repeated_byte(' ', lost))
+    has_fixed_ends(pattern, whole)
+    if mark.size > 0 and pattern.stands_for(whole) {
+      prove appears_at(line, mark, whole.size - pattern.closing.size)
+      prove opening.size == 0 or whole[opening.size - 1] != ' '
+      prove line.starts_with(opening)
+    }
+  }
+}
+
+proof fn ends_with_mark(pattern: Pattern, line: Str, lost: Int) {
+  spec mark = pattern.closing.trim_end_chars(" ")
+
+  require mark.size > 0, 1 <= lost <= pattern.closing.size - mark.size
+  require pattern.stands_for(line.bytes + repeated_byte(' ', lost))
+
+  claim line.bytes.trim_end_chars(" ").size == line.size + lost - pattern.closing.size + mark.size
+
+  whole = line.bytes + repeated_byte(' ', lost)
+  spaces_are_chars(lost)
+  utf8_join(line, repeated_byte(' ', lost))
+  has_fixed_ends(pattern, whole)
+  end = whole.size - pattern.closing.size + mark.size
+  prove line[end - 1] != ' '
+  prove every at in end..line.size { line[at] == ' ' }
+}

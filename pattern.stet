@@ -14,6 +14,7 @@ type Step { class: Class, repeats: Bool = false }
 pub type Pattern { steps: List<Step>, opening: Text, closing: Text }
   claim @closing.size - @closing.trim_end_chars(" ").size <= @steps.size
   claim begin_with(@steps, utf8_chars(@opening)) and end_with(@steps, utf8_chars(@closing))
+  claim has_no_more_fixed(@steps, utf8_chars(@closing))
 
 // Whether the pattern describes all of this text.
 pub spec fn Pattern.stands_for(self, text: [u8]) -> Bool { takes(@steps, utf8_chars(text)) }
@@ -60,23 +61,66 @@ Problem is Shown {
   }
 }
 
+// The steps that a pattern's source describes, or none if it's faulty.
+spec fn steps_of(source: [u8]) -> List<Step>? {
+  decreases source.size
+
+  if source.is_empty() { return [] }
+  (steps, size) = try first_part(source)
+  steps + try steps_of(source[size..])
+}
+
+// The steps for the character or the variable part that the source begins with, and its size.
+spec fn first_part(source: [u8]) -> (List<Step>, Int)? {
+  require not source.is_empty()
+  claim if result is some((_, size)) { 0 < size <= source.size }
+
+  if source.starts_with("<<") { return ([Step { class: :exactly('<') }], 2) }
+  if source.starts_with("<number>") { return (one_or_more(:digit), 8) }
+  if source.starts_with("<word>") { return (one_or_more(:not_space), 6) }
+  if source.starts_with("<spaces>") { return ([Step { class: :space, repeats: true }], 8) }
+  if source.starts_with("<text>") { return ([Step { class: :anything, repeats: true }], 6) }
+  if source[0] == '<' or not utf8_whole(source, 0) { return none }
+
+  char = try Char.of(u32(utf8_point(source, 0)))
+  ([Step { class: :exactly(char) }], utf8_width(source[0]))
+}
+
+spec fn one_or_more(class: Class) -> List<Step> { [Step { class }, Step { class, repeats: true }] }
+
+pub spec fn Pattern.is_parsed_from(self, source: [u8]) -> Bool {
+  steps_of(source) is some(steps) and steps == @steps
+}
+
 pub fn parse(source: Str) -> Pattern fails Problem {
+  claim succeeds == (not source.has('\n') and steps_of(source) is not none)
+  claim if succeeds { result.is_parsed_from(source) }
+
   if source.has('\n') { fail :line_break }
 
   var steps = List<Step>(), opening: Text? = none, fixed = "", rest = source
   while rest.next_char() is some(char) {
     // The latest steps are the fixed text, and so are the first, if no variable part has come yet.
-    invariant end_with(steps, utf8_chars(fixed))
+    invariant end_with(steps, utf8_chars(fixed)) and has_no_more_fixed(steps, utf8_chars(fixed))
     invariant if opening is some(text) {
       begin_with(steps, utf8_chars(text))
     } else {
       steps.size == utf8_chars(fixed).size
     }
 
+    // The steps so far and those of the rest make up the whole.
+    invariant rest.size <= source.size and rest == source.bytes[source.size - rest.size..]
+    invariant if steps_of(rest) is some(later) {
+      steps_of(source) is some(all) and all == steps + later
+    } else {
+      steps_of(source) is none
+    }
+
     if char == '<' {
       if rest.strip_prefix("<") is some(after) {
         rest = after
       } else {
+        proof name_ends_at_bracket(source.bytes[source.size - rest.size - 1..])
         (name, after) = rest.cut('>')
         rest = after else fail :unclosed_part
         steps.append(variable_part(name))
@@ -106,6 +150,8 @@ fn variable_part(name: Str) -> List<Step> fails Problem {
 
 // If a prompt ended with a variable part, nothing would say where the command begins.
 pub fn parse_prompt(source: Str) -> Pattern fails Problem {
+  claim if succeeds { result.is_parsed_from(source) }
+
   prompt = parse(source)
   if prompt.closing.is_empty() { fail :no_closing_text }
   prompt

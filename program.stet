@@ -56,7 +56,36 @@ pub data Rules {
   needs_exit: Bool,
 }
 
+// Whether these are the rules that the programs describe, in the same order.
+pub spec fn are_rules_of(all: [Rules], programs: [Program]) -> Bool {
+  all.size == programs.size and every at, rules in all { rules.are_for(programs[at]) }
+}
+
+spec fn Rules.are_for(self, program: Program) -> Bool {
+  @name == program.name
+    and are_parsed_from(@prompts, program.prompts)
+    and are_parsed_from(@continuations, program.continuations)
+    and @line_joiner == program.line_joiner
+    and are_parsed_from(@started_by, program.started_by)
+    and @starts_itself == program.starts_itself
+    and are_parsed_from(@ended_by, program.ended_by)
+    and @needs_exit == program.needs_exit
+}
+
+spec fn are_parsed_from(patterns: [Pattern], sources: [Text]) -> Bool {
+  patterns.size == sources.size
+    and every at, source in sources { patterns[at].is_parsed_from(source) }
+}
+
+pub spec fn have_own_names(all: [Rules]) -> Bool {
+  every at, rules in all {
+    every earlier in 0..at { all[earlier].name != rules.name }
+  }
+}
+
 pub fn compile_all(programs: [Program]) -> List<Rules> fails BadDescription {
+  claim if succeeds { are_rules_of(result, programs) and have_own_names(result) }
+
   if programs.is_empty() { fail :no_programs }
   for at, program in programs {
     if programs[..at].any(other => other.name == program.name) { fail :same_name(program.name) }
@@ -66,6 +95,8 @@ pub fn compile_all(programs: [Program]) -> List<Rules> fails BadDescription {
 }
 
 fn compile(program: Program) -> Rules fails BadDescription {
+  claim if succeeds { result.are_for(program) }
+
   if program.prompts.is_empty() { fail :no_prompts(program.name) }
 
   Rules {

@@ -25,9 +25,12 @@ pub type Mismatch = expected.Mismatch
 
 // Splits transcripts of the programs that it's given. Make one, and use it for many.
 pub type Splitter { programs: List<program.Rules> } where not programs.is_empty()
+  claim program.have_own_names(@programs)
 
 // The first program is the outermost one, which is usually a shell.
 pub fn Splitter.new(programs: [Program]) -> Splitter fails BadDescription {
+  claim if succeeds { program.are_rules_of(result.programs, programs) }
+
   Splitter { programs: program.compile_all(programs) }
 }
 

@@ -26,6 +26,27 @@ spec fn end_with(steps: [Step], fixed: [Int]) -> Bool {
     and every at, point in fixed { steps[steps.size - fixed.size + at].is_just(point) }
 }
 
+// Whether this closing text goes all the way back to a variable part, or to the start.
+spec fn has_no_more_fixed(steps: [Step], closing: [Int]) -> Bool {
+  closing.size >= steps.size or steps[steps.size - closing.size - 1].repeats
+}
+
+// If a variable part is known, its name is all that comes before the first ">".
+proof fn name_ends_at_bracket(source: [u8]) {
+  require source.starts_with("<"), not source.starts_with("<<")
+
+  spec name = source[1..].cut('>').0
+  claim if first_part(source) is not none {
+    source[1..].has('>')
+      and (name == "number" or name == "word" or name == "spaces" or name == "text")
+  }
+
+  prove if source.starts_with("<number>") { source[1..].find('>') == 6 and name == "number" }
+  prove if source.starts_with("<word>") { source[1..].find('>') == 4 and name == "word" }
+  prove if source.starts_with("<spaces>") { source[1..].find('>') == 6 and name == "spaces" }
+  prove if source.starts_with("<text>") { source[1..].find('>') == 4 and name == "text" }
+}
+
 // How `advance` works out an item of `reached`.
 proof fn one_more_step(steps: [Step], at: Int, points: [Int], point: Int) {
   require 0 <= at < steps.size

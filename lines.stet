@@ -48,21 +48,56 @@ pub spec fn continuations_follow_commands(lines: [Line]) -> Bool {
   }
 }
 
+// Whether the margins and endings hold nothing that was typed or printed. A margin is only spaces
+// and tabs, and no line has more of one than a line that isn't blank, so those all lose the same.
+pub spec fn only_layout_is_set_aside(lines: [Line]) -> Bool {
+  (every line in lines { line.has_plain_layout() }) and every line in lines {
+    line.is_blank() or every other in lines { line.indentation().starts_with(other.indentation()) }
+  }
+}
+
+spec fn Line.has_plain_layout(self) -> Bool {
+  is_spacing(@indentation())
+    and (every byte in @ending.bytes { byte is '\r' | '\n' })
+    and @content().last() is not some('\r' | '\n')
+}
+
+// The line between its margin and its ending.
+pub spec fn Line.content(self) -> List<u8> { @prompt.bytes + @text }
+
+spec fn Line.is_blank(self) -> Bool { is_spacing(@content()) }
+
+// The margin, without a byte order mark.
+spec fn Line.indentation(self) -> [u8] {
+  if @number == 1 and @margin.bytes.starts_with(byte_order_mark) {
+    @margin.bytes[3..]
+  } else {
+    @margin.bytes
+  }
+}
+
+spec fn is_spacing(text: [u8]) -> Bool {
+  every byte in text { byte is ' ' | '\t' }
+}
+
 pub fn classify(programs: [Rules], text: Str) -> List<Line> {
   require not programs.is_empty()
   claim are_lines_of(result, text) and continuations_follow_commands(result)
+  claim only_layout_is_set_aside(result)
+
+  all = cut_lines(text)
 
   // If a prompt begins with a space, the shared indentation may be part of it.
   has_indented_prompt = programs.any(rules => rules.prompts.any(prompt => prompt.is_indented()))
-  indentation = if has_indented_prompt { "" } else { shared_indentation(text) }
+  indentation = if has_indented_prompt { "" } else { shared_indentation(all) }
 
-  var lines = List<Line>(), tracker = Tracker(programs), done = 0
-  while done < text.size {
-    decreases text.size - done
-
+  var lines = List<Line>(), tracker = Tracker(programs)
+  for at, pasted in all {
     // The lines so far are just the text that's done.
-    invariant done <= text.size and are_lines_of(lines, text.bytes[..done])
-    invariant done == text.size or lines.is_empty() or lines[lines.size - 1].pasted().last() == '\n'
+    invariant lines.size == at
+      and lines.flat_map(line => line.pasted()) == all[..at].flat_map(line => line.bytes)
+    invariant every done, line in lines { line.number == done + 1 and line.pasted() == all[done] }
+    invariant every line in lines { line.has_margin(indentation) }
 
     // The tracker remembers the last line's class, which is why the next can't be a stray
     // continuation.
@@ -70,12 +105,41 @@ pub fn classify(programs: [Rules], text: Str) -> List<Line> {
     invariant tracker.is_after_command()
       == (lines.size > 0 and lines[lines.size - 1].kind is not :output)
 
-    pasted = first_line(text[done..])
-    lines.push(read_line(edit tracker, pasted, lines.size + 1, indentation))
-    done += pasted.size
+    lines.push(read_line(edit tracker, pasted, at + 1, indentation))
   }
 
   lines
+}
+
+// Whether the margin is this indentation, or in a blank line, some of it.
+spec fn Line.has_margin(self, indentation: [u8]) -> Bool {
+  @has_plain_layout()
+    and indentation.starts_with(@indentation())
+    and (@is_blank() or @indentation() == indentation)
+}
+
+// Returns the lines of the text, with their endings.
+fn cut_lines(text: Str) -> List<Str> {
+  claim are_cut_from(result, text)
+
+  var lines = List<Str>(), rest = text
+  while not rest.is_empty() {
+    invariant rest.size <= text.size and rest == text.bytes[text.size - rest.size..]
+    invariant are_cut_from(lines, text.bytes[..text.size - rest.size])
+    invariant rest.is_empty() or lines.is_empty() or lines[lines.size - 1].bytes.last() == '\n'
+
+    line = first_line(rest)
+    lines.push(line)
+    rest = rest[line.size..]
+  }
+
+  lines
+}
+
+spec fn are_cut_from(lines: [Str], text: [u8]) -> Bool {
+  lines.flat_map(line => line.bytes) == text
+    and (every line in lines { is_one_line(line) })
+    and every at in 1..lines.size { lines[at - 1].bytes.last() == '\n' }
 }
 
 // Returns the text up to and including its first LF.
@@ -88,11 +152,12 @@ fn first_line(text: Str) -> Str {
 }
 
 fn read_line(edit tracker: Tracker, pasted: Str, number: Size, indentation: Str) -> Line {
-  claim result.pasted() == pasted and result.number == number
+  proved require is_spacing(indentation) and is_indented_by(unmarked(pasted, number), indentation)
+  claim result.pasted() == pasted and result.number == number and result.has_margin(indentation)
   claim tracker.is_after_command() == (result.kind is not :output)
   claim if result.kind is :continuation { (old tracker).is_after_command() }
 
-  (margin, rest) = cut_margin(pasted, indentation, is_first: number == 1)
+  (margin, rest) = cut_margin(pasted, number, indentation)
   (content, ending) = cut_ending(rest)
   (kind, prompt_size) = tracker.read(content)
   Line {
@@ -108,11 +173,25 @@ fn read_line(edit tracker: Tracker, pasted: Str, number: Size, indentation: Str)
 }
 
 const spaces = ascii_set(" \t")
+const byte_order_mark = "\u{feff}"
 
 // Blank lines don't count, since editors strip their indentation.
-fn shared_indentation(text: Str) -> Str {
+fn shared_indentation(lines: [Str]) -> Str {
+  claim is_spacing(result)
+  claim every at, line in lines { is_indented_by(unmarked(line, at + 1), result) }
+
   var shared: Str? = none
-  for line in text.lines() {
+  for at, pasted in lines {
+    invariant if shared is some(text) { is_spacing(text) }
+    invariant every done, line in lines[..at] {
+      if shared is some(text) {
+        is_indented_by(unmarked(line, done + 1), text)
+      } else {
+        is_blank_line(unmarked(line, done + 1))
+      }
+    }
+
+    line = unmarked(pasted, at + 1)
     rest = line.trim_start_chars(spaces)
     if without_ending(rest).is_empty() { continue }
     own = line[..line.size - rest.size]
@@ -122,9 +201,19 @@ fn shared_indentation(text: Str) -> Str {
   shared else ""
 }
 
-fn cut_margin(line: Str, indentation: Str, is_first: Bool) -> (Str, Str) {
-  unmarked = if is_first { line.trim_prefix("\u{feff}") } else { line }
-  size = line.size - unmarked.size + unmarked.common_prefix(indentation).size
+spec fn is_blank_line(line: [u8]) -> Bool { is_spacing(line.trim_end_chars(endings)) }
+
+spec fn is_indented_by(line: [u8], indentation: [u8]) -> Bool {
+  line.starts_with(indentation) or is_blank_line(line)
+}
+
+fn unmarked(line: Str, number: Size) -> Str {
+  if number == 1 { line.trim_prefix(byte_order_mark) } else { line }
+}
+
+fn cut_margin(line: Str, number: Size, indentation: Str) -> (Str, Str) {
+  rest = unmarked(line, number)
+  size = line.size - rest.size + rest.common_prefix(indentation).size
   (line[..size], line[size..])
 }
 

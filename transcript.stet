@@ -38,6 +38,9 @@ pub fn Splitter.new(programs: [Program]) -> Splitter fails BadDescription {
 pub fn Splitter.split(self, text: Str) -> Transcript {
   // Each line of the text is one Line, which has one class.
   claim lines.are_lines_of(result.lines, text)
+
+  // No line loses any of its own indentation to the margin, or any text to its ending.
+  claim lines.only_layout_is_set_aside(result.lines)
   claim terminates
 
   Transcript { lines: lines.classify(@programs, text) }

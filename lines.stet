@@ -1,7 +1,7 @@
 // Cuts a transcript into lines, and each line into its pieces.
 
 import ./program { Rules }
-import ./tracker { Kind, Tracker }
+import ./tracker { Kind, Tracker, is_cut_at_prompt }
 
 // A line as it was pasted is its margin, prompt, text and ending, in that order.
 pub data Line {
@@ -80,10 +80,19 @@ spec fn is_spacing(text: [u8]) -> Bool {
   every byte in text { byte is ' ' | '\t' }
 }
 
+// Whether the line's `prompt` is just the prompt that its program showed, if it was typed at one.
+pub spec fn is_cut_right(line: Line, programs: [Rules]) -> Bool {
+  any rules in programs {
+    rules.name == line.program
+      and is_cut_at_prompt(rules, line.content(), line.kind, line.prompt.size)
+  }
+}
+
 pub fn classify(programs: [Rules], text: Str) -> List<Line> {
   require not programs.is_empty()
   claim are_lines_of(result, text) and continuations_follow_commands(result)
   claim only_layout_is_set_aside(result)
+  claim every line in result { is_cut_right(line, programs) }
 
   all = cut_lines(text)
 
@@ -97,7 +106,11 @@ pub fn classify(programs: [Rules], text: Str) -> List<Line> {
     invariant lines.size == at
       and lines.flat_map(line => line.pasted()) == all[..at].flat_map(line => line.bytes)
     invariant every done, line in lines { line.number == done + 1 and line.pasted() == all[done] }
-    invariant every line in lines { line.has_margin(indentation) }
+    invariant every line in lines {
+      line.has_margin(indentation) and is_cut_right(line, programs)
+    }
+
+    invariant tracker.programs == programs
 
     // The tracker remembers the last line's class, which is why the next can't be a stray
     // continuation.
@@ -154,6 +167,7 @@ fn first_line(text: Str) -> Str {
 fn read_line(edit tracker: Tracker, pasted: Str, number: Size, indentation: Str) -> Line {
   proved require is_spacing(indentation) and is_indented_by(unmarked(pasted, number), indentation)
   claim result.pasted() == pasted and result.number == number and result.has_margin(indentation)
+  claim tracker.programs == old tracker.programs and is_cut_right(result, tracker.programs)
   claim tracker.is_after_command() == (result.kind is not :output)
   claim if result.kind is :continuation { (old tracker).is_after_command() }
 

@@ -326,6 +326,7 @@ fn Pattern.find_at_start(self, line: Str) -> Found? {
 }
 
 pub spec fn has_prompt(prompts: [Pattern], line: [u8]) -> Bool {
+  opaque
   any prompt in prompts { prompt.begins(line) }
 }
 
@@ -334,6 +335,7 @@ pub spec fn has_prompt(prompts: [Pattern], line: [u8]) -> Bool {
 // If several match, the one whose closing text comes first wins, so that "root:/# echo $ x" isn't
 // cut at the "$ ". Among those the longest wins, so that ">" doesn't leave ">>" of a ">>>".
 pub spec fn is_prompt(prompts: [Pattern], line: [u8], size: Int) -> Bool {
+  opaque
   any prompt in prompts {
     prompt.is_prompt_of(line, size)
       and every rival in prompts { rival.gives_way(line, prompt.closing_at(line, size), size) }

@@ -121,9 +121,23 @@ fn Program.parse_all(
   })
 }
 
-// If the line begins with a prompt at which a command begins, returns its size. A continuation
-// prompt doesn't count, even if it fits such a pattern, as "-> " fits "<text>> ".
+pub spec fn Rules.has_continuation_prompt(self, line: [u8]) -> Bool {
+  pattern.has_prompt(@continuations, line)
+}
+
+// Whether the line begins with a prompt at which a command begins. A continuation prompt doesn't
+// count, even if it fits such a pattern, as "-> " fits "<text>> ".
+pub spec fn Rules.has_main_prompt(self, line: [u8]) -> Bool {
+  pattern.has_prompt(@prompts, line) and not @has_continuation_prompt(line)
+}
+
+// If the line has a main prompt, returns its size.
 pub fn Rules.main_prompt(self, line: Str) -> Size? {
+  claim (result is not none) == @has_main_prompt(line)
+  claim if result is some(size) {
+    line.is_boundary(size) and pattern.is_prompt(@prompts, line, size)
+  }
+
   size = try pattern.prompt_size(@prompts, line)
   if pattern.prompt_size(@continuations, line) is none { size } else { none }
 }

@@ -23,7 +23,7 @@ type Move = to_depth(Size) | enter(Size)
 type Reading = command(Move, Size) | continuation(Size) | output
 
 pub type Tracker {
-  programs: [Rules],
+  pub readonly programs: [Rules],
   levels: List<Level> = [Level { program: 0, ways_out: [] }],
   previous: Previous = :output,
   // The moves that the latest command asked for.
@@ -57,17 +57,24 @@ pub fn Tracker.program_name(self) -> Str { @programs[@program()].name }
 // Returns the running program's index.
 fn Tracker.program(self) -> Size { @levels[@depth()].program }
 
+// Whether all of a line's prompt is cut off, and nothing else is, if it's cut after `size` bytes.
+pub spec fn is_cut_at_prompt(rules: Rules, line: [u8], kind: Kind, size: Int) -> Bool {
+  match kind {
+    :command => rules.has_main_prompt(line) and pattern.is_prompt(rules.prompts, line, size)
+    :continuation if rules.has_continuation_prompt(line) =>
+      pattern.is_prompt(rules.continuations, line, size)
+    :continuation => size == 0 and not rules.has_main_prompt(line)
+    :output => size == 0
+  }
+}
+
 // Reads the next line. Returns its class, and the size of its prompt.
 pub fn Tracker.read(edit self, line: Str) -> (Kind, Size) {
   claim @is_after_command() == (result.0 is not :output)
   claim if result.0 is :continuation { (old self).is_after_command() }
 
-  // All of the prompt that was found is cut off, and nothing else is.
-  claim match result.0 {
-    :command => pattern.prompt_size(@programs[@program()].prompts, line) == result.1
-    :continuation => (@continuation_prompt(line) else 0) == result.1
-    :output => result.1 == 0
-  }
+  claim @programs == old @programs
+    and is_cut_at_prompt(@programs[@program()], line, result.0, result.1)
 
   // Only a command line changes the program.
   claim if result.0 is not :command { @levels == old @levels }

@@ -41,10 +41,15 @@ pub fn Splitter.split(self, text: Str) -> Transcript {
 
   // No line loses any of its own indentation to the margin, or any text to its ending.
   claim lines.only_layout_is_set_aside(result.lines)
+
+  // All of each prompt is cut off, and nothing else is.
+  claim every line in result.lines { @cuts_right(line) }
   claim terminates
 
   Transcript { lines: lines.classify(@programs, text) }
 }
+
+pub spec fn Splitter.cuts_right(self, line: Line) -> Bool { lines.is_cut_right(line, @programs) }
 
 pub type Transcript { pub readonly lines: List<Line> }
   claim lines.continuations_follow_commands(@lines)
@@ -61,6 +66,7 @@ pub fn Transcript.rebuild(self) -> Text {
 // Returns the lines before the first command, such as a banner. They're classed as output.
 pub fn Transcript.preamble(self) -> [Line] {
   claim every line in result { line.kind is :output }
+  claim result.size == @lines.size or @lines[result.size].kind is :command
 
   @lines[..next_command(@lines, 0)]
 }
@@ -112,26 +118,55 @@ pub fn Exchange.line_number(self) -> Size { @lines[0].number }
 // The command line and its continuation lines.
 pub fn Exchange.command_lines(self) -> [Line] {
   claim result + @output_lines() == @lines
-  claim every line in result { line.kind is not :output }
+  claim result == @typed_lines()
 
+  proof output_is_last(@lines, @output_start())
   @lines[..@output_start()]
 }
 
 pub fn Exchange.output_lines(self) -> [Line] {
-  claim every line in result { line.kind is :output }
+  claim result == @printed_lines()
 
+  proof output_is_last(@lines, @output_start())
   @lines[@output_start()..]
 }
 
 fn Exchange.output_start(self) -> Size {
+  claim 0 < result <= @lines.size
+  claim every at, line in @lines { (line.kind is :output) == (at >= result) }
+
   @lines.find_where(line => line.kind is :output) else @lines.size
 }
 
+proof fn output_is_last(all: [Line], start: Int) {
+  require 0 <= start <= all.size, every at, line in all { (line.kind is :output) == (at >= start) }
+  claim all.filter(line => line.kind is not :output) == all[..start]
+  claim all.filter(line => line.kind is :output) == all[start..]
+
+  if all.size > 0 {
+    output_is_last(all[..all.size - 1], min(start, all.size - 1))
+  }
+}
+
 // Returns the command as it was typed, with no prompts. LF separates its lines.
-pub fn Exchange.command(self) -> Text { @command_lines().map(line => line.text).join("\n") }
+pub fn Exchange.command(self) -> Text {
+  claim result == @typed_lines().map(line => line.text.bytes).join("\n")
+
+  @command_lines().map(line => line.text).join("\n")
+}
+
+pub spec fn Exchange.typed_lines(self) -> List<Line> {
+  @lines.filter(line => line.kind is not :output)
+}
+
+pub spec fn Exchange.printed_lines(self) -> List<Line> {
+  @lines.filter(line => line.kind is :output)
+}
 
 // Returns what the command printed. Each line ends with LF.
 pub fn Exchange.output(self) -> Text {
+  claim result == @printed_lines().flat_map(line => line.text.bytes + "\n")
+
   var text = ""
   for line in @output_lines() { text.add("{line.text}\n") }
   text

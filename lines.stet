@@ -1,5 +1,6 @@
 // Cuts a transcript into lines, and each line into its pieces.
 
+import ./classes
 import ./program { Rules }
 import ./tracker { Kind, Tracker, is_cut_at_prompt }
 
@@ -90,9 +91,11 @@ pub spec fn is_cut_right(line: Line, programs: [Rules]) -> Bool {
 
 pub fn classify(programs: [Rules], text: Str) -> List<Line> {
   require not programs.is_empty()
+  proved require program.have_own_names(programs)
   claim are_lines_of(result, text) and continuations_follow_commands(result)
   claim only_layout_is_set_aside(result)
   claim every line in result { is_cut_right(line, programs) }
+  claim classes.follow_the_rules(result, programs)
 
   all = cut_lines(text)
 
@@ -110,15 +113,11 @@ pub fn classify(programs: [Rules], text: Str) -> List<Line> {
       line.has_margin(indentation) and is_cut_right(line, programs)
     }
 
-    invariant tracker.programs == programs
+    // The tracker remembers all that the rules need of the lines so far.
+    invariant tracker.programs == programs and remembers(tracker, lines)
+    invariant continuations_follow_commands(lines) and classes.follow_the_rules(lines, programs)
 
-    // The tracker remembers the last line's class, which is why the next can't be a stray
-    // continuation.
-    invariant continuations_follow_commands(lines)
-    invariant tracker.is_after_command()
-      == (lines.size > 0 and lines[lines.size - 1].kind is not :output)
-
-    lines.push(read_line(edit tracker, pasted, at + 1, indentation))
+    lines.push(read_line(edit tracker, pasted, at + 1, indentation, proof_only(lines)))
   }
 
   lines
@@ -164,12 +163,30 @@ fn first_line(text: Str) -> Str {
   if text.bytes.find('\n') is some(at) { text[..at + 1] } else { text }
 }
 
-fn read_line(edit tracker: Tracker, pasted: Str, number: Size, indentation: Str) -> Line {
+spec fn remembers(tracker: Tracker, lines: [Line]) -> Bool {
+  tracker.running().name == classes.running_after(lines, tracker.programs)
+    and tracker.is_after_command() == classes.ends_with_typing(lines)
+    and if classes.latest_command(lines) is some(command) {
+      tracker.awaits_what_was_asked(command)
+    } else {
+      every index in 0..tracker.programs.size { not tracker.awaits(index) }
+    }
+}
+
+fn read_line(
+  edit tracker: Tracker,
+  pasted: Str,
+  number: Size,
+  indentation: Str,
+  before: ProofOnly<List<Line>>,
+) -> Line {
+  proved require program.have_own_names(tracker.programs) and remembers(tracker, before)
   proved require is_spacing(indentation) and is_indented_by(unmarked(pasted, number), indentation)
   claim result.pasted() == pasted and result.number == number and result.has_margin(indentation)
   claim tracker.programs == old tracker.programs and is_cut_right(result, tracker.programs)
-  claim tracker.is_after_command() == (result.kind is not :output)
-  claim if result.kind is :continuation { (old tracker).is_after_command() }
+  claim if result.kind is :continuation { classes.ends_with_typing(before) }
+  claim classes.follows_the_rules(result, before, tracker.programs)
+    and remembers(tracker, before + [result])
 
   (margin, rest) = cut_margin(pasted, number, indentation)
   (content, ending) = cut_ending(rest)

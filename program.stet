@@ -150,10 +150,24 @@ pub fn Rules.joins_next_line(self, typed: Str) -> Bool {
   is_odd
 }
 
+pub spec fn Rules.is_start(self, command: [u8]) -> Bool {
+  opaque
+  any start in @started_by { start.stands_for(command.trim()) }
+}
+
+pub spec fn Rules.is_exit(self, command: [u8]) -> Bool {
+  opaque
+  any exit in @ended_by { exit.stands_for(command.trim()) }
+}
+
 pub fn Rules.is_started_by(self, command: Str) -> Bool {
+  claim result == @is_start(command)
+
   @started_by.any(start => start.matches(command.trim()))
 }
 
 pub fn Rules.is_ended_by(self, command: Str) -> Bool {
+  claim result == @is_exit(command)
+
   @ended_by.any(end => end.matches(command.trim()))
 }

@@ -73,16 +73,23 @@ pub fn Tracker.read(edit self, line: Str) -> (Kind, Size) {
   claim @is_after_command() == (result.0 is not :output)
   claim if result.0 is :continuation { (old self).is_after_command() }
 
-  claim @programs == old @programs
-    and is_cut_at_prompt(@programs[@program()], line, result.0, result.1)
+  claim @programs == old @programs and is_cut_at_prompt(@running(), line, result.0, result.1)
 
-  // Only a command line changes the program.
-  claim if result.0 is not :command { @levels == old @levels }
+  // Only a command line changes the program, or asks for another.
+  claim if result.0 is :command {
+    @awaits_what_was_asked(line.bytes[result.1..])
+  } else {
+    @levels == old @levels and @announced == old @announced and not @running().has_main_prompt(line)
+  }
 
   // A continuation prompt continues a command line, and is output anywhere else, unless the latest
-  // command asked for another program.
-  claim if (old @announced).is_empty() and (old self).continuation_prompt(line) is not none {
-    if (old self).is_after_command() { result.0 is :continuation } else { result.0 is :output }
+  // command asked for a program whose main prompt it is.
+  claim if (old self).running().has_continuation_prompt(line) {
+    match result.0 {
+      :continuation => (old self).is_after_command()
+      :output => not (old self).is_after_command()
+      :command => (old self).awaits(@program())
+    }
   }
 
   match @classify(line) {
@@ -105,6 +112,25 @@ pub fn Tracker.read(edit self, line: Str) -> (Kind, Size) {
 }
 
 pub spec fn Tracker.is_after_command(self) -> Bool { @previous is not :output }
+
+pub spec fn Tracker.running(self) -> Rules { @programs[@program()] }
+
+// Whether the latest command asked for a move to the program with this index.
+pub spec fn Tracker.awaits(self, index: Int) -> Bool {
+  any move in @announced { @program_after(move) == index }
+}
+
+// Whether this command accounts for each move that's awaited.
+pub spec fn Tracker.awaits_what_was_asked(self, command: [u8]) -> Bool {
+  every move in @announced { @is_asked_by(move, command) }
+}
+
+spec fn Tracker.is_asked_by(self, move: Move, command: [u8]) -> Bool {
+  match move {
+    :to_depth(_) => @running().is_exit(command)
+    :enter(index) => index < @programs.size and @programs[index].is_start(command)
+  }
+}
 
 fn Tracker.continuation_prompt(self, line: Str) -> Size? {
   pattern.prompt_size(@programs[@program()].continuations, line)
@@ -136,6 +162,10 @@ fn Tracker.classify(self, line: Str) -> Reading {
 }
 
 fn Tracker.moves_announced_by(self, command: Str) -> List<Move> {
+  claim every move in result {
+    move.is_within(@levels.size, @programs.size) and @is_asked_by(move, command)
+  }
+
   running = @program()
   var moves = List<Move>()
   if @programs[running].is_ended_by(command) {

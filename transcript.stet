@@ -6,6 +6,7 @@ pub module
 
 must not panic
 
+import ./classes
 import ./expected
 import ./lines
 import ./pattern
@@ -44,6 +45,10 @@ pub fn Splitter.split(self, text: Str) -> Transcript {
 
   // All of each prompt is cut off, and nothing else is.
   claim every line in result.lines { @cuts_right(line) }
+
+  // A line that resembles a continuation prompt is output unless it directly follows a command
+  // line. classes.stet has that rule's one exception, and the other rules.
+  claim classes.follow_the_rules(result.lines, @programs)
   claim terminates
 
   Transcript { lines: lines.classify(@programs, text) }

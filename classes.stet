@@ -1,0 +1,61 @@
+// The rules for a line's class, which `split` is proved to follow. They're stated in terms of the
+// lines that came before it, and know nothing of how the tracker remembers those.
+
+import ./lines { Line }
+import ./program { Rules }
+
+pub spec fn follow_the_rules(lines: [Line], programs: [Rules]) -> Bool {
+  every at, line in lines { follows_the_rules(line, lines[..at], programs) }
+}
+
+pub spec fn follows_the_rules(line: Line, before: [Line], programs: [Rules]) -> Bool {
+  every running in programs {
+    if running.name == running_after(before, programs) {
+      continuation_prompt_rule(line, before, running, programs) and main_prompt_rule(line, running)
+    }
+  }
+}
+
+// A line that has the running program's continuation prompt is a continuation directly after a
+// command line, and otherwise output. The one exception is a main prompt of another program, which
+// the latest command asked for, as with Node's "> " after "node".
+spec fn continuation_prompt_rule(
+  line: Line,
+  before: [Line],
+  running: Rules,
+  programs: [Rules],
+) -> Bool {
+  if not running.has_continuation_prompt(line.content()) { return true }
+
+  match line.kind {
+    :continuation => ends_with_typing(before)
+    :output => not ends_with_typing(before)
+    :command => line.program != running.name
+      and latest_command(before) is some(command)
+      and any next in programs {
+        next.name == line.program and (next.is_start(command) or running.is_exit(command))
+      }
+  }
+}
+
+// A main prompt of the running program always begins a command, and only a command changes the
+// program.
+spec fn main_prompt_rule(line: Line, running: Rules) -> Bool {
+  line.kind is :command
+    or (not running.has_main_prompt(line.content()) and line.program == running.name)
+}
+
+pub spec fn running_after(lines: [Line], programs: [Rules]) -> [u8] {
+  if lines.last() is some(line) { return line.program.bytes }
+  if programs.first() is some(outermost) { outermost.name.bytes } else { [] }
+}
+
+pub spec fn ends_with_typing(lines: [Line]) -> Bool {
+  lines.last() is some(line) and line.kind is not :output
+}
+
+// Returns the first line of the latest command.
+pub spec fn latest_command(lines: [Line]) -> [u8]? {
+  line = try lines.last()
+  if line.kind is :command { line.text.bytes } else { latest_command(lines[..lines.size - 1]) }
+}

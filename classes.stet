@@ -11,7 +11,9 @@ pub spec fn follow_the_rules(lines: [Line], programs: [Rules]) -> Bool {
 pub spec fn follows_the_rules(line: Line, before: [Line], programs: [Rules]) -> Bool {
   every running in programs {
     if running.name == running_after(before, programs) {
-      continuation_prompt_rule(line, before, running, programs) and main_prompt_rule(line, running)
+      continuation_prompt_rule(line, before, running, programs)
+        and main_prompt_rule(line, running)
+        and joiner_rule(line, before, running)
     }
   }
 }
@@ -43,6 +45,17 @@ spec fn continuation_prompt_rule(
 spec fn main_prompt_rule(line: Line, running: Rules) -> Bool {
   line.kind is :command
     or (not running.has_main_prompt(line.content()) and line.program == running.name)
+}
+
+// After a line joiner the command goes on, unless a new one begins. Nothing else continues a
+// command without a prompt.
+spec fn joiner_rule(line: Line, before: [Line], running: Rules) -> Bool {
+  if ends_with_joiner(before, running) { return line.kind is not :output }
+  line.kind is not :continuation or running.has_continuation_prompt(line.content())
+}
+
+pub spec fn ends_with_joiner(lines: [Line], running: Rules) -> Bool {
+  lines.last() is some(line) and line.kind is not :output and running.is_joined(line.text)
 }
 
 pub spec fn running_after(lines: [Line], programs: [Rules]) -> [u8] {

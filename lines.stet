@@ -166,6 +166,7 @@ fn first_line(text: Str) -> Str {
 spec fn remembers(tracker: Tracker, lines: [Line]) -> Bool {
   tracker.running().name == classes.running_after(lines, tracker.programs)
     and tracker.is_after_command() == classes.ends_with_typing(lines)
+    and tracker.is_after_joiner() == classes.ends_with_joiner(lines, tracker.running())
     and if classes.latest_command(lines) is some(command) {
       tracker.awaits_what_was_asked(command)
     } else {

@@ -143,11 +143,41 @@ pub fn Rules.main_prompt(self, line: Str) -> Size? {
 }
 
 // Whether this line of a command says that another follows.
+pub spec fn Rules.is_joined(self, typed: [u8]) -> Bool {
+  opaque
+  @line_joiner is some(joiner) and ends_with_odd_run(utf8_chars(typed), Int(joiner))
+}
+
+spec fn ends_with_odd_run(points: [Int], point: Int) -> Bool {
+  points.last() == point and not ends_with_odd_run(points[..points.size - 1], point)
+}
+
 pub fn Rules.joins_next_line(self, typed: Str) -> Bool {
+  claim result == @is_joined(typed)
+
   joiner = @line_joiner else return false
   var rest = typed, is_odd = false
-  while rest.next_back() == joiner { is_odd = not is_odd }
-  is_odd
+  loop {
+    // Each joiner that's taken off flips the answer.
+    invariant @is_joined(typed) == (is_odd != ends_with_odd_run(utf8_chars(rest), Int(joiner)))
+
+    spec whole = rest
+    last = rest.next_back() else return is_odd
+    proof last_char(whole, rest.size)
+    if last != joiner { return is_odd }
+    is_odd = not is_odd
+  }
+}
+
+proof fn last_char(text: Str, at: Int) {
+  require 0 <= at < text.size,
+    text.is_boundary(at),
+    utf8_whole(text, at),
+    at + utf8_width(text[at]) == text.size
+  claim utf8_chars(text) == utf8_chars(text.bytes[..at]) + [utf8_point(text, at)]
+
+  utf8_chars_cut(text, at)
+  prove utf8_chars(text.bytes[at..]) == [utf8_point(text, at)]
 }
 
 pub spec fn Rules.is_start(self, command: [u8]) -> Bool {

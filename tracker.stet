@@ -92,6 +92,15 @@ pub fn Tracker.read(edit self, line: Str) -> (Kind, Size) {
     }
   }
 
+  // A line joiner carries a command on, and nothing else does without a prompt.
+  claim @is_after_joiner()
+    == (result.0 is not :output and @running().is_joined(line.bytes[result.1..]))
+  claim if (old self).is_after_joiner() {
+    result.0 is not :output
+  } else {
+    result.0 is not :continuation or @running().has_continuation_prompt(line)
+  }
+
   match @classify(line) {
     :command(move, size) => {
       @go(move)
@@ -112,6 +121,8 @@ pub fn Tracker.read(edit self, line: Str) -> (Kind, Size) {
 }
 
 pub spec fn Tracker.is_after_command(self) -> Bool { @previous is not :output }
+
+pub spec fn Tracker.is_after_joiner(self) -> Bool { @previous is :joined_command }
 
 pub spec fn Tracker.running(self) -> Rules { @programs[@program()] }
 

@@ -9,7 +9,7 @@ pub spec fn follow_the_rules(lines: [Line], programs: [Rules]) -> Bool {
 }
 
 pub spec fn follows_the_rules(line: Line, before: [Line], programs: [Rules]) -> Bool {
-  every running in programs {
+  unstarted_program_rule(line, before, programs) and every running in programs {
     if running.name == running_after(before, programs) {
       continuation_prompt_rule(line, before, running, programs)
         and main_prompt_rule(line, running)
@@ -52,6 +52,22 @@ spec fn main_prompt_rule(line: Line, running: Rules) -> Bool {
 spec fn joiner_rule(line: Line, before: [Line], running: Rules) -> Bool {
   if ends_with_joiner(before, running) { return line.kind is not :output }
   line.kind is not :continuation or running.has_continuation_prompt(line.content())
+}
+
+// No command is credited to a program that has a `started_by` and was never started. The outermost
+// program needs no start, and nor does that of the transcript's first command.
+spec fn unstarted_program_rule(line: Line, before: [Line], programs: [Rules]) -> Bool {
+  if line.kind is not :command { return true }
+  command = latest_command(before) else return true
+  every index, rules in programs {
+    if rules.name == line.program and index > 0 and not rules.started_by.is_empty() {
+      rules.is_start(command) or was_typed_into(before, rules)
+    }
+  }
+}
+
+pub spec fn was_typed_into(lines: [Line], rules: Rules) -> Bool {
+  any line in lines { line.kind is :command and line.program == rules.name }
 }
 
 pub spec fn ends_with_joiner(lines: [Line], running: Rules) -> Bool {

@@ -167,6 +167,10 @@ spec fn remembers(tracker: Tracker, lines: [Line]) -> Bool {
   tracker.running().name == classes.running_after(lines, tracker.programs)
     and tracker.is_after_command() == classes.ends_with_typing(lines)
     and tracker.is_after_joiner() == classes.ends_with_joiner(lines, tracker.running())
+    and tracker.has_seen_command == (classes.latest_command(lines) is not none)
+    and (every index in 1..tracker.programs.size {
+      if tracker.is_open(index) { classes.was_typed_into(lines, tracker.programs[index]) }
+    })
     and if classes.latest_command(lines) is some(command) {
       tracker.awaits_what_was_asked(command)
     } else {

@@ -28,7 +28,7 @@ pub type Tracker {
   previous: Previous = :output,
   // The moves that the latest command asked for.
   announced: List<Move> = [],
-  has_seen_command: Bool = false,
+  pub readonly has_seen_command: Bool = false,
 }
   claim not @levels.is_empty()
   claim every depth, level in @levels {
@@ -101,6 +101,17 @@ pub fn Tracker.read(edit self, line: Str) -> (Kind, Size) {
     result.0 is not :continuation or @running().has_continuation_prompt(line)
   }
 
+  // A command is typed into a program that's open, or asked for, or needs no start. It opens no
+  // other.
+  claim @has_seen_command == (old @has_seen_command or result.0 is :command)
+  claim (old self).is_open(@program())
+    or (old self).awaits(@program())
+    or not old @has_seen_command
+    or @running().started_by.is_empty()
+  claim every index in 0..@programs.size {
+    if @is_open(index) { index == @program() or (old self).is_open(index) }
+  }
+
   match @classify(line) {
     :command(move, size) => {
       @go(move)
@@ -125,6 +136,11 @@ pub spec fn Tracker.is_after_command(self) -> Bool { @previous is not :output }
 pub spec fn Tracker.is_after_joiner(self) -> Bool { @previous is :joined_command }
 
 pub spec fn Tracker.running(self) -> Rules { @programs[@program()] }
+
+// Whether the program with this index has been entered and not yet left.
+pub spec fn Tracker.is_open(self, index: Int) -> Bool {
+  any level in @levels { level.program == index }
+}
 
 // Whether the latest command asked for a move to the program with this index.
 pub spec fn Tracker.awaits(self, index: Int) -> Bool {
@@ -194,6 +210,14 @@ fn Tracker.moves_announced_by(self, command: Str) -> List<Move> {
 
 // Returns the moves that need no command, the likeliest first.
 fn Tracker.unannounced_moves(self) -> List<Move> {
+  claim result.has(:to_depth(@depth()))
+  claim every move in result {
+    move.is_within(@levels.size, @programs.size)
+      and if move is :enter(index) {
+        not @has_seen_command or @programs[index].started_by.is_empty()
+      }
+  }
+
   var moves: List<Move> = [:to_depth(@depth())]
 
   // Ctrl-D and a crash leave no command in the transcript.

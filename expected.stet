@@ -1,5 +1,7 @@
 // Expected output with wildcards, and comparing fresh output with it.
 
+part proofs/expected
+
 import ./lines { without_ending }
 
 pub type Marker = Text where not it.is_empty(), "can't be empty"
@@ -21,7 +23,44 @@ pub type ExpectedLine =
 // `lines_before` counts the lines of the transcript that come before the output.
 pub type Expected { pub readonly lines: List<ExpectedLine>, lines_before: Size }
 
+// Whether this is what the lines say, with these markers.
+pub spec fn is_parsed_from(
+  parsed: Expected,
+  lines: [Str],
+  wildcards: Wildcards,
+  lines_before: Int,
+) -> Bool {
+  parsed.lines_before == lines_before
+    and is_content_end(lines, parsed.lines.size)
+    and every at, line in parsed.lines { line.is_parsed_from(lines[at], wildcards) }
+}
+
+spec fn ExpectedLine.is_parsed_from(self, line: [u8], wildcards: Wildcards) -> Bool {
+  if wildcards.any_lines is some(marker) and line.trim() == marker { return self is :any_lines }
+
+  parts = if wildcards.any_text is some(marker) { line.text_parts(marker) } else { [line] }
+  match self {
+    :exact(text) => parts.size == 1 and text == line
+    :wild(first, middle, last) =>
+      parts == [first.bytes] + middle.map(part => part.bytes) + [last.bytes]
+    :any_lines => false
+  }
+}
+
+// Whether the last line that isn't blank comes just before `end`.
+spec fn is_content_end(lines: [Str], end: Int) -> Bool {
+  0 <= end <= lines.size
+    and are_blank(lines[end..])
+    and (end == 0 or not lines[end - 1].bytes.trim().is_empty())
+}
+
+spec fn are_blank(lines: [Str]) -> Bool {
+  every line in lines { line.bytes.trim().is_empty() }
+}
+
 pub fn parse(lines: [Str], wildcards: Wildcards, lines_before: Size) -> Expected {
+  claim is_parsed_from(result, lines, wildcards, lines_before)
+
   Expected {
     lines: lines[..content_end(lines)].map(line => parse_line(line, wildcards)),
     lines_before,
@@ -30,10 +69,14 @@ pub fn parse(lines: [Str], wildcards: Wildcards, lines_before: Size) -> Expected
 
 // Blank lines at the end don't count, since tutorials put them between exchanges.
 fn content_end(lines: [Str]) -> Size {
+  claim is_content_end(lines, result)
+
   lines.find_last_where(line => not line.trim().is_empty()).map(at => at + 1) else 0
 }
 
 fn parse_line(line: Str, wildcards: Wildcards) -> ExpectedLine {
+  claim result.is_parsed_from(line, wildcards)
+
   if wildcards.any_lines is some(marker) and line.trim() == marker { return :any_lines }
 
   marker = wildcards.any_text else return :exact(line)
@@ -42,15 +85,45 @@ fn parse_line(line: Str, wildcards: Wildcards) -> ExpectedLine {
   :wild(parts[0], parts[1..parts.size - 1].map(part => Text(part)), parts[parts.size - 1])
 }
 
+// Whether some text can be put in place of each wildcard so as to give this line.
+spec fn ExpectedLine.stands_for(self, line: [u8]) -> Bool {
+  opaque
+  match self {
+    :exact(text) => line == text
+    :wild(first, middle, last) =>
+      line.starts_with(first) and has_in_order(line[first.size..], middle, last)
+    :any_lines => true
+  }
+}
+
+// Whether the text is these parts and then `last`, with anything at all before each.
+spec fn has_in_order(text: [u8], parts: [Text], last: [u8]) -> Bool {
+  part = parts.first() else return text.ends_with(last)
+  any at in 0..=text.size {
+    appears_at(text, part, at) and has_in_order(text[at + part.size..], parts[1..], last)
+  }
+}
+
 fn ExpectedLine.accepts(self, line: Str) -> Bool {
+  claim result == @stands_for(line)
+
   match self {
     :exact(text) => line == text
     :wild(first, middle, last) => {
+      proof utf8_match(line, first, 0)
       after_first = line.strip_prefix(first) else return false
+      proof utf8_match(after_first, last, after_first.size - last.size)
+      proof needs_last(after_first, middle, last)
       var rest = after_first.strip_suffix(last) else return false
 
       // The earliest place for each part leaves the most room for the others.
-      for part in middle { rest = rest.cut_text(part).1 else return false }
+      for at, part in middle {
+        invariant @stands_for(line) == has_in_order(rest.bytes + last, middle[at..], last)
+
+        proof earliest_part(rest, middle[at..], last)
+        rest = rest.cut_text(part).1 else return false
+      }
+
       true
     }
     :any_lines => true

@@ -150,13 +150,56 @@ Mismatch is Shown {
   }
 }
 
-pub fn Expected.matches(self, fresh: Str) -> Bool { @mismatch(fresh) is none }
+// Whether the fresh lines differ from the wanted ones only at wildcards, apart from blank lines at
+// the end.
+spec fn fits(wanted: [ExpectedLine], fresh: [Str]) -> Bool {
+  decreases wanted.size
+
+  line = wanted.first() else return are_blank(fresh)
+  if line is :any_lines {
+    return any taken in 0..=fresh.size { fits(wanted[1..], fresh[taken..]) }
+  }
+
+  fresh.size > 0 and line.stands_for(fresh[0]) and fits(wanted[1..], fresh[1..])
+}
+
+// Whether the mismatch names lines that exist, and if it says that two differ, they do.
+spec fn Expected.is_true_of(self, mismatch: Mismatch, fresh: [Str]) -> Bool {
+  match mismatch {
+    :differs(transcript_line, fresh_line) => @line_numbered(transcript_line) is some(wanted)
+      and fresh.get(fresh_line - 1) is some(line)
+      and not wanted.stands_for(line)
+    :missing(transcript_line) =>
+      @line_numbered(transcript_line) is some(wanted) and wanted is not :any_lines
+    :extra(fresh_line) => 1 <= fresh_line <= fresh.size and not are_blank(fresh[fresh_line - 1..])
+  }
+}
+
+spec fn Expected.line_numbered(self, number: Int) -> ExpectedLine? {
+  @lines.get(number - @lines_before - 1)
+}
+
+fn lines_of(fresh: Str) -> List<Str> {
+  spec whole = fresh.split_inclusive('\n')
+  claim result.size == whole.size
+  claim every at, line in result { line == whole[at].bytes.trim_end_chars(ascii_set("\r\n")) }
+
+  fresh.split_inclusive('\n').map(line => without_ending(line))
+}
+
+pub fn Expected.matches(self, fresh: Str) -> Bool {
+  claim result == fits(@lines, lines_of(fresh))
+
+  @mismatch(fresh) is none
+}
 
 // Returns none if the fresh output matches.
 pub fn Expected.mismatch(self, fresh: Str) -> Mismatch? {
+  claim (result is none) == fits(@lines, lines_of(fresh))
+  claim if result is some(mismatch) { @is_true_of(mismatch, lines_of(fresh)) }
   claim terminates
 
-  fresh_lines = fresh.split_inclusive('\n').map(line => without_ending(line))
+  fresh_lines = lines_of(fresh)
   fresh_end = content_end(fresh_lines)
 
   // A block is the lines up to the next `any_lines`. The earliest place for each block leaves the
@@ -164,6 +207,15 @@ pub fn Expected.mismatch(self, fresh: Str) -> Mismatch? {
   var start = 0, used = 0
   loop {
     decreases @lines.size - start
+
+    // The answer is that for the lines that are left, from the latest `any_lines` on.
+    invariant start <= @lines.size and used <= fresh_lines.size
+    invariant if start == 0 {
+      used == 0
+    } else {
+      @lines[start - 1] is :any_lines
+        and fits(@lines, fresh_lines) == fits_from(@lines[start..], fresh_lines, used)
+    }
 
     size = @lines[start..].find_where(line => line is :any_lines) else @lines.size - start
     is_first = start == 0
@@ -173,6 +225,14 @@ pub fn Expected.mismatch(self, fresh: Str) -> Mismatch? {
     earliest = if is_last and not is_first { max(used, fresh_end - size) } else { used }
     latest = if is_first { 0 } else { fresh_lines.size }
     (at, matched) = best_place(@lines[start..start + size], fresh_lines, earliest, latest)
+    proof if is_first {
+      block_at(@lines, size, fresh_lines, 0)
+    } else if is_last {
+      last_block(@lines[start..], fresh_lines, used, fresh_end, at, matched)
+    } else {
+      middle_block(@lines[start..], size, fresh_lines, used, at, matched)
+    }
+
     used = at + matched
 
     if matched < size {
@@ -196,12 +256,22 @@ pub fn Expected.mismatch(self, fresh: Str) -> Mismatch? {
 // Returns the first of the places at which the most of the block's leading lines match, and how
 // many do.
 fn best_place(block: [ExpectedLine], fresh: [Str], earliest: Size, latest: Size) -> (Size, Size) {
+  proved require earliest <= latest <= fresh.size
+  claim is_best_place(block, fresh, earliest, latest, result.0, result.1)
+
   var best = earliest, most = 0
   for at in earliest..=latest {
+    // Of the places that have been tried, none does better, and no earlier one does as well.
+    invariant earliest <= best <= at and run_matches(block, fresh, best, most)
+    invariant every tried in earliest..at { not run_matches(block, fresh, tried, most + 1) }
+    invariant every tried in earliest..best { not run_matches(block, fresh, tried, most) }
+
     var matched = 0
     while matched < block.size
         and at + matched < fresh.size
         and block[matched].accepts(fresh[at + matched]) {
+      invariant run_matches(block, fresh, at, matched)
+
       matched += 1
     }
 
@@ -214,4 +284,26 @@ fn best_place(block: [ExpectedLine], fresh: [Str], earliest: Size, latest: Size)
   }
 
   (best, most)
+}
+
+spec fn is_best_place(
+  block: [ExpectedLine],
+  fresh: [Str],
+  earliest: Int,
+  latest: Int,
+  at: Int,
+  count: Int,
+) -> Bool {
+  earliest <= at <= latest
+    and run_matches(block, fresh, at, count)
+    and every other in earliest..=latest {
+      not run_matches(block, fresh, other, if other < at { count } else { count + 1 })
+    }
+}
+
+// Whether the block's first `count` lines match the fresh ones from `at` on.
+spec fn run_matches(block: [ExpectedLine], fresh: [Str], at: Int, count: Int) -> Bool {
+  0 <= count <= block.size
+    and 0 <= at <= fresh.size - count
+    and every n in 0..count { block[n].stands_for(fresh[at + n]) }
 }

@@ -61,3 +61,112 @@ proof fn earliest_part(text: Str, parts: [Text], last: [u8]) {
     with_more_before(whole[first + part.size..], at - first, parts[1..], last)
   }
 }
+
+// Whether the wanted lines fit the fresh ones from `used` on, or from any later one.
+spec fn fits_from(wanted: [ExpectedLine], fresh: [Str], used: Int) -> Bool {
+  any at in max(used, 0)..=fresh.size { fits(wanted, fresh[at..]) }
+}
+
+spec fn is_block(wanted: [ExpectedLine], size: Int) -> Bool {
+  0 <= size <= wanted.size and every n in 0..size { wanted[n] is not :any_lines }
+}
+
+// A block takes one fresh line for each of its own.
+proof fn takes_block(wanted: [ExpectedLine], size: Int, fresh: [Str], at: Int) {
+  require is_block(wanted, size), 0 <= at <= fresh.size
+  decreases size
+  claim fits(wanted, fresh[at..])
+    == (run_matches(wanted[..size], fresh, at, size) and fits(wanted[size..], fresh[at + size..]))
+
+  if size > 0 {
+    takes_block(wanted, size - 1, fresh, at)
+    if at + size <= fresh.size {
+      prove wanted[size - 1..][1..] == wanted[size..]
+      prove fresh[at + size - 1..][1..] == fresh[at + size..]
+    }
+  }
+}
+
+proof fn takes_any_lines(wanted: [ExpectedLine], fresh: [Str], at: Int) {
+  require wanted.size > 0, wanted[0] is :any_lines, 0 <= at <= fresh.size
+  claim fits(wanted, fresh[at..]) == fits_from(wanted[1..], fresh, at)
+
+  prove every later in at..=fresh.size {
+    if fits(wanted[1..], fresh[later..]) { fits(wanted, fresh[at..]) }
+  } by {
+    prove fresh[at..][later - at..] == fresh[later..]
+  }
+
+  prove every taken in 0..=fresh.size - at {
+    if fits(wanted[1..], fresh[at..][taken..]) { fits_from(wanted[1..], fresh, at) }
+  } by {
+    prove fresh[at..][taken..] == fresh[at + taken..]
+  }
+}
+
+// What it takes for the wanted lines to fit, if their first block stands at `at`.
+proof fn block_at(wanted: [ExpectedLine], size: Int, fresh: [Str], at: Int) {
+  require is_block(wanted, size),
+    size == wanted.size or wanted[size] is :any_lines,
+    0 <= at <= fresh.size
+  claim fits(wanted, fresh[at..])
+    == (run_matches(wanted[..size], fresh, at, size)
+      and if size == wanted.size {
+        are_blank(fresh[at + size..])
+      } else {
+        fits_from(wanted[size + 1..], fresh, at + size)
+      })
+
+  takes_block(wanted, size, fresh, at)
+  if size < wanted.size and at + size <= fresh.size {
+    takes_any_lines(wanted[size..], fresh, at + size)
+    prove wanted[size..][1..] == wanted[size + 1..]
+  }
+}
+
+proof fn middle_block(
+  wanted: [ExpectedLine],
+  size: Int,
+  fresh: [Str],
+  used: Int,
+  at: Int,
+  matched: Int,
+) {
+  require is_block(wanted, size), size < wanted.size, wanted[size] is :any_lines, 0 <= used
+  require is_best_place(wanted[..size], fresh, used, fresh.size, at, matched)
+  claim fits_from(wanted, fresh, used)
+    == (matched == size and fits_from(wanted[size + 1..], fresh, at + size))
+
+  block_at(wanted, size, fresh, at)
+  prove every other in used..=fresh.size {
+    if fits(wanted, fresh[other..]) {
+      matched == size and fits_from(wanted[size + 1..], fresh, at + size)
+    }
+  } by {
+    block_at(wanted, size, fresh, other)
+    prove matched == size or run_matches(wanted[..size], fresh, other, matched + 1)
+    prove matched == size and at <= other
+  }
+}
+
+proof fn last_block(
+  wanted: [ExpectedLine],
+  fresh: [Str],
+  used: Int,
+  end: Int,
+  at: Int,
+  matched: Int,
+) {
+  require is_block(wanted, wanted.size), is_content_end(fresh, end), 0 <= used
+  require is_best_place(wanted, fresh, max(used, end - wanted.size), fresh.size, at, matched)
+  claim fits_from(wanted, fresh, used) == (matched == wanted.size)
+
+  block_at(wanted, wanted.size, fresh, at)
+  prove every other in used..=fresh.size {
+    if fits(wanted, fresh[other..]) { matched == wanted.size }
+  } by {
+    block_at(wanted, wanted.size, fresh, other)
+    prove other + wanted.size >= end
+    prove matched == wanted.size or run_matches(wanted, fresh, other, matched + 1)
+  }
+}

@@ -36,7 +36,8 @@ test "the markers can be changed or turned off" {
 test "a mismatch says where it is" {
   expect expecting("a\nb").mismatch("a\nc") == :differs(2, 2)
   expect expecting("a\nb").mismatch("a\n\n") == :missing(2)
-  expect expecting("a").mismatch("a\nb") == :extra(2)
+  expect expecting("a").mismatch(each("a\nb", "a\nb\nc", "a\n\nc")) == :extra(2)
+  expect expecting("a\n...").mismatch("b") == :differs(1, 1)
   expect expecting("...\nb\nc\n...").mismatch("a\na\nb\nx\ny") == :differs(3, 4)
   expect expecting("...\nb\n...").mismatch("a\nc") == :missing(2)
   expect expecting("...\nz").mismatch("a\nb\nc") == :differs(2, 3)

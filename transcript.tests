@@ -139,6 +139,19 @@ test "a prompt that begins with spaces or a tab keeps them" {
   expect commands(Program { name: "make", prompts: ["\t$ "] }, "\t$ ls\n\ta\n") == ["ls"]
 }
 
+test "one indented prompt among others is enough to leave the indentation alone" {
+  cram = Program { name: "cram", prompts: ["% ", "  <number>$ "] }
+  splitter = Splitter([python(), cram])
+  expect splitter.split("  1$ ls\n  a\n").exchanges().map(exchange => exchange.output())
+    == ["  a\n"]
+}
+
+test "spaces and a tab aren't the same indentation" {
+  splitter = Splitter([shell()])
+  expect splitter.split(" \t$ a\n  b\n").lines.map(line => line.margin) == [" ", " "]
+  expect splitter.split("\t$ a\n  b\n").lines.map(line => line.margin) == ["", ""]
+}
+
 test "a byte order mark doesn't hide the first prompt" {
   text = each("\u{feff}$ ls\n$ pwd", "\u{feff}\t$ ls\n\t$ pwd")
   expect commands(shell(), text) == ["ls", "pwd"]

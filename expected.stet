@@ -110,9 +110,7 @@ fn ExpectedLine.accepts(self, line: Str) -> Bool {
   match self {
     :exact(text) => line == text
     :wild(first, middle, last) => {
-      proof utf8_match(line, first, 0)
       after_first = line.strip_prefix(first) else return false
-      proof utf8_match(after_first, last, after_first.size - last.size)
       proof needs_last(after_first, middle, last)
       var rest = after_first.strip_suffix(last) else return false
 
@@ -261,17 +259,17 @@ fn best_place(block: [ExpectedLine], fresh: [Str], earliest: Size, latest: Size)
 
   var best = earliest, most = 0
   for at in earliest..=latest {
-    // Of the places that have been tried, none does better, and no earlier one does as well.
+    // The best place so far does match that many lines.
     invariant earliest <= best <= at and run_matches(block, fresh, best, most)
-    invariant every tried in earliest..at { not run_matches(block, fresh, tried, most + 1) }
-    invariant every tried in earliest..best { not run_matches(block, fresh, tried, most) }
+
+    // No place that has been tried does better, and no earlier one does as well.
+    invariant (every tried in earliest..at { not run_matches(block, fresh, tried, most + 1) })
+      and every tried in earliest..best { not run_matches(block, fresh, tried, most) }
 
     var matched = 0
     while matched < block.size
         and at + matched < fresh.size
         and block[matched].accepts(fresh[at + matched]) {
-      invariant run_matches(block, fresh, at, matched)
-
       matched += 1
     }
 

@@ -115,7 +115,6 @@ pub fn classify(programs: [Rules], text: Str) -> List<Line> {
 
     // The tracker remembers all that the rules need of the lines so far.
     invariant tracker.programs == programs and remembers(tracker, lines)
-    invariant continuations_follow_commands(lines) and classes.follow_the_rules(lines, programs)
 
     lines.push(read_line(edit tracker, pasted, at + 1, indentation, proof_only(lines)))
   }
@@ -136,8 +135,6 @@ fn cut_lines(text: Str) -> List<Str> {
 
   var lines = List<Str>(), rest = text
   while not rest.is_empty() {
-    invariant rest.size <= text.size and rest == text.bytes[text.size - rest.size..]
-    invariant are_cut_from(lines, text.bytes[..text.size - rest.size])
     invariant rest.is_empty() or lines.is_empty() or lines[lines.size - 1].bytes.last() == '\n'
 
     line = first_line(rest)
@@ -218,7 +215,6 @@ fn shared_indentation(lines: [Str]) -> Str {
 
   var shared: Str? = none
   for at, pasted in lines {
-    invariant if shared is some(text) { is_spacing(text) }
     invariant every done, line in lines[..at] {
       if shared is some(text) {
         is_indented_by(unmarked(line, done + 1), text)

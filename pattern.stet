@@ -179,13 +179,7 @@ fn Pattern.start(self) -> List<Bool> {
 
   var reached = List.filled(@steps.size + 1, false)
   reached[0] = true
-  for at, step in @steps {
-    invariant reached.size == @steps.size + 1
-    invariant every n in 0..=at { reached[n] == takes(@steps[..n], []) }
-
-    reached[at + 1] = step.repeats and reached[at]
-  }
-
+  for at, step in @steps { reached[at + 1] = step.repeats and reached[at] }
   reached
 }
 
@@ -199,15 +193,15 @@ fn Pattern.advance(self, edit reached: [Bool], char: Char, done: ProofOnly<List<
   spec next = done + [Int(char)]
   var was_before = replace(edit reached[0], false), is_alive = false
   for at, step in @steps {
-    // The items up to this one are for the longer text, and the rest are still for the shorter.
+    // The items up to this one are for the longer text.
     invariant every n in 0..=at {
       reached[n] == takes(@steps[..n], next) and (is_alive or not reached[n])
     }
 
+    // The rest are still for the shorter.
     invariant every n in at + 1..=@steps.size { reached[n] == takes(@steps[..n], done) }
     invariant was_before == takes(@steps[..at], done)
 
-    proof one_more_step(@steps, at, done, Int(char))
     was_after = reached[at + 1]
     reached[at + 1] = if step.repeats {
       reached[at] or (was_after and step.class.accepts(char))
@@ -233,7 +227,6 @@ pub fn Pattern.matches(self, text: Str) -> Bool {
   spec var done = 0
   while rest.next_char() is some(char) {
     invariant text.is_boundary(done) and rest == text.bytes[done..]
-    invariant tracks(reached, @steps, utf8_chars(text.bytes[..done]))
 
     proof one_more_char(text, done, text.size - rest.size, Int(char))
     if not @advance(edit reached, char, proof_only(utf8_chars(text.bytes[..done]))) {
@@ -296,7 +289,6 @@ fn Pattern.find_at_start(self, line: Str) -> Found? {
   spec var done = 0
   while rest.next_char() is some(char) {
     invariant line.is_boundary(done) and rest == line.bytes[done..]
-    invariant tracks(reached, @steps, utf8_chars(line.bytes[..done]))
     invariant every size in 1..=done { not @stands_for_start(line, size) }
 
     end = line.size - rest.size
@@ -313,8 +305,6 @@ fn Pattern.find_at_start(self, line: Str) -> Found? {
   // Editors strip the spaces after a prompt at which nothing was typed.
   if mark.is_empty() { return none }
   for lost in 1..=@closing.size - mark.size {
-    invariant every fewer in 1..lost { not @stands_for(line.bytes + repeated_byte(' ', fewer)) }
-
     proof with_lost_spaces(self, line, lost)
     if reached[@steps.size - lost] {
       proof ends_with_mark(self, line, lost)

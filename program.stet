@@ -177,7 +177,6 @@ proof fn last_char(text: Str, at: Int) {
   claim utf8_chars(text) == utf8_chars(text.bytes[..at]) + [utf8_point(text, at)]
 
   utf8_chars_cut(text, at)
-  prove utf8_chars(text.bytes[at..]) == [utf8_point(text, at)]
 }
 
 pub spec fn Rules.is_start(self, command: [u8]) -> Bool {

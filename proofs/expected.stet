@@ -15,24 +15,7 @@ proof fn needs_last(text: [u8], parts: [Text], last: [u8]) {
   }
 }
 
-// The wildcard before the parts can take more text.
-proof fn with_more_before(text: [u8], skipped: Int, parts: [Text], last: [u8]) {
-  require 0 <= skipped <= text.size, has_in_order(text[skipped..], parts, last)
-  claim has_in_order(text, parts, last)
-
-  if parts.first() is some(part) {
-    prove every at in 0..=text.size - skipped {
-      if appears_at(text[skipped..], part, at)
-          and has_in_order(text[skipped..][at + part.size..], parts[1..], last) {
-        has_in_order(text, parts, last)
-      }
-    } by {
-      prove appears_at(text, part, skipped + at)
-      prove text[skipped..][at + part.size..] == text[skipped + at + part.size..]
-    }
-  }
-}
-
+// The first part can be taken at its first place, since the wildcard after it takes up the slack.
 proof fn earliest_part(text: Str, parts: [Text], last: [u8]) {
   require parts.size > 0
 
@@ -42,23 +25,14 @@ proof fn earliest_part(text: Str, parts: [Text], last: [u8]) {
   claim has_in_order(whole, parts, last)
     == (first >= 0 and has_in_order(text.bytes[first + part.size..] + last, parts[1..], last))
 
-  if first >= 0 {
-    prove appears_at(whole, part, first)
-    prove whole[first + part.size..] == text.bytes[first + part.size..] + last
-  }
-
   prove every at in 0..=whole.size {
     if appears_at(whole, part, at) and has_in_order(whole[at + part.size..], parts[1..], last) {
       first >= 0 and has_in_order(whole[first + part.size..], parts[1..], last)
     }
   } by {
     needs_last(whole[at + part.size..], parts[1..], last)
-    prove appears_at(text, part, at)
     utf8_match(text, part, at)
     prove can_split_at(text, part, if part.size == 0 { 0 } else { at })
-    prove 0 <= first <= at
-    prove whole[first + part.size..][at - first..] == whole[at + part.size..]
-    with_more_before(whole[first + part.size..], at - first, parts[1..], last)
   }
 }
 
@@ -69,39 +43,6 @@ spec fn fits_from(wanted: [ExpectedLine], fresh: [Str], used: Int) -> Bool {
 
 spec fn is_block(wanted: [ExpectedLine], size: Int) -> Bool {
   0 <= size <= wanted.size and every n in 0..size { wanted[n] is not :any_lines }
-}
-
-// A block takes one fresh line for each of its own.
-proof fn takes_block(wanted: [ExpectedLine], size: Int, fresh: [Str], at: Int) {
-  require is_block(wanted, size), 0 <= at <= fresh.size
-  decreases size
-  claim fits(wanted, fresh[at..])
-    == (run_matches(wanted[..size], fresh, at, size) and fits(wanted[size..], fresh[at + size..]))
-
-  if size > 0 {
-    takes_block(wanted, size - 1, fresh, at)
-    if at + size <= fresh.size {
-      prove wanted[size - 1..][1..] == wanted[size..]
-      prove fresh[at + size - 1..][1..] == fresh[at + size..]
-    }
-  }
-}
-
-proof fn takes_any_lines(wanted: [ExpectedLine], fresh: [Str], at: Int) {
-  require wanted.size > 0, wanted[0] is :any_lines, 0 <= at <= fresh.size
-  claim fits(wanted, fresh[at..]) == fits_from(wanted[1..], fresh, at)
-
-  prove every later in at..=fresh.size {
-    if fits(wanted[1..], fresh[later..]) { fits(wanted, fresh[at..]) }
-  } by {
-    prove fresh[at..][later - at..] == fresh[later..]
-  }
-
-  prove every taken in 0..=fresh.size - at {
-    if fits(wanted[1..], fresh[at..][taken..]) { fits_from(wanted[1..], fresh, at) }
-  } by {
-    prove fresh[at..][taken..] == fresh[at + taken..]
-  }
 }
 
 // What it takes for the wanted lines to fit, if their first block stands at `at`.
@@ -116,14 +57,9 @@ proof fn block_at(wanted: [ExpectedLine], size: Int, fresh: [Str], at: Int) {
       } else {
         fits_from(wanted[size + 1..], fresh, at + size)
       })
-
-  takes_block(wanted, size, fresh, at)
-  if size < wanted.size and at + size <= fresh.size {
-    takes_any_lines(wanted[size..], fresh, at + size)
-    prove wanted[size..][1..] == wanted[size + 1..]
-  }
 }
 
+// A block between two `any_lines` can be taken at the first place where it matches.
 proof fn middle_block(
   wanted: [ExpectedLine],
   size: Int,
@@ -144,11 +80,10 @@ proof fn middle_block(
     }
   } by {
     block_at(wanted, size, fresh, other)
-    prove matched == size or run_matches(wanted[..size], fresh, other, matched + 1)
-    prove matched == size and at <= other
   }
 }
 
+// The last block fits if it matches anywhere that leaves only blank lines after it.
 proof fn last_block(
   wanted: [ExpectedLine],
   fresh: [Str],
@@ -166,7 +101,5 @@ proof fn last_block(
     if fits(wanted, fresh[other..]) { matched == wanted.size }
   } by {
     block_at(wanted, wanted.size, fresh, other)
-    prove other + wanted.size >= end
-    prove matched == wanted.size or run_matches(wanted, fresh, other, matched + 1)
   }
 }

@@ -40,23 +40,6 @@ proof fn name_ends_at_bracket(source: [u8]) {
     source[1..].has('>')
       and (name == "number" or name == "word" or name == "spaces" or name == "text")
   }
-
-  prove if source.starts_with("<number>") { source[1..].find('>') == 6 and name == "number" }
-  prove if source.starts_with("<word>") { source[1..].find('>') == 4 and name == "word" }
-  prove if source.starts_with("<spaces>") { source[1..].find('>') == 6 and name == "spaces" }
-  prove if source.starts_with("<text>") { source[1..].find('>') == 4 and name == "text" }
-}
-
-// How `advance` works out an item of `reached`.
-proof fn one_more_step(steps: [Step], at: Int, points: [Int], point: Int) {
-  require 0 <= at < steps.size
-  claim takes(steps[..at + 1], points + [point])
-    == if steps[at].repeats {
-      takes(steps[..at], points + [point])
-        or (takes(steps[..at + 1], points) and steps[at].class.has(point))
-    } else {
-      takes(steps[..at], points) and steps[at].class.has(point)
-    }
 }
 
 proof fn one_more_char(text: [u8], done: Int, end: Int, point: Int) {
@@ -67,11 +50,7 @@ proof fn one_more_char(text: [u8], done: Int, end: Int, point: Int) {
   claim text.is_boundary(end) and every at in done + 1..end { not text.is_boundary(at) }
   claim utf8_chars(text[..end]) == utf8_chars(text[..done]) + [point]
 
-  utf8_chars_cut(text, done)
-  utf8_rest(text[done..])
   utf8_chars_join(text[..done], text[done..end])
-  prove text[..end] == text[..done] + text[done..end]
-  prove utf8_chars(text[done..end]) == [point]
 }
 
 // More text can't revive a match that has no way left.
@@ -85,8 +64,6 @@ proof fn stays_dead(steps: [Step], points: [Int], more: [Int], n: Int) {
     stays_dead(steps, points, more, n - 1)
     stays_dead(steps, points, earlier, n - 1)
     stays_dead(steps, points, earlier, n)
-    one_more_step(steps, n - 1, points + earlier, point)
-    prove points + more == points + earlier + [point]
   }
 }
 
@@ -95,9 +72,7 @@ proof fn no_longer_start(steps: [Step], text: [u8], done: Int, end: Int) {
   require is_dead_end(steps, utf8_chars(text[..done]))
   claim not takes(steps, utf8_chars(text[..end]))
 
-  utf8_chars_cut(text, done)
   utf8_chars_join(text[..done], text[done..end])
-  prove text[..end] == text[..done] + text[done..end]
   stays_dead(steps, utf8_chars(text[..done]), utf8_chars(text[done..end]), steps.size)
 }
 
@@ -110,11 +85,8 @@ proof fn takes_closing(steps: [Step], fixed: [Int], points: [Int]) {
       and points[points.size - fixed.size..] == fixed
       and takes(steps[..steps.size - fixed.size], points[..points.size - fixed.size]))
 
-  if fixed.size > 0 {
-    prove steps[steps.size - 1].is_just(fixed[fixed.size - 1])
-    if points.size > 0 {
-      takes_closing(steps[..steps.size - 1], fixed[..fixed.size - 1], points[..points.size - 1])
-    }
+  if fixed.size > 0 and points.size > 0 {
+    takes_closing(steps[..steps.size - 1], fixed[..fixed.size - 1], points[..points.size - 1])
   }
 }
 
@@ -165,7 +137,6 @@ proof fn has_fixed_ends(pattern: Pattern, text: [u8]) {
     points = utf8_chars(text)
     takes_opening(pattern.steps, utf8_chars(pattern.opening), points)
     opening_end = offset_of(text, utf8_chars(pattern.opening).size)
-    utf8_chars_cut(text, opening_end)
     utf8_back(text[..opening_end], pattern.opening)
 
     takes_closing(pattern.steps, utf8_chars(pattern.closing), points)
@@ -181,11 +152,7 @@ proof fn spaces_are_chars(count: Int) {
   claim is_utf8(repeated_byte(' ', count)) and utf8_chars(repeated_byte(' ', count)).size == count
   claim every point in utf8_chars(repeated_byte(' ', count)) { point == 0x20 }
 
-  if count > 0 {
-    spaces_are_chars(count - 1)
-    utf8_push(repeated_byte(' ', count - 1), 0x20)
-    prove repeated_byte(' ', count) == repeated_byte(' ', count - 1) + utf8_of(0x20)
-  }
+  if count > 0 { spaces_are_chars(count - 1) }
 }
 
 // Putting back a prompt's last spaces is the same as leaving out its last steps.
@@ -198,25 +165,19 @@ proof fn with_lost_spaces(pattern: Pattern, line: Str, lost: Int) {
   spaces_are_chars(lost)
   prove pattern.closing.bytes[pattern.closing.size - lost..] == spaces
   utf8_chars_cut(pattern.closing, pattern.closing.size - lost)
-  utf8_chars_join(line, spaces)
   takes_closing(pattern.steps, utf8_chars(spaces), utf8_chars(line) + utf8_chars(spaces))
 }
 
+// Once no way through the pattern is left, no longer start of the line is the prompt.
 proof fn no_prompt_after(pattern: Pattern, line: Str, done: Int) {
   require line.is_boundary(done), is_dead_end(pattern.steps, utf8_chars(line.bytes[..done]))
-  claim every size in done..=line.size { not pattern.stands_for_start(line, size) } by {
-    no_longer_start(pattern.steps, line, done, size)
-  }
-
+  claim every size in done..=line.size { not pattern.stands_for_start(line, size) }
   claim not pattern.is_bare(line)
 
   prove every lost in 1..=pattern.closing.size {
     not pattern.stands_for(line.bytes + repeated_byte(' ', lost))
   } by {
     whole = line.bytes + repeated_byte(' ', lost)
-    spaces_are_chars(lost)
-    utf8_join(line, repeated_byte(' ', lost))
-    prove whole[..done] == line.bytes[..done]
     no_longer_start(pattern.steps, whole, done, whole.size)
   }
 }
@@ -232,7 +193,6 @@ proof fn needs_fixed_ends(pattern: Pattern, line: Str) {
 
   prove every size in 1..=line.size { not pattern.stands_for_start(line, size) } by {
     if pattern.stands_for_start(line, size) {
-      utf8_chars_cut(line, size)
       has_fixed_ends(pattern, line.bytes[..size])
       prove appears_at(line, mark, size - pattern.closing.size)
     }
@@ -242,17 +202,14 @@ proof fn needs_fixed_ends(pattern: Pattern, line: Str) {
     mark.size == 0 or not pattern.stands_for(line.bytes + repeated_byte(' ', lost))
   } by {
     whole = line.bytes + repeated_byte(' ', lost)
-    spaces_are_chars(lost)
-    utf8_join(line, repeated_byte(' ', lost))
     has_fixed_ends(pattern, whole)
     if mark.size > 0 and pattern.stands_for(whole) {
       prove appears_at(line, mark, whole.size - pattern.closing.size)
-      prove opening.size == 0 or whole[opening.size - 1] != ' '
-      prove line.starts_with(opening)
     }
   }
 }
 
+// A bare prompt ends with its closing text, so that begins at a place that the line alone gives.
 proof fn ends_with_mark(pattern: Pattern, line: Str, lost: Int) {
   spec mark = pattern.closing.trim_end_chars(" ")
 
@@ -262,10 +219,5 @@ proof fn ends_with_mark(pattern: Pattern, line: Str, lost: Int) {
   claim line.bytes.trim_end_chars(" ").size == line.size + lost - pattern.closing.size + mark.size
 
   whole = line.bytes + repeated_byte(' ', lost)
-  spaces_are_chars(lost)
-  utf8_join(line, repeated_byte(' ', lost))
   has_fixed_ends(pattern, whole)
-  end = whole.size - pattern.closing.size + mark.size
-  prove line[end - 1] != ' '
-  prove every at in end..line.size { line[at] == ' ' }
 }

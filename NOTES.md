@@ -6,7 +6,8 @@
   joins the command. Telling them apart would take each language's grammar.
 - **What if one program's prompt is another's continuation prompt,** as with Node's `> ` and the
   shell's? After a command that starts Node, we take it as Node's prompt. Otherwise Node could never
-  be entered.
+  be entered. This departs from the spec's rule about continuation prompts: if Node fails to start,
+  a `> ` in the error message reads as a command. The same goes for a command that exits to Node.
 - **Which wildcards?** The spec names none. We use `[..]` within a line and `...` for whole lines, and
   the caller can choose others.
 
@@ -15,7 +16,8 @@
    transcript byte for byte.
 2. A command that I copy has no prompt in it, and is indented as it was typed.
 3. Output isn't joined to my command because it looks like a continuation prompt, unless it comes
-   directly after a command line.
+   directly after a command line. Nor does it become a command, unless it's also the main prompt of
+   another program, and my latest command started that one or ended the running one.
 4. Each command is credited to the program that it was typed into, and output that only shows the
    prompt of a program that I never started stays output. That needs the program to have a
    `started_by`, and the first prompt of a transcript may be any program's.

@@ -84,20 +84,53 @@ Splitting takes time in proportion to the text: two million lines take about a s
 typical comparison, but at worst each expected line after a `...` is tried on each fresh line.
 
 ## What's proved
+These hold for every text and every description that `Splitter(…)` accepts.
+
+**Nothing is lost**
 - Each line of the text is exactly one `Line`, with one class, and the pieces rebuild the text byte
   for byte.
 - The preamble and the exchanges hold every line once, in order. An exchange is one command line,
   then its continuations, and then its output.
+
+**A copied command has no prompt, and keeps its indentation**
+- `command()` is the text of the command's lines, and `output()` is that of the output's.
+- A command line is cut just where a prompt of its program ends, as your patterns describe it. That's
+  the shortest start that a pattern matches, and NOTES.md says which wins if several do. So is a
+  continuation. If it has no continuation prompt, it isn't cut, and it has no main prompt of that
+  program either.
+- Besides the prompt, a line only loses its ending, which is CRs and an LF, and its margin. That's
+  spaces and tabs, the same on every line that isn't blank, and a byte order mark on the first.
+
+**Classes**
 - A continuation only ever comes directly after a command line or another continuation.
-- Nothing in the package panics, whatever the text and the descriptions, short of running out of
-  memory. Splitting and comparing always finish.
+- There, a line with the running program's continuation prompt is a continuation, and anywhere else
+  it's output. The one exception is a line that's also another program's main prompt, if the latest
+  command starts that program or ends the running one. That may be a command, as Node's `> ` is after
+  `node`. A program's own continuation prompt never begins a command in it.
+- Any other line with a main prompt of the running program is a command, and only a command changes
+  the program.
+- If a line of a command ends with a line joiner that isn't doubled, the next is never output. Nothing
+  else continues a command without a prompt.
+- A program with a `started_by` gets its first command only after one that starts it. That leaves out
+  the outermost program, and the program of the transcript's first command.
+
+**Wildcards**
+- `expected` parses the exchange's output with the markers that you give it.
+- Fresh output passes if and only if it differs from that only at wildcards, in its line endings, or
+  in blank lines at the end.
+- A mismatch names lines that exist, and if it says that two lines differ, they do.
+
+Nothing in the package panics, short of running out of memory. `split`, `exchanges` and `mismatch`
+always finish.
 
 ## What's only tested
-- Finding prompts, so that a copied command has no prompt text and keeps its indentation. Patterns are
-  compared with a slow model on all small cases.
-- Following nested programs. This and the copied commands are checked on random sessions, and on one
-  recorded from bash, Python, SQLite and Node.
-- Wildcards, which are compared with a slow model on all small cases.
+- Which program a prompt is credited to if it could be several, whether a start or an exit is followed,
+  and each line's depth. These are compared with a slow model on random programs and transcripts, and
+  checked on random sessions and on one recorded from bash, Python, SQLite and Node.
+- That the margin is all of the shared indentation, and that there's none if a prompt is indented.
+- Which mismatch is reported, if there are several to choose from.
+- That a sound description is accepted, and what's said of a faulty one.
+- An exchange's `prompt()`, `program()`, `depth()` and `line_number()`, which read its first line.
 - Speed, on transcripts that are very long or deeply nested.
 
 NOTES.md has the open questions and the finer rules.

@@ -46,6 +46,19 @@ test "whitespace around a command doesn't hide an exit" {
   expect follow("$ bash\n$ {exit}\n$ ls") == ["sh0 bash", "sh1 {exit}", "sh0 ls"]
 }
 
+test "a start that's continued over several lines is followed" {
+  programs = [shell(), Program { ..python(), started_by: ["docker run <text> python"] }]
+  expect follow("$ docker run -it \\\n> python\nPython 3\n>>> 1", programs)
+    == ["sh0 docker run -it \\\npython", "py1 1"]
+}
+
+test "a command starts nothing until it's finished" {
+  programs = [shell(), Program { ..mysql(), started_by: ["mysql <text>"] }]
+  expect follow("$ mysql -e \\\n  'select 2 > 1'\n1", programs)
+    == ["sh0 mysql -e \\\n  'select 2 > 1'"]
+  expect follow("$ ssh \\\n> db uptime\nup\n$ ls") == ["sh0 ssh \\\ndb uptime", "sh0 ls"]
+}
+
 test "the prompt of a program that isn't running is output" {
   expect follow("$ cat doc\n>>> 1\n$ ls") == ["sh0 cat doc", "sh0 ls"]
   expect follow("$ python3\n>>> exit()\n$ cat doc\n>>> 1")

@@ -36,9 +36,12 @@
   after a joiner.
 - Indentation that all the lines share, apart from blank ones, is a margin, and belongs to no prompt,
   command or output. There's no margin if a main prompt's pattern begins with a space or a tab.
-- `started_by` and `ended_by` are matched against all of a command's first line, without the
-  whitespace around it. The move only happens if the prompt that it leads to comes next, so a banner
-  belongs to the command that started the program, and a start or an exit that failed changes nothing.
+- `started_by` and `ended_by` are matched against all of a command's first line, with any lines that
+  joiners carry it on to. Each joiner and the whitespace around it count as one space, and whitespace
+  at either end is left out.
+- The move only happens if the prompt that it leads to comes next, and not directly after a joiner. So
+  a banner belongs to the command that started the program, and a start or an exit that failed changes
+  nothing.
 - If a line could be several programs' prompt, the order is: an exit that the latest command asked
   for, a start that it asked for, the running program, those outside it from the innermost, and then
   those that need no start command, as listed.

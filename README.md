@@ -39,7 +39,7 @@ List the outermost program first. `Splitter(…)` fails if a description is faul
 | `prompts` | Patterns for the prompts at which a command begins. Include the space after each. |
 | `continuations` | Patterns for the prompts at which a command goes on. |
 | `line_joiner` | A character, such as `'\\'`, that continues a command even with no prompt on the next line. |
-| `started_by` | Patterns for the commands that start it. Until one is typed, its prompt is output, unless the transcript begins inside it. If there are none, its prompt is enough to enter it. |
+| `started_by` | Patterns for the commands that start it. Lines that a joiner continues are matched as one. Until one is typed, its prompt is output, unless the transcript begins inside it. If there are none, its prompt is enough to enter it. |
 | `starts_itself` | Whether those commands also work inside it, as `ssh <word>` does in a shell. |
 | `ended_by` | Patterns for the commands that end it. |
 | `needs_exit` | Whether only those end it. By default an outer program's prompt does too, as after Ctrl-D. |

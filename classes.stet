@@ -33,7 +33,7 @@ spec fn continuation_prompt_rule(
     :continuation => ends_with_typing(before)
     :output => not ends_with_typing(before)
     :command => line.program != running.name
-      and latest_command(before) is some(command)
+      and latest_command(before, programs) is some(command)
       and any next in programs {
         next.name == line.program and (next.is_start(command) or running.is_exit(command))
       }
@@ -58,10 +58,11 @@ spec fn joiner_rule(line: Line, before: [Line], running: Rules) -> Bool {
 // program needs no start, and nor does that of the transcript's first command.
 spec fn unstarted_program_rule(line: Line, before: [Line], programs: [Rules]) -> Bool {
   if line.kind is not :command { return true }
-  command = latest_command(before) else return true
+  command = latest_command(before, programs) else return true
   every index, rules in programs {
     if rules.name == line.program and index > 0 and not rules.started_by.is_empty() {
-      rules.is_start(command) or was_typed_into(before, rules)
+      (rules.is_start(command) and not is_unfinished(before, programs))
+        or was_typed_into(before, rules)
     }
   }
 }
@@ -83,8 +84,29 @@ pub spec fn ends_with_typing(lines: [Line]) -> Bool {
   lines.last() is some(line) and line.kind is not :output
 }
 
-// Returns the first line of the latest command.
-pub spec fn latest_command(lines: [Line]) -> [u8]? {
+// Returns the first line of the latest command, with any that joiners carry it on to.
+pub spec fn latest_command(lines: [Line], programs: [Rules]) -> [u8]? {
   line = try lines.last()
-  if line.kind is :command { line.text.bytes } else { latest_command(lines[..lines.size - 1]) }
+  is_joined = has_joiner(line, programs)
+  if line.kind is :command { return program.unwrapped([], line.text, is_joined) }
+
+  before = lines[..lines.size - 1]
+  so_far = try latest_command(before, programs)
+  if is_unfinished(before, programs) {
+    program.unwrapped(so_far, line.text, is_joined)
+  } else {
+    so_far
+  }
+}
+
+// Whether each line of the latest command has ended with a joiner.
+pub spec fn is_unfinished(lines: [Line], programs: [Rules]) -> Bool {
+  line = lines.last() else return false
+  has_joiner(line, programs)
+    and (line.kind is :command or is_unfinished(lines[..lines.size - 1], programs))
+}
+
+spec fn has_joiner(line: Line, programs: [Rules]) -> Bool {
+  line.kind is not :output
+    and any rules in programs { rules.name == line.program and rules.is_joined(line.text) }
 }

@@ -164,12 +164,14 @@ spec fn remembers(tracker: Tracker, lines: [Line]) -> Bool {
   tracker.running().name == classes.running_after(lines, tracker.programs)
     and tracker.is_after_command() == classes.ends_with_typing(lines)
     and tracker.is_after_joiner() == classes.ends_with_joiner(lines, tracker.running())
-    and tracker.has_seen_command == (classes.latest_command(lines) is not none)
+    and tracker.has_seen_command == (classes.latest_command(lines, tracker.programs) is not none)
+    and (tracker.unfinished is not none) == classes.is_unfinished(lines, tracker.programs)
     and (every index in 1..tracker.programs.size {
       if tracker.is_open(index) { classes.was_typed_into(lines, tracker.programs[index]) }
     })
-    and if classes.latest_command(lines) is some(command) {
+    and if classes.latest_command(lines, tracker.programs) is some(command) {
       tracker.awaits_what_was_asked(command)
+        and if tracker.unfinished is some(so_far) { so_far == command }
     } else {
       every index in 0..tracker.programs.size { not tracker.awaits(index) }
     }
@@ -196,7 +198,7 @@ fn read_line(
   Line {
     number,
     kind,
-    program: tracker.program_name(),
+    program: tracker.programs[tracker.program()].name,
     depth: tracker.depth(),
     margin,
     prompt: content[..prompt_size],

@@ -15,8 +15,9 @@ pub data Program {
   // A character, such as a shell's backslash, that carries a command on to the next line even if
   // that line has no prompt. Two in a row cancel out.
   line_joiner: Char? = none,
-  // Patterns for the commands that start this program, such as "python3" and "psql <text>". If
-  // there are none, its prompt is enough to enter it.
+  // Patterns for the commands that start this program, such as "python3" and "psql <text>". Lines
+  // that a joiner continues are matched as one. If there are none, its prompt is enough to enter
+  // it.
   started_by: List<Text> = [],
   // Whether those commands also work inside this program, as "ssh <word>" does in a shell.
   starts_itself: Bool = false,
@@ -177,6 +178,27 @@ proof fn last_char(text: Str, at: Int) {
   claim utf8_chars(text) == utf8_chars(text.bytes[..at]) + [utf8_point(text, at)]
 
   utf8_chars_cut(text, at)
+}
+
+// A command as `started_by` and `ended_by` see it, once this line is added. A joiner, its line
+// break and the whitespace around them become one space.
+pub spec fn unwrapped(so_far: [u8], typed: Str, is_joined: Bool) -> [u8] {
+  words = (if is_joined { without_last_char(typed) } else { typed }).bytes.trim()
+  if so_far.is_empty() or words.is_empty() { so_far + words } else { so_far + " " + words }
+}
+
+pub fn add_unwrapped(edit command: Text, typed: Str, is_joined: Bool) {
+  claim command == unwrapped(old command, typed, is_joined)
+
+  words = (if is_joined { without_last_char(typed) } else { typed }).trim()
+  if not command.is_empty() and not words.is_empty() { command.push(' ') }
+  command.add(words)
+}
+
+fn without_last_char(text: Str) -> Str {
+  var rest = text
+  _ = rest.next_back()
+  rest
 }
 
 pub spec fn Rules.is_start(self, command: [u8]) -> Bool {

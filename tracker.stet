@@ -26,11 +26,16 @@ pub type Tracker {
   pub readonly programs: [Rules],
   levels: List<Level> = [Level { program: 0, ways_out: [] }],
   previous: Previous = :output,
+  // The latest command so far, unwrapped, while each of its lines has ended with a line joiner.
+  pub readonly unfinished: Text? = none,
   // The moves that the latest command asked for.
   announced: List<Move> = [],
   pub readonly has_seen_command: Bool = false,
 }
   claim not @levels.is_empty()
+  claim if @unfinished is not none {
+    @has_seen_command and @previous is :joined_command and @announced.is_empty()
+  }
   claim every depth, level in @levels {
     level.program < @programs.size and every way in level.ways_out { way < depth }
   }
@@ -52,10 +57,8 @@ pub fn Tracker.new(programs: [Rules]) -> Tracker {
 
 pub fn Tracker.depth(self) -> Size { @levels.size - 1 }
 
-pub fn Tracker.program_name(self) -> Str { @programs[@program()].name }
-
 // Returns the running program's index.
-fn Tracker.program(self) -> Size { @levels[@depth()].program }
+pub fn Tracker.program(self) -> Size { @levels[@depth()].program }
 
 // Whether all of a line's prompt is cut off, and nothing else is, if it's cut after `size` bytes.
 pub spec fn is_cut_at_prompt(rules: Rules, line: [u8], kind: Kind, size: Int) -> Bool {
@@ -75,11 +78,16 @@ pub fn Tracker.read(edit self, line: Str) -> (Kind, Size) {
 
   claim @programs == old @programs and is_cut_at_prompt(@running(), line, result.0, result.1)
 
-  // Only a command line changes the program, or asks for another.
+  // Only a command line changes the program.
+  claim result.0 is :command or (@levels == old @levels and not @running().has_main_prompt(line))
+
+  // A command asks for another program once no joiner carries it on.
   claim if result.0 is :command {
-    @awaits_what_was_asked(line.bytes[result.1..])
+    @has_noted(program.unwrapped([], line[result.1..], @is_after_joiner()))
+  } else if old @unfinished is some(so_far) {
+    @has_noted(program.unwrapped(so_far, line[result.1..], @is_after_joiner()))
   } else {
-    @levels == old @levels and @announced == old @announced and not @running().has_main_prompt(line)
+    @announced == old @announced and @unfinished is none
   }
 
   // A continuation prompt continues a command line, and is output anywhere else, unless the latest
@@ -115,13 +123,13 @@ pub fn Tracker.read(edit self, line: Str) -> (Kind, Size) {
   match @classify(line) {
     :command(move, size) => {
       @go(move)
-      @announced = @moves_announced_by(line[size..])
       @has_seen_command = true
-      @previous = @after_typing(line[size..])
+      @unfinished = none
+      @note_typing(line[size..], so_far: "")
       (:command, size)
     }
     :continuation(size) => {
-      @previous = @after_typing(line[size..])
+      @note_typing(line[size..], so_far: @unfinished.take())
       (:continuation, size)
     }
     :output => {
@@ -152,6 +160,12 @@ pub spec fn Tracker.awaits_what_was_asked(self, command: [u8]) -> Bool {
   every move in @announced { @is_asked_by(move, command) }
 }
 
+// Whether this is the command so far, if a joiner carries it on, or else the one that has asked.
+pub spec fn Tracker.has_noted(self, command: [u8]) -> Bool {
+  @awaits_what_was_asked(command)
+    and if @unfinished is some(so_far) { so_far == command } else { not @is_after_joiner() }
+}
+
 spec fn Tracker.is_asked_by(self, move: Move, command: [u8]) -> Bool {
   match move {
     :to_depth(_) => @running().is_exit(command)
@@ -163,20 +177,29 @@ fn Tracker.continuation_prompt(self, line: Str) -> Size? {
   pattern.prompt_size(@programs[@program()].continuations, line)
 }
 
-fn Tracker.after_typing(self, typed: Str) -> Previous {
-  if @programs[@program()].joins_next_line(typed) { :joined_command } else { :command }
+// Takes in a line of a command. `so_far` is none if the command has already asked for its moves.
+fn Tracker.note_typing(edit self, typed: Str, take so_far: Text?) {
+  proved require @unfinished is none
+    and (so_far is none or (@has_seen_command and @announced.is_empty()))
+
+  is_joined = @programs[@program()].joins_next_line(typed)
+  @previous = if is_joined { :joined_command } else { :command }
+
+  var command = take so_far else return
+  program.add_unwrapped(edit command, typed, is_joined)
+  if is_joined { @unfinished = command } else { @announced = @moves_announced_by(command) }
 }
 
 fn Tracker.classify(self, line: Str) -> Reading {
-  continuation = @continuation_prompt(line)
-  if @previous is :joined_command and continuation is some(size) { return :continuation(size) }
-
-  // This comes before continuation prompts, since Node's "> " looks like the shell's.
-  for move in @announced {
-    if @prompt_after(move, line) is some(size) { return :command(move, size) }
+  // This comes before continuation prompts, since Node's "> " looks like the shell's. A command
+  // that a joiner carries on hasn't run yet.
+  if @previous is not :joined_command {
+    for move in @announced {
+      if @prompt_after(move, line) is some(size) { return :command(move, size) }
+    }
   }
 
-  if continuation is some(size) {
+  if @continuation_prompt(line) is some(size) {
     return if @previous is :output { :output } else { :continuation(size) }
   }
 

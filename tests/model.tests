@@ -37,7 +37,8 @@ type Model {
   programs: List<Program>,
   // The indexes of the open programs, outermost first.
   open: List<Int> = [0],
-  command: Text? = none,
+  // The latest command's lines.
+  command: List<Text> = [],
   // The line before, if it was part of a command.
   typed: Text? = none,
 }
@@ -56,7 +57,11 @@ fn Model.exits(self) -> List<List<Int>> {
 }
 
 fn Model.asked_for(self) -> List<List<Int>> {
-  command = @command else return []
+  if @command.is_empty() { return [] }
+
+  var whole = @command.join("\n")
+  if @running().line_joiner is not none { whole = whole.replace("\\\n", " ") }
+  command = whole.cut('\n').0.trim()
   var all = if @running().ended_by.has(command) { @exits() } else { [] }
   for index, program in @programs {
     may_start = program.starts_itself or program.name != @running().name
@@ -70,7 +75,7 @@ fn Model.unasked(self) -> List<List<Int>> {
   var all: List<List<Int>> = [@open]
   if not @running().needs_exit { all.append(@exits()) }
   for index in 1..@programs.size {
-    if @command is none or @programs[index].started_by.is_empty() { all.push(@open + [index]) }
+    if @command.is_empty() or @programs[index].started_by.is_empty() { all.push(@open + [index]) }
   }
 
   all
@@ -79,13 +84,8 @@ fn Model.unasked(self) -> List<List<Int>> {
 fn Model.read(edit self, prompt: Text, text: Text) -> Classed {
   is_joined = @running().line_joiner is not none and @typed == "\\"
   looks_continued = @running().continuations.has(prompt)
-  choices = if not looks_continued {
-    @asked_for() + @unasked()
-  } else if is_joined {
-    []
-  } else {
-    @asked_for()
-  }
+  var choices = if is_joined { [] } else { @asked_for() }
+  if not looks_continued { choices.append(@unasked()) }
 
   next = choices.first_where(open => {
     program = @programs[open[open.size - 1]]
@@ -97,7 +97,7 @@ fn Model.read(edit self, prompt: Text, text: Text) -> Classed {
     kind = :command
     cut = prompt
     @open = open
-    @command = text
+    @command = []
   } else if looks_continued and @typed is not none {
     kind = :continuation
     cut = prompt
@@ -105,6 +105,7 @@ fn Model.read(edit self, prompt: Text, text: Text) -> Classed {
     kind = :continuation
   }
 
+  if kind is not :output { @command.push(prompt[cut.size..] + text) }
   @typed = if kind is :output { none } else { text }
   Classed { kind, prompt: cut, program: @running().name, depth: @open.size - 1 }
 }

@@ -76,8 +76,8 @@ test "wrapping a command changes no exchange's program, depth or output" (seed: 
     app = App.all[rng.below(App.all.size)]
     command = commands[rng.below(commands.size)]
 
-    // A wrapped line with a "> " in it would show the running program's own prompt.
-    if app is :sql and command.has('>') { continue }
+    // Once sql is open, a wrapped line with a "> " in it would show its prompt.
+    if command.has('>') and (app is :sql or plain.contains(App.sql.prompt)) { continue }
 
     // Only type into a program whose prompt can come next.
     typed = "{app.prompt}{command}\nok\n"
@@ -89,4 +89,9 @@ test "wrapping a command changes no exchange's program, depth or output" (seed: 
   }
 
   expect follow(broken) == follow(plain)
+}
+
+test "the prompt of an open program is never joined to a command" {
+  expect follow("db> ssh db\n$ cat \\\n> 1\nok\n")
+    == [("sql", 1, ""), ("shell", 2, ""), ("sql", 1, "ok\n")]
 }

@@ -95,6 +95,12 @@ test "a continued command keeps its indentation, and the empty line that ends it
   expect commands(shell(), "$  secret  ") == [" secret  "]
 }
 
+test "a command may hold the text that ends a continuation prompt" {
+  zsh = Program { name: "zsh", prompts: ["<text>% "], continuations: ["<text>> "] }
+  expect commands(zsh, "~ % cd\n~ % echo hi > a\nok\n~ % sort a > b")
+    == ["cd", "echo hi > a", "sort a > b"]
+}
+
 test "a prompt at which nothing was typed is an empty command" {
   expect commands(shell(), "$\n$ ls\na\n$ ") == ["", "ls", ""]
 }

@@ -129,3 +129,19 @@ test "a continuation prompt is still one after a command that starts the same pr
   expect follow("db> mysql\nError\n    -> drop", programs) == ["mysql0 mysql"]
   expect follow("db> mysql\n    -> more", programs) == ["mysql0 mysql\nmore"]
 }
+
+test "a command may hold the text that ends another program's prompt" {
+  batch = [shell(), Program { ..mysql(), started_by: ["mysql <text>"] }]
+  expect follow("$ mysql -e 'select 1'\n1\n$ echo done > log", batch)
+    == ["sh0 mysql -e 'select 1'", "sh0 echo done > log"]
+
+  zsh = Program { name: "zsh", prompts: ["<text>% "] }
+  expect follow(">>> 7 % 2\n1\n>>> 3", [zsh, python()]) == ["py1 7 % 2", "py1 3"]
+}
+
+test "a command may hold the text that ends a prompt of the program that has just ended" {
+  ghci = Program { name: "ghci", prompts: ["<text>> "], continuations: ["<text>| "] }
+  command = each("ls > a", "ls | wc")
+  expect follow("Prelude> 1\nLeaving GHCi.\n$ {command}", [shell(), ghci])
+    == ["ghci1 1", "sh0 {command}"]
+}

@@ -19,6 +19,23 @@ fn described(app: App, prompt: Str, more: Str) -> Program {
   }
 }
 
+fn narrowly_described() -> List<Program> {
+  [
+    described(:shell, "<word>@<word>:<text>$ ", "> "),
+    described(:ipython, "In [<number>]: ", "<spaces>...: "),
+    described(:sql, "<word>=# ", "<word>-# "),
+  ]
+}
+
+// Each of these patterns could also reach past any other prompt, into what was typed.
+fn loosely_described() -> List<Program> {
+  [
+    described(:shell, "<text>$ ", "<text>> "),
+    described(:ipython, "<text>]: ", "<text>...: "),
+    described(:sql, "<text>=# ", "<text>-# "),
+  ]
+}
+
 // Some of what's typed looks like a prompt.
 table Typed | code: Str {
   word      | "é"
@@ -26,6 +43,8 @@ table Typed | code: Str {
   tabbed    | "\tx "
   dollar    | "echo 5$ each"
   arrow     | "> file"
+  endings   | "a$ b> c]: d...: e=# f-# g"
+  backwards | "a-# b=# c...: d]: e> f$ g"
   nothing   | ""
 }
 
@@ -81,12 +100,7 @@ test "the splitter finds what was typed, where, and what it printed" (steps: Lis
   var terminal = Terminal {}
   for step in steps { terminal.play(step) }
 
-  splitter = Splitter([
-    described(:shell, "<word>@<word>:<text>$ ", "> "),
-    described(:ipython, "In [<number>]: ", "<spaces>...: "),
-    described(:sql, "<word>=# ", "<word>-# "),
-  ])
-
+  splitter = Splitter(each(narrowly_described(), loosely_described()))
   margin = each("", "    ")
   ending = each("\n", "\r\n")
   text = terminal.screen.map(line => "{margin}{line}{ending}").join("")

@@ -30,7 +30,10 @@
   trailing spaces.
 - A prompt is the shortest start of the line that its pattern matches. If several of a program's
   patterns match, the one whose closing fixed text begins first wins, and then the longest.
-- A line that matches both a continuation prompt and a main prompt of one program counts as its
+- A match doesn't count if it takes in all of another prompt that could come next, and only closes
+  after that, as `<text>> ` does in `$ ls > a`. It still counts if its pattern has the other's closing
+  text before its own, as `(<word>) <text>$ ` has that of `(<word>) `.
+- A line that still matches both a continuation prompt and a main prompt of one program counts as its
   continuation prompt, so it never enters that program or returns to it.
 - A line joiner stays in the copied command. A line that has a main prompt starts a new command, even
   after a joiner.
@@ -42,7 +45,7 @@
 - The move only happens if the prompt that it leads to comes next, and not directly after a joiner. So
   a banner belongs to the command that started the program, and a start or an exit that failed changes
   nothing.
-- If a line could be several programs' prompt, the order is: an exit that the latest command asked
+- If a line could still be several programs' prompt, the order is: an exit that the latest command asked
   for, a start that it asked for, the running program, those outside it from the innermost, and then
   those that need no start command, as listed.
 - A transcript that begins inside a program other than the first has it at depth 1.

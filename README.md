@@ -54,6 +54,10 @@ A pattern is fixed text with variable parts. A prompt's has to end with fixed te
 | `<text>` | Any text, or none |
 | `<<` | A plain `<` |
 
+A variable part doesn't reach past another prompt that could come next, so `$ ls > a` is the shell's
+even where `<text>> ` is a prompt too. If one prompt really begins with another, spell that start out:
+beside a debugger's `(<word>) `, give the shell `(<word>) <text>$ ` as well as `<text>$ `.
+
 ## Reading the result
 `split` returns a `Transcript`, which borrows the text and the splitter.
 
@@ -98,15 +102,18 @@ These hold for every text and every description that `Splitter(…)` accepts.
   the shortest start that a pattern matches, and NOTES.md says which wins if several do. So is a
   continuation. If it has no continuation prompt, it isn't cut, and it has no main prompt of that
   program either.
+- A prompt never takes in the running program's own and some of what was typed after it, as
+  `<text>> ` could in `$ ls > a`, unless a pattern that matches expects that prompt's closing text.
 - Besides the prompt, a line only loses its ending, which is CRs and an LF, and its margin. That's
   spaces and tabs, the same on every line that isn't blank, and a byte order mark on the first.
 
 **Classes**
 - A continuation only ever comes directly after a command line or another continuation.
 - There, a line with the running program's continuation prompt is a continuation, and anywhere else
-  it's output. The one exception is a line that's also another program's main prompt, if the latest
-  command starts that program or ends the running one. That may be a command, as Node's `> ` is after
-  `node`. A program's own continuation prompt never begins a command in it.
+  it's output. It may be another program's command in just two cases. One is that the latest command
+  starts that program or ends the running one, as with Node's `> ` after `node`. The other is that the
+  pattern only matched by running past a main prompt. A program's own continuation prompt never begins
+  a command in it.
 - Any other line with a main prompt of the running program is a command, and only a command changes
   the program.
 - If a line of a command ends with a line joiner that isn't doubled, the next is never output. Nothing
@@ -127,6 +134,8 @@ always finish.
 - Which program a prompt is credited to if it could be several, whether a start or an exit is followed,
   and each line's depth. These are compared with a slow model on random programs and transcripts, and
   checked on random sessions and on one recorded from bash, Python, SQLite and Node.
+- That a prompt doesn't run past that of a program which is being entered or returned to, and finding
+  one pattern's closing text in another.
 - That the margin is all of the shared indentation, and that there's none if a prompt is indented.
 - Which mismatch is reported, if there are several to choose from.
 - That a sound description is accepted, and what's said of a faulty one.

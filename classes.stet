@@ -13,14 +13,16 @@ pub spec fn follows_the_rules(line: Line, before: [Line], programs: [Rules]) -> 
     if running.name == running_after(before, programs) {
       continuation_prompt_rule(line, before, running, programs)
         and main_prompt_rule(line, running)
+        and typed_text_rule(line, running, programs)
         and joiner_rule(line, before, running)
     }
   }
 }
 
 // A line that has the running program's continuation prompt is a continuation directly after a
-// command line, and otherwise output. The one exception is a main prompt of another program, which
-// the latest command asked for, as with Node's "> " after "node".
+// command line, and otherwise output. The exceptions are a main prompt of another program, which
+// the latest command asked for, as with Node's "> " after "node", and one that the continuation
+// prompt's pattern ran past, as "<text>| " does in "$ ls | wc".
 spec fn continuation_prompt_rule(
   line: Line,
   before: [Line],
@@ -33,10 +35,10 @@ spec fn continuation_prompt_rule(
     :continuation => ends_with_typing(before)
     :output => not ends_with_typing(before)
     :command => line.program != running.name
-      and latest_command(before, programs) is some(command)
-      and any next in programs {
-        next.name == line.program and (next.is_start(command) or running.is_exit(command))
-      }
+      and (running.runs_past_any_of(programs, line.content())
+        or (latest_command(before, programs) is some(command) and any next in programs {
+          next.name == line.program and (next.is_start(command) or running.is_exit(command))
+        }))
   }
 }
 
@@ -45,6 +47,13 @@ spec fn continuation_prompt_rule(
 spec fn main_prompt_rule(line: Line, running: Rules) -> Bool {
   line.kind is :command
     or (not running.has_main_prompt(line.content()) and line.program == running.name)
+}
+
+// What's typed after the running program's prompt is never taken for part of another's prompt.
+spec fn typed_text_rule(line: Line, running: Rules, programs: [Rules]) -> Bool {
+  line.kind is not :command or every rules in programs {
+    if rules.name == line.program { not running.is_run_past_by(rules.prompts, line.content()) }
+  }
 }
 
 // After a line joiner the command goes on, unless a new one begins. Nothing else continues a

@@ -10,8 +10,8 @@ type Class = exactly(Char) | digit | space | not_space | anything
 type Step { class: Class, repeats: Bool = false }
 
 // `opening` and `closing` are the fixed text before the first variable part and after the last. If
-// there's no variable part, each is the whole text.
-pub type Pattern { steps: List<Step>, opening: Text, closing: Text }
+// there's no variable part, each is the whole text. `earlier` has the fixed text before each one.
+pub type Pattern { steps: List<Step>, opening: Text, earlier: List<Text>, closing: Text }
   claim @closing.size - @closing.trim_end_chars(" ").size <= @steps.size
   claim begin_with(@steps, utf8_chars(@opening)) and end_with(@steps, utf8_chars(@closing))
   claim has_no_more_fixed(@steps, utf8_chars(@closing))
@@ -98,11 +98,11 @@ pub fn parse(source: Str) -> Pattern fails Problem {
 
   if source.has('\n') { fail :line_break }
 
-  var steps = List<Step>(), opening: Text? = none, fixed = "", rest = source
+  var steps = List<Step>(), earlier = List<Text>(), fixed = "", rest = source
   while rest.next_char() is some(char) {
     // The latest steps are the fixed text, and so are the first, if no variable part has come yet.
     invariant end_with(steps, utf8_chars(fixed)) and has_no_more_fixed(steps, utf8_chars(fixed))
-    invariant if opening is some(text) {
+    invariant if earlier.first() is some(text) {
       begin_with(steps, utf8_chars(text))
     } else {
       steps.size == utf8_chars(fixed).size
@@ -124,7 +124,7 @@ pub fn parse(source: Str) -> Pattern fails Problem {
         (name, after) = rest.cut('>')
         rest = after else fail :unclosed_part
         steps.append(variable_part(name))
-        if opening is none { opening = fixed }
+        earlier.push(fixed)
         fixed = ""
         continue
       }
@@ -135,7 +135,7 @@ pub fn parse(source: Str) -> Pattern fails Problem {
     fixed.push_char(char)
   }
 
-  Pattern { steps, opening: opening else fixed, closing: fixed }
+  Pattern { steps, opening: earlier.first() else fixed, earlier, closing: fixed }
 }
 
 fn variable_part(name: Str) -> List<Step> fails Problem {
@@ -364,4 +364,43 @@ pub fn prompt_size(prompts: [Pattern], line: Str) -> Size? {
   }
 
   best?.end
+}
+
+// Whether these prompts only match the line by running past one of the others and into its command,
+// as "<text>> " runs past the "$ " of "$ ls > a".
+pub spec fn only_run_past(prompts: [Pattern], others: [Pattern], line: [u8]) -> Bool {
+  opaque
+
+  claim if result { first_end(others, line, 0) < first_end(prompts, line, 0) }
+
+  any other in others {
+    any size in 0..=line.size {
+      other.is_prompt_of(line, size)
+        and every prompt in prompts { prompt.closes_after(other, line, size) }
+    }
+  }
+}
+
+// Whether this prompt, if the line has it, closes after the other has ended at `size`.
+spec fn Pattern.closes_after(self, other: Pattern, line: [u8], size: Int) -> Bool {
+  every own in 0..=line.size {
+    if @is_prompt_of(line, own) { size <= @closing_at(line, own) < own and not @extends(other) }
+  }
+}
+
+// Whether this pattern expects the other's closing text before its own. "[<number>] pry<text>> "
+// doesn't run past "[<text>] ", since it says that the "] " is part of it.
+fn Pattern.extends(self, other: Pattern) -> Bool {
+  @earlier.any(fixed => fixed.contains(other.closing))
+}
+
+pub fn run_past(prompts: [Pattern], others: [Pattern], line: Str) -> Bool {
+  claim result == only_run_past(prompts, others, line)
+
+  others.any(
+    other => other.find_at_start(line) is some(inner) and prompts.all(prompt => {
+      found = prompt.find_at_start(line) else return true
+      inner.end <= found.closing_at < found.end and not prompt.extends(other)
+    })
+  )
 }

@@ -122,14 +122,40 @@ fn Program.parse_all(
   })
 }
 
+// A match doesn't count if it runs past a main prompt, as "<text>> " would in "% ls > a".
 pub spec fn Rules.has_continuation_prompt(self, line: [u8]) -> Bool {
   pattern.has_prompt(@continuations, line)
+    and not pattern.only_run_past(@continuations, @prompts, line)
+}
+
+// If the line has a continuation prompt, returns its size.
+pub fn Rules.continuation_prompt(self, line: Str) -> Size? {
+  claim (result is not none) == @has_continuation_prompt(line)
+  claim if result is some(size) {
+    line.is_boundary(size) and pattern.is_prompt(@continuations, line, size)
+  }
+
+  size = try pattern.prompt_size(@continuations, line)
+  if pattern.run_past(@continuations, @prompts, line) { none } else { size }
 }
 
 // Whether the line begins with a prompt at which a command begins. A continuation prompt doesn't
 // count, even if it fits such a pattern, as "-> " fits "<text>> ".
 pub spec fn Rules.has_main_prompt(self, line: [u8]) -> Bool {
   pattern.has_prompt(@prompts, line) and not @has_continuation_prompt(line)
+}
+
+// Whether these prompts would take in one of this program's, and some of what was typed after it.
+pub spec fn Rules.is_run_past_by(self, prompts: [Pattern], line: [u8]) -> Bool {
+  (@has_main_prompt(line) and pattern.only_run_past(prompts, @prompts, line))
+    or (@has_continuation_prompt(line) and pattern.only_run_past(prompts, @continuations, line))
+}
+
+// Whether the line only matches a continuation prompt by running past one of these main prompts.
+pub spec fn Rules.runs_past_any_of(self, programs: [Rules], line: [u8]) -> Bool {
+  any other in programs {
+    other.has_main_prompt(line) and pattern.only_run_past(@continuations, other.prompts, line)
+  }
 }
 
 // If the line has a main prompt, returns its size.
@@ -140,7 +166,7 @@ pub fn Rules.main_prompt(self, line: Str) -> Size? {
   }
 
   size = try pattern.prompt_size(@prompts, line)
-  if pattern.prompt_size(@continuations, line) is none { size } else { none }
+  if @continuation_prompt(line) is none { size } else { none }
 }
 
 // Whether this line of a command says that another follows.

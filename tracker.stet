@@ -1,6 +1,8 @@
 // Decides what each line is, while it follows which program is running.
 
-import ./pattern
+part proofs/tracker
+
+import ./pattern { Pattern }
 import ./program { Rules }
 
 pub type Kind = command | continuation | output
@@ -21,6 +23,9 @@ type Move = to_depth(Size) | enter(Size)
 
 // What a line turned out to be. The sizes are those of its prompt.
 type Reading = command(Move, Size) | continuation(Size) | output
+
+// A way to read a line, and the patterns that its prompt is one of.
+type Guess { reading: Reading, prompts: [Pattern] }
 
 pub type Tracker {
   pub readonly programs: [Rules],
@@ -91,13 +96,19 @@ pub fn Tracker.read(edit self, line: Str) -> (Kind, Size) {
   }
 
   // A continuation prompt continues a command line, and is output anywhere else, unless the latest
-  // command asked for a program whose main prompt it is.
+  // command asked for a program whose main prompt it is, or it runs past another prompt.
   claim if (old self).running().has_continuation_prompt(line) {
     match result.0 {
       :continuation => (old self).is_after_command()
       :output => not (old self).is_after_command()
-      :command => (old self).awaits(@program())
+      :command =>
+        (old self).awaits(@program()) or (old self).running().runs_past_any_of(@programs, line)
     }
+  }
+
+  // No pattern reaches past the running program's prompt, into what was typed.
+  claim if result.0 is :command {
+    not (old self).running().is_run_past_by(@running().prompts, line)
   }
 
   // A line joiner carries a command on, and nothing else does without a prompt.
@@ -173,10 +184,6 @@ spec fn Tracker.is_asked_by(self, move: Move, command: [u8]) -> Bool {
   }
 }
 
-fn Tracker.continuation_prompt(self, line: Str) -> Size? {
-  pattern.prompt_size(@programs[@program()].continuations, line)
-}
-
 // Takes in a line of a command. `so_far` is none if the command has already asked for its moves.
 fn Tracker.note_typing(edit self, typed: Str, take so_far: Text?) {
   proved require @unfinished is none
@@ -191,24 +198,63 @@ fn Tracker.note_typing(edit self, typed: Str, take so_far: Text?) {
 }
 
 fn Tracker.classify(self, line: Str) -> Reading {
-  // This comes before continuation prompts, since Node's "> " looks like the shell's. A command
-  // that a joiner carries on hasn't run yet.
-  if @previous is not :joined_command {
-    for move in @announced {
-      if @prompt_after(move, line) is some(size) { return :command(move, size) }
-    }
-  }
+  claim @is_right_reading(result, line)
 
-  if @continuation_prompt(line) is some(size) {
-    return if @previous is :output { :output } else { :continuation(size) }
-  }
+  guesses = @guesses(line)
+  proof one_runs_past_none(guesses, line)
 
-  for move in @unannounced_moves() {
-    if @prompt_after(move, line) is some(size) { return :command(move, size) }
+  // Most lines have one guess at most, which saves matching it against itself.
+  for guess in guesses {
+    if guesses.size == 1 or not guess.runs_past_any(guesses, line) { return guess.reading }
   }
 
   // This comes last, so that a stray joiner can't pull the next prompt into its command.
   if @previous is :joined_command { :continuation(0) } else { :output }
+}
+
+// Returns a guess for each prompt that could come next and matches the line, the likeliest first.
+fn Tracker.guesses(self, line: Str) -> List<Guess> {
+  claim (every guess in result { @is_sound(guess, line) }) and @has_own_prompts(result, line)
+
+  // This comes before continuation prompts, since Node's "> " looks like the shell's. A command
+  // that a joiner carries on hasn't run yet.
+  var guesses = if @previous is :joined_command { [] } else { @guesses_after(@announced, line) }
+  spec asked = guesses
+
+  running = @programs[@program()]
+  if running.continuation_prompt(line) is some(size) {
+    reading: Reading = if @previous is :output { :output } else { :continuation(size) }
+    guesses.push(Guess { reading, prompts: running.continuations })
+  }
+
+  guesses.append(@guesses_after(@unannounced_moves(), line))
+  prove if running.has_continuation_prompt(line) { @is_continuation(guesses[asked.size], line) }
+  guesses
+}
+
+// Reads the line as a command of each program that a move leads to, if it has that one's prompt.
+fn Tracker.guesses_after(self, moves: [Move], line: Str) -> List<Guess> {
+  from self
+  proved require every move in moves { move.is_within(@levels.size, @programs.size) }
+  claim @are_guesses_after(result, moves, line)
+
+  var guesses = List<Guess>()
+  for at, move in moves {
+    invariant @are_guesses_after(guesses, moves[..at], line)
+
+    rules = @programs[@program_after(move)]
+    size = rules.main_prompt(line) else continue
+    guesses.push(Guess { reading: :command(move, size), prompts: rules.prompts })
+  }
+
+  guesses
+}
+
+// Whether the guess's prompt takes in all of another's, and some of the command after it.
+fn Guess.runs_past_any(self, all: [Guess], line: Str) -> Bool {
+  claim result == any other in all { pattern.only_run_past(@prompts, other.prompts, line) }
+
+  all.any(other => pattern.run_past(@prompts, other.prompts, line))
 }
 
 fn Tracker.moves_announced_by(self, command: Str) -> List<Move> {
@@ -231,14 +277,17 @@ fn Tracker.moves_announced_by(self, command: Str) -> List<Move> {
   moves
 }
 
+spec fn Tracker.needs_no_command(self, move: Move) -> Bool {
+  if move is :enter(index) {
+    not @has_seen_command or (index < @programs.size and @programs[index].started_by.is_empty())
+  }
+}
+
 // Returns the moves that need no command, the likeliest first.
 fn Tracker.unannounced_moves(self) -> List<Move> {
   claim result.has(:to_depth(@depth()))
   claim every move in result {
-    move.is_within(@levels.size, @programs.size)
-      and if move is :enter(index) {
-        not @has_seen_command or @programs[index].started_by.is_empty()
-      }
+    move.is_within(@levels.size, @programs.size) and @needs_no_command(move)
   }
 
   var moves: List<Move> = [:to_depth(@depth())]
@@ -263,13 +312,6 @@ fn Tracker.program_after(self, move: Move) -> Size {
     :to_depth(depth) => @levels[depth].program
     :enter(index) => index
   }
-}
-
-// If the line has a prompt of the program that the move leads to, returns that prompt's size.
-fn Tracker.prompt_after(self, move: Move, line: Str) -> Size? {
-  proved require move.is_within(@levels.size, @programs.size)
-
-  @programs[@program_after(move)].main_prompt(line)
 }
 
 // Makes a move, which uses up those that were announced.

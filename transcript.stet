@@ -47,7 +47,7 @@ pub fn Splitter.split(self, text: Str) -> Transcript {
   claim every line in result.lines { @cuts_right(line) }
 
   // A line that resembles a continuation prompt is output unless it directly follows a command
-  // line. classes.stet has that rule's one exception, and the other rules.
+  // line. classes.stet has that rule's exceptions, and the other rules.
   claim classes.follow_the_rules(result.lines, @programs)
   claim terminates
 

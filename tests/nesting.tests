@@ -145,3 +145,34 @@ test "a command may hold the text that ends a prompt of the program that has jus
   expect follow("Prelude> 1\nLeaving GHCi.\n$ {command}", [shell(), ghci])
     == ["ghci1 1", "sh0 {command}"]
 }
+
+test "a prompt may go on past another's, if its pattern has that one's closing text" {
+  tcsh = Program { name: "tcsh", prompts: ["[<text>] "] }
+  pry = Program { name: "pry", prompts: ["[<number>] pry(<text>)> "], started_by: ["pry"] }
+  expect follow("[me ~] pry\n[1] pry(main)> 1\n[2] pry(main)> 2\n[me ~] ls", [tcsh, pry])
+    == ["tcsh0 pry", "pry1 1", "pry1 2", "tcsh0 ls"]
+
+  counted = Program { name: "db", prompts: ["db: "], continuations: ["db: <number>> "] }
+  expect follow("db: a\ndb: 2> b", [counted]) == ["db0 a\nb"]
+}
+
+test "one pattern that spells out another program's prompt is enough to keep it" {
+  gdb = Program { name: "gdb", prompts: ["(<word>) "] }
+  bash = Program { name: "bash", prompts: ["<text>$ "] }
+  expect follow("(venv) ~$ ls", [bash, gdb]) == ["gdb1 ~$ ls"]
+
+  spelled = Program { ..bash, prompts: ["<text>$ ", "(<word>) <text>$ "] }
+  expect follow("(venv) ~$ ls", [spelled, gdb]) == ["bash0 ls"]
+}
+
+test "the prompt of a program that can't come next doesn't cut another's short" {
+  bash = Program { name: "bash", prompts: ["<text>$ "] }
+  gdb = Program { name: "gdb", prompts: ["(<word>) "], started_by: ["gdb"] }
+  expect follow("~$ . activate\n(venv) ~$ ls", [bash, gdb]) == ["bash0 . activate", "bash0 ls"]
+}
+
+test "a program that's asked for doesn't take a continuation line by reaching into it" {
+  root = Program { name: "root", prompts: ["<text># "], started_by: ["sudo <text>"] }
+  expect follow("$ sudo sh <<END\n> ls # all\n> END", [shell(), root])
+    == ["sh0 sudo sh <<END\nls # all\nEND"]
+}

@@ -1,0 +1,92 @@
+// What a guess at a line's prompt says, and why one of them always stands.
+
+part of tracker
+
+// What `read` needs to know of the reading that's chosen.
+spec fn Tracker.is_right_reading(self, reading: Reading, line: [u8]) -> Bool {
+  running = @running()
+  match reading {
+    :command(move, _) => move.is_within(@levels.size, @programs.size)
+      and @is_sound(Guess { reading, prompts: @programs[@program_after(move)].prompts }, line)
+      and not running.is_run_past_by(@programs[@program_after(move)].prompts, line)
+      and if running.has_continuation_prompt(line) {
+        @announced.has(move) or running.runs_past_any_of(@programs, line)
+      }
+    :continuation(size) => line.is_boundary(size)
+      and is_cut_at_prompt(running, line, :continuation, size)
+      and (@is_after_joiner() or (@is_after_command() and running.has_continuation_prompt(line)))
+    :output => not running.has_main_prompt(line)
+      and not @is_after_joiner()
+      and not (@is_after_command() and running.has_continuation_prompt(line))
+  }
+}
+
+// Whether the line has the guess's prompt, and that could come next.
+spec fn Tracker.is_sound(self, guess: Guess, line: [u8]) -> Bool {
+  match guess.reading {
+    :command(move, _) =>
+      @is_command(guess, line) and (@announced.has(move) or @needs_no_command(move))
+    :continuation(size) => @is_continuation(guess, line)
+      and @is_after_command()
+      and pattern.is_prompt(guess.prompts, line, size)
+      and line.is_boundary(size)
+    :output => @is_continuation(guess, line) and not @is_after_command()
+  }
+}
+
+// Whether the guess is of a main prompt of the program that its move leads to.
+spec fn Tracker.is_command(self, guess: Guess, line: [u8]) -> Bool {
+  guess.reading is :command(move, size)
+    and move.is_within(@levels.size, @programs.size)
+    and identical(guess.prompts, @programs[@program_after(move)].prompts[..])
+    and is_cut_at_prompt(@programs[@program_after(move)], line, :command, size)
+    and line.is_boundary(size)
+}
+
+// Whether these guesses come from these moves, and don't leave out the running program's prompt.
+spec fn Tracker.are_guesses_after(self, guesses: [Guess], moves: [Move], line: [u8]) -> Bool {
+  (every guess in guesses {
+    @is_command(guess, line) and guess.reading is :command(move, _) and moves.has(move)
+  })
+    and if moves.has(:to_depth(@depth())) and @running().has_main_prompt(line) {
+      any guess in guesses { identical(guess.prompts, @running().prompts[..]) }
+    }
+}
+
+// Whether the guess is of the running program's continuation prompt.
+spec fn Tracker.is_continuation(self, guess: Guess, line: [u8]) -> Bool {
+  guess.reading is not :command(..)
+    and @running().has_continuation_prompt(line)
+    and identical(guess.prompts, @running().continuations[..])
+}
+
+// Whether the running program's own prompts are among the guesses, and only a move that was asked
+// for comes before its continuation prompt.
+spec fn Tracker.has_own_prompts(self, guesses: [Guess], line: [u8]) -> Bool {
+  (if @running().has_main_prompt(line) {
+    any guess in guesses { identical(guess.prompts, @running().prompts[..]) }
+  })
+    and if @running().has_continuation_prompt(line) {
+      any at, guess in guesses {
+        @is_continuation(guess, line) and every earlier in guesses[..at] {
+          earlier.reading is :command(move, _) and @announced.has(move)
+        }
+      }
+    }
+}
+
+// The guess whose prompt ends first is always left.
+proof fn one_runs_past_none(guesses: [Guess], line: [u8]) {
+  require guesses.size <= Size.max_items()
+  claim guesses.is_empty() or any guess in guesses {
+    every other in guesses {
+      not pattern.only_run_past(guess.prompts, other.prompts, line)
+    }
+  }
+
+  claim every guess in guesses {
+    not pattern.only_run_past(guess.prompts, guess.prompts, line)
+  }
+
+  spec first = guesses.min_by(guess => pattern.first_end(guess.prompts, line, 0))
+}

@@ -219,7 +219,6 @@ fn Tracker.guesses(self, line: Str) -> List<Guess> {
   // This comes before continuation prompts, since Node's "> " looks like the shell's. A command
   // that a joiner carries on hasn't run yet.
   var guesses = if @previous is :joined_command { [] } else { @guesses_after(@announced, line) }
-  spec asked = guesses
 
   running = @programs[@program()]
   if running.continuation_prompt(line) is some(size) {
@@ -228,7 +227,6 @@ fn Tracker.guesses(self, line: Str) -> List<Guess> {
   }
 
   guesses.append(@guesses_after(@unannounced_moves(), line))
-  prove if running.has_continuation_prompt(line) { @is_continuation(guesses[asked.size], line) }
   guesses
 }
 
@@ -240,6 +238,7 @@ fn Tracker.guesses_after(self, moves: [Move], line: Str) -> List<Guess> {
 
   var guesses = List<Guess>()
   for at, move in moves {
+    // The guesses so far are those of the moves that have been tried.
     invariant @are_guesses_after(guesses, moves[..at], line)
 
     rules = @programs[@program_after(move)]

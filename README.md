@@ -83,6 +83,11 @@ the like to `expected`.
   `...` that was meant as a wildcard, so choose another marker there.
 - A line with no prompt only continues a command after a line joiner. So a here-document that was
   pasted without its prompts reads as output.
+- If a program's prompt is the shell's continuation prompt, as Node's `> ` is, only a command in its
+  `started_by` enters it. Keep those narrow: `node <text>` also fits `node <<END`.
+- Output with no final newline shares a line with the next prompt. That line is then all output, or if
+  a variable part takes the output, it's in the prompt.
+- A `$` alone in output, as from `cat -A`, reads as a prompt at which nothing was typed.
 
 Splitting takes time in proportion to the text: two million lines take about a second. So does a
 typical comparison, but at worst each expected line after a `...` is tried on each fresh line.
@@ -118,8 +123,9 @@ These hold for every text and every description that `Splitter(…)` accepts.
   the program.
 - If a line of a command ends with a line joiner that isn't doubled, the next is never output. Nothing
   else continues a command without a prompt.
-- A program with a `started_by` gets its first command only after one that starts it. That leaves out
-  the outermost program, and the program of the transcript's first command.
+- A program with a `started_by` gets its first command only after one that starts it, with all the
+  lines that joiners carry it on to. That leaves out the outermost program, and the program of the
+  transcript's first command.
 
 **Wildcards**
 - `expected` parses the exchange's output with the markers that you give it.
@@ -133,7 +139,8 @@ always finish.
 ## What's only tested
 - Which program a prompt is credited to if it could be several, whether a start or an exit is followed,
   and each line's depth. These are compared with a slow model on random programs and transcripts, and
-  checked on random sessions and on one recorded from bash, Python, SQLite and Node.
+  checked on random sessions, with and without wrapped commands, and on one recorded from bash,
+  Python, SQLite and Node.
 - That a prompt doesn't run past that of a program which is being entered or returned to, and finding
   one pattern's closing text in another.
 - That the margin is all of the shared indentation, and that there's none if a prompt is indented.

@@ -1,29 +1,13 @@
 # Notes
 
 ## Open questions
-- **Is a line that looks like a continuation prompt always one, directly after a command line?**
-  The spec only says when it isn't. We say yes, so if `cat` prints `> quoted` as its first line, that
-  joins the command. Telling them apart would take each language's grammar.
-- **What if one program's prompt is another's continuation prompt,** as with Node's `> ` and the
-  shell's? After a command that starts Node, we take it as Node's prompt. Otherwise Node could never
-  be entered. This departs from the spec's rule about continuation prompts: if Node fails to start,
-  a `> ` in the error message reads as a command. So does the next line of `node <<END`, if that fits
-  `started_by`. The same goes for a command that exits to Node. Without such a command the spec's rule
-  wins, so a transcript that begins inside Node has no commands. Should a first `> ` be Node's?
-- **Should a prompt end a command that a joiner continues?** We say yes, so that no prompt is copied.
-  But with `<text>$ `, a wrapped line such as `  -e x$ file` then reads as the command `file`. The
-  alternative is to trust the joiner, and copy the next prompt after a stray one.
-- **Should an indented session be found among unindented text,** as under a bug report's "Steps:"? We
-  only take off what every line shares, so it has no commands. Nor has any indented transcript, once a
-  program with an indented prompt is described. The alternative is a margin for each block.
-- **Should a description be refused if a continuation pattern covers a main prompt,** as `<word>> `
-  covers psql's `<word>=> `? We accept it, and that prompt then never begins a command.
-- **Which wildcards?** The spec names none. We use `[..]` within a line and `...` for whole lines, and
-  the caller can choose others.
+- **Is a byte order mark on a fenced block's first line part of the margin?** In a transcript it's text
+  anywhere but on line 1. We say yes, since the block's contents would lose it if they were split alone,
+  and rule 8 needs the same exchanges from both.
 
 ## Rules that must always hold
 1. Nothing that I pasted is lost or doubled: each line has one class, and the pieces rebuild the
-   transcript byte for byte.
+   transcript or the document byte for byte.
 2. A command that I copy has no prompt in it, has lost nothing to one, and is indented as it was typed.
 3. Output isn't joined to my command because it looks like a continuation prompt, unless it comes
    directly after a command line. Nor does it become a command, unless it's also the main prompt of
@@ -31,9 +15,12 @@
    only matches by running past a main prompt doesn't make a line look like one.
 4. Each command is credited to the program that it was typed into, and output that only shows the
    prompt of a program that I never started stays output. That needs the program to have a
-   `started_by`, and the first prompt of a transcript may be any program's.
+   `started_by`, and the first prompt of a transcript or a block may be any program's.
 5. Fresh output passes if it differs only where the transcript has a wildcard, and fails otherwise.
-6. No transcript, however odd, is refused or crashes my tool.
+6. No transcript or document, however odd, is refused or crashes my tool.
+7. Prose is never copied as a command or expected as output, and never starts or ends a program.
+8. A document that is one fenced block gives the same exchanges as its contents split alone, apart from
+   line numbers, unless I left its label off my list.
 
 ## Other rules
 - A line ends at LF, and CRs at its end are part of its ending. Other CRs, and color codes, are text.
@@ -64,3 +51,22 @@
 - A comparison ignores line endings, or the lack of a last one. Blank lines at the end of the
   expected output are dropped, and fresh output may have spare ones there. Other whitespace counts.
 - After a `...`, a mismatch is reported at the first of the places where the most lines matched.
+
+## Other rules for documents
+- A fenced block opens at a line that begins, after any indentation, with three or more backticks, and
+  has no later backtick. It closes at the next line that holds only whitespace and a run of at least as
+  many, with at most three more characters of indentation, or else at the document's end. A tab is one
+  character, and whitespace is ASCII's.
+- A fenced block's margin is found from all the lines inside it, as a transcript's is.
+- An indented block opens at an indented line that has, after its indentation, a main prompt that could
+  come first in a block. That indentation is its margin, even if some program's prompt is indented. It
+  goes on over blank lines and lines that begin with its margin, and ends at the last that isn't blank.
+- Nothing inside a block opens another, even if its label isn't listed. A line that could open either
+  kind is a fence.
+- A block's first prompt may be any that could begin a transcript. That reading comes last in the order
+  above, and the nesting then starts afresh. So a line with the running program's continuation prompt
+  stays prose, unless the latest command asked for a program whose prompt it is.
+- Until a block's first command, those prompts all count as ones that could come next, so no match may
+  run past them.
+- A start or an exit that the latest command asked for waits through any prose, and any blocks with no
+  command. It's dropped if the command's block ends directly after a line joiner.

@@ -79,12 +79,20 @@ the like to `expected`.
 ## What a transcript can't show
 - Output that begins with the running program's prompt reads as a command. **Don't run commands from
   a transcript that you don't trust.** Narrow patterns and `needs_exit` make this rarer.
-- A continuation prompt directly after a command line joins the command. In Python that includes a
-  `...` that was meant as a wildcard, so choose another marker there.
+- A continuation prompt directly after a command line joins the command, as when `cat` prints
+  `> quoted` first. In Python that includes a `...` that was meant as a wildcard.
+- The only wildcards are `[..]` and `...`. Where those are real text, or in Python, choose other
+  markers.
+- A prompt ends a wrapped command, even after a line joiner. So with `<text>$ `, the wrapped line
+  `  -e x$ file` reads as the command `file`.
+- A continuation pattern may hide a main prompt, as `<word>> ` hides psql's `<word>=> `. The
+  description is accepted, and that prompt never begins a command.
 - A line with no prompt only continues a command after a line joiner. So a here-document that was
   pasted without its prompts reads as output.
 - If a program's prompt is the shell's continuation prompt, as Node's `> ` is, only a command in its
-  `started_by` enters it. Keep those narrow: `node <text>` also fits `node <<END`.
+  `started_by` enters it, so a transcript that begins inside Node has no commands. After that start,
+  a `> ` in an error message reads as a command. Keep starts narrow: `node <text>` also fits
+  `node <<END`.
 - Output with no final newline shares a line with the next prompt. That line is then all output, or if
   a variable part takes the output, it's in the prompt.
 - A `$` alone in output, as from `cat -A`, reads as a prompt at which nothing was typed.

@@ -31,6 +31,9 @@ pub fn Line.rebuild(self) -> Text {
 
 pub spec fn Line.pasted(self) -> List<u8> { @margin.bytes + @prompt + @text + @ending }
 
+// A line with only its layout cut off. As it was pasted, it's its margin, text and ending.
+pub data PlainLine { number: Size, margin: Str, text: Str, ending: Str }
+
 // Whether each line of the text is exactly one of these, in order.
 pub spec fn are_lines_of(lines: [Line], text: [u8]) -> Bool {
   lines.flat_map(line => line.pasted()) == text
@@ -51,10 +54,15 @@ pub spec fn continuations_follow_commands(lines: [Line]) -> Bool {
 
 // Whether the margins and endings hold nothing that was typed or printed. A margin is only spaces
 // and tabs, and no line has more of one than a line that isn't blank, so those all lose the same.
+// Only the first line may also lose a byte order mark.
 pub spec fn only_layout_is_set_aside(lines: [Line]) -> Bool {
-  (every line in lines { line.has_plain_layout() }) and every line in lines {
-    line.is_blank() or every other in lines { line.indentation().starts_with(other.indentation()) }
-  }
+  (every at, line in lines {
+    line.has_plain_layout() and (at == 0 or is_spacing(line.margin))
+  })
+    and every line in lines {
+      line.is_blank()
+        or every other in lines { line.indentation().starts_with(other.indentation()) }
+    }
 }
 
 spec fn Line.has_plain_layout(self) -> Bool {
@@ -70,11 +78,7 @@ spec fn Line.is_blank(self) -> Bool { is_spacing(@content()) }
 
 // The margin, without a byte order mark.
 spec fn Line.indentation(self) -> [u8] {
-  if @number == 1 and @margin.bytes.starts_with(byte_order_mark) {
-    @margin.bytes[3..]
-  } else {
-    @margin.bytes
-  }
+  if @margin.bytes.starts_with(byte_order_mark) { @margin.bytes[3..] } else { @margin.bytes }
 }
 
 spec fn is_spacing(text: [u8]) -> Bool {
@@ -98,10 +102,7 @@ pub fn classify(programs: [Rules], text: Str) -> List<Line> {
   claim classes.follow_the_rules(result, programs)
 
   all = cut_lines(text)
-
-  // If a prompt begins with a space, the shared indentation may be part of it.
-  has_indented_prompt = programs.any(rules => rules.prompts.any(prompt => prompt.is_indented()))
-  indentation = if has_indented_prompt { "" } else { shared_indentation(all) }
+  indentation = margin_of(all, programs)
 
   var lines = List<Line>(), tracker = Tracker(programs)
   for at, pasted in all {
@@ -109,22 +110,24 @@ pub fn classify(programs: [Rules], text: Str) -> List<Line> {
     invariant lines.size == at
       and lines.flat_map(line => line.pasted()) == all[..at].flat_map(line => line.bytes)
     invariant every done, line in lines { line.number == done + 1 and line.pasted() == all[done] }
-    invariant every line in lines {
-      line.has_margin(indentation) and is_cut_right(line, programs)
+    invariant every done, line in lines {
+      line.has_margin(indentation, is_first: done == 0) and is_cut_right(line, programs)
     }
 
     // The tracker remembers all that the rules need of the lines so far.
     invariant tracker.programs == programs and remembers(tracker, lines)
 
-    lines.push(read_line(edit tracker, pasted, at + 1, indentation, proof_only(lines)))
+    plain = cut_layout(pasted, at + 1, indentation, is_first: at == 0)
+    lines.push(read_line(edit tracker, plain, proof_only(lines)))
   }
 
   lines
 }
 
 // Whether the margin is this indentation, or in a blank line, some of it.
-spec fn Line.has_margin(self, indentation: [u8]) -> Bool {
+spec fn Line.has_margin(self, indentation: [u8], is_first: Bool) -> Bool {
   @has_plain_layout()
+    and (is_first or is_spacing(@margin))
     and indentation.starts_with(@indentation())
     and (@is_blank() or @indentation() == indentation)
 }
@@ -177,55 +180,61 @@ spec fn remembers(tracker: Tracker, lines: [Line]) -> Bool {
     }
 }
 
-fn read_line(
-  edit tracker: Tracker,
-  pasted: Str,
-  number: Size,
-  indentation: Str,
-  before: ProofOnly<List<Line>>,
-) -> Line {
+fn read_line(edit tracker: Tracker, plain: PlainLine, before: ProofOnly<List<Line>>) -> Line {
   proved require program.have_own_names(tracker.programs) and remembers(tracker, before)
-  proved require is_spacing(indentation) and is_indented_by(unmarked(pasted, number), indentation)
-  claim result.pasted() == pasted and result.number == number and result.has_margin(indentation)
+  claim result.is_cut_from(plain)
   claim tracker.programs == old tracker.programs and is_cut_right(result, tracker.programs)
   claim if result.kind is :continuation { classes.ends_with_typing(before) }
   claim classes.follows_the_rules(result, before, tracker.programs)
     and remembers(tracker, before + [result])
 
-  (margin, rest) = cut_margin(pasted, number, indentation)
-  (content, ending) = cut_ending(rest)
-  (kind, prompt_size) = tracker.read(content)
+  (kind, prompt_size) = tracker.read(plain.text)
   Line {
-    number,
+    number: plain.number,
     kind,
     program: tracker.programs[tracker.program()].name,
     depth: tracker.depth(),
-    margin,
-    prompt: content[..prompt_size],
-    text: content[prompt_size..],
-    ending,
+    margin: plain.margin,
+    prompt: plain.text[..prompt_size],
+    text: plain.text[prompt_size..],
+    ending: plain.ending,
   }
+}
+
+spec fn Line.is_cut_from(self, plain: PlainLine) -> Bool {
+  @number == plain.number
+    and @margin == plain.margin
+    and @content() == plain.text
+    and @ending == plain.ending
 }
 
 const spaces = ascii_set(" \t")
 const byte_order_mark = "\u{feff}"
 
+fn margin_of(lines: [Str], programs: [Rules]) -> Str {
+  from lines
+
+  // If a prompt begins with a space, the shared indentation may be part of it.
+  has_indented_prompt = programs.any(rules => rules.prompts.any(prompt => prompt.is_indented()))
+  if has_indented_prompt { "" } else { shared_indentation(lines) }
+}
+
 // Blank lines don't count, since editors strip their indentation.
 fn shared_indentation(lines: [Str]) -> Str {
   claim is_spacing(result)
-  claim every at, line in lines { is_indented_by(unmarked(line, at + 1), result) }
+  claim every at, line in lines { is_indented_by(unmarked(line, at == 0), result) }
 
   var shared: Str? = none
   for at, pasted in lines {
     invariant every done, line in lines[..at] {
       if shared is some(text) {
-        is_indented_by(unmarked(line, done + 1), text)
+        is_indented_by(unmarked(line, done == 0), text)
       } else {
-        is_blank_line(unmarked(line, done + 1))
+        is_blank_line(unmarked(line, done == 0))
       }
     }
 
-    line = unmarked(pasted, at + 1)
+    line = unmarked(pasted, at == 0)
     rest = line.trim_start_chars(spaces)
     if without_ending(rest).is_empty() { continue }
     own = line[..line.size - rest.size]
@@ -241,14 +250,18 @@ spec fn is_indented_by(line: [u8], indentation: [u8]) -> Bool {
   line.starts_with(indentation) or is_blank_line(line)
 }
 
-fn unmarked(line: Str, number: Size) -> Str {
-  if number == 1 { line.trim_prefix(byte_order_mark) } else { line }
+fn unmarked(line: Str, is_first: Bool) -> Str {
+  if is_first { line.trim_prefix(byte_order_mark) } else { line }
 }
 
-fn cut_margin(line: Str, number: Size, indentation: Str) -> (Str, Str) {
-  rest = unmarked(line, number)
-  size = line.size - rest.size + rest.common_prefix(indentation).size
-  (line[..size], line[size..])
+// Sets aside a line's margin and its ending. Only a first line may have a byte order mark.
+fn cut_layout(pasted: Str, number: Size, indentation: Str, is_first: Bool) -> PlainLine {
+  from pasted
+
+  rest = unmarked(pasted, is_first)
+  size = pasted.size - rest.size + rest.common_prefix(indentation).size
+  (text, ending) = cut_ending(pasted[size..])
+  PlainLine { number, margin: pasted[..size], text, ending }
 }
 
 const endings = ascii_set("\r\n")

@@ -124,6 +124,27 @@ pub fn classify(programs: [Rules], text: Str) -> List<Line> {
   lines
 }
 
+// Reads the block whose contents are `all[start..end]`. Returns its lines from the first command
+// on.
+pub fn read_block(
+  edit tracker: Tracker,
+  all: [Str],
+  start: Size,
+  end: Size,
+  margin: Str,
+) -> List<Line> {
+  proved require start <= end <= all.size
+
+  var lines = List<Line>()
+  for at in start..end {
+    plain = cut_layout(all[at], at + 1, margin, is_first: at == start)
+    line = read_line(edit tracker, plain, proof_only(lines))
+    if line.kind is :command or not lines.is_empty() { lines.push(line) }
+  }
+
+  lines
+}
+
 // Whether the margin is this indentation, or in a blank line, some of it.
 spec fn Line.has_margin(self, indentation: [u8], is_first: Bool) -> Bool {
   @has_plain_layout()
@@ -133,7 +154,7 @@ spec fn Line.has_margin(self, indentation: [u8], is_first: Bool) -> Bool {
 }
 
 // Returns the lines of the text, with their endings.
-fn cut_lines(text: Str) -> List<Str> {
+pub fn cut_lines(text: Str) -> List<Str> {
   claim are_cut_from(result, text)
 
   var lines = List<Str>(), rest = text
@@ -211,7 +232,7 @@ spec fn Line.is_cut_from(self, plain: PlainLine) -> Bool {
 const spaces = ascii_set(" \t")
 const byte_order_mark = "\u{feff}"
 
-fn margin_of(lines: [Str], programs: [Rules]) -> Str {
+pub fn margin_of(lines: [Str], programs: [Rules]) -> Str {
   from lines
 
   // If a prompt begins with a space, the shared indentation may be part of it.
@@ -234,14 +255,18 @@ fn shared_indentation(lines: [Str]) -> Str {
       }
     }
 
-    line = unmarked(pasted, at == 0)
-    rest = line.trim_start_chars(spaces)
+    (own, rest) = cut_indentation(unmarked(pasted, at == 0))
     if without_ending(rest).is_empty() { continue }
-    own = line[..line.size - rest.size]
     shared = (shared else own).common_prefix(own)
   }
 
   shared else ""
+}
+
+// Returns the spaces and tabs that the line begins with, and the rest of it.
+pub fn cut_indentation(line: Str) -> (Str, Str) {
+  rest = line.trim_start_chars(spaces)
+  (line[..line.size - rest.size], rest)
 }
 
 spec fn is_blank_line(line: [u8]) -> Bool { is_spacing(line.trim_end_chars(endings)) }
@@ -250,12 +275,12 @@ spec fn is_indented_by(line: [u8], indentation: [u8]) -> Bool {
   line.starts_with(indentation) or is_blank_line(line)
 }
 
-fn unmarked(line: Str, is_first: Bool) -> Str {
+pub fn unmarked(line: Str, is_first: Bool) -> Str {
   if is_first { line.trim_prefix(byte_order_mark) } else { line }
 }
 
 // Sets aside a line's margin and its ending. Only a first line may have a byte order mark.
-fn cut_layout(pasted: Str, number: Size, indentation: Str, is_first: Bool) -> PlainLine {
+pub fn cut_layout(pasted: Str, number: Size, indentation: Str, is_first: Bool) -> PlainLine {
   from pasted
 
   rest = unmarked(pasted, is_first)

@@ -1,12 +1,15 @@
 // Splits a pasted console session into prompts, commands, continuation lines and output,
 // following the prompt as it changes from one program to another. Fresh output can then be
-// compared with the transcript's, which may have wildcards.
+// compared with the transcript's, which may have wildcards. It also finds the sessions among the
+// prose of a whole document.
 
 pub module
 
 must not panic
 
+import ./blocks
 import ./classes
+import ./document
 import ./expected
 import ./lines
 import ./pattern
@@ -18,6 +21,9 @@ pub type BadDescription = program.BadDescription
 pub type PatternProblem = pattern.Problem
 pub type Line = lines.Line
 pub type Kind = tracker.Kind
+pub type DocumentLine = document.DocumentLine
+pub type PlainLine = lines.PlainLine
+pub type Block = blocks.Block
 pub type Wildcards = expected.Wildcards
 pub type Marker = expected.Marker
 pub type Expected = expected.Expected
@@ -54,6 +60,14 @@ pub fn Splitter.split(self, text: Str) -> Transcript {
   Transcript { lines: lines.classify(@programs, text) }
 }
 
+// Finds the sessions in a document's blocks, and classes every other line as prose. The result
+// borrows the text and the splitter.
+pub fn Splitter.split_document(self, text: Str) -> Document {
+  all = lines.cut_lines(text)
+  sessions = document.find_sessions(@programs, all)
+  Document { lines: document.among_prose(sessions, all), sessions }
+}
+
 pub spec fn Splitter.cuts_right(self, line: Line) -> Bool { lines.is_cut_right(line, @programs) }
 
 pub type Transcript { pub readonly lines: List<Line> }
@@ -81,10 +95,37 @@ pub fn Transcript.exchanges(self) -> List<Exchange> {
   claim @preamble() + result.flat_map(exchange => exchange.lines) == @lines
   claim terminates
 
-  var exchanges = List<Exchange>(), start = next_command(@lines, 0)
-  while start < @lines.size {
-    end = next_command(@lines, start + 1)
-    exchanges.push(Exchange { lines: @lines[start..end] })
+  exchanges_in(@lines)
+}
+
+pub type Document { pub readonly lines: List<DocumentLine>, sessions: List<document.Session> }
+
+// Puts the pieces back together, which gives the text that was split.
+pub fn Document.rebuild(self) -> Text {
+  var text = ""
+  for line in @lines { text.add(line.rebuild()) }
+  text
+}
+
+// Returns each command with its output. These hold every line that isn't prose once.
+pub fn Document.exchanges(self) -> List<Exchange> {
+  @sessions.flat_map(session => exchanges_in(session.lines))
+}
+
+// Returns the block that one of this document's exchanges is in. It goes by the exchange's line
+// number, and returns none if that line is prose here or doesn't exist.
+pub fn Document.block_of(self, exchange: Exchange) -> Block? {
+  number = exchange.line_number()
+  begun = @sessions.partition_point(session => session.line_number() <= number)
+  session = try @sessions[..begun].last()
+  if number - session.line_number() < session.lines.size { session.block } else { none }
+}
+
+fn exchanges_in(all: [Line]) -> List<Exchange> {
+  var exchanges = List<Exchange>(), start = next_command(all, 0)
+  while start < all.size {
+    end = next_command(all, start + 1)
+    exchanges.push(Exchange { lines: all[start..end] })
     start = end
   }
 

@@ -1,0 +1,63 @@
+// Finds the blocks of a document, which are the only places where its sessions can be.
+
+import ./lines
+import ./program { Rules }
+
+pub data Block {
+  // The first word after the opening fence, if there is one.
+  label: Str?,
+  // Its first line, which is the opening fence if there is one.
+  line_number: Size,
+}
+
+// Where a block lies among the document's lines.
+pub data Extent {
+  block: Block,
+  // The indexes of its contents, which leave out the fences.
+  start: Size,
+  end: Size,
+  // The index of the first line after it.
+  next: Size,
+  margin: Str,
+}
+
+// Returns the block that opens at this index, if one does. That line mustn't be inside another.
+pub fn opened_at(all: [Str], at: Size, programs: [Rules]) -> Extent? {
+  from all
+  proved require at < all.size
+  claim if result is some(extent) {
+    at <= extent.start <= extent.end <= extent.next <= all.size and at < extent.next
+  }
+
+  fence = try opening_fence(lines.unmarked(all[at], is_first: at == 0))
+  start = at + 1
+  end = start + (all[start..].find_where(line => fence.is_closed_by(line)) else all.size - start)
+  Extent {
+    block: Block { label: fence.label, line_number: at + 1 },
+    start,
+    end,
+    next: if end < all.size { end + 1 } else { end },
+    margin: lines.margin_of(all[start..end], programs),
+  }
+}
+
+type Fence { indentation: Size, backticks: Size, label: Str? }
+
+const min_backticks = 3
+const max_extra_indentation = 3
+
+fn opening_fence(line: Str) -> Fence? {
+  (indentation, rest) = lines.cut_indentation(line)
+  after = rest.trim_start_chars("`")
+  backticks = rest.size - after.size
+  if backticks < min_backticks or after.has('`') { return none }
+  Fence { indentation: indentation.size, backticks, label: after.words().first() }
+}
+
+fn Fence.is_closed_by(self, line: Str) -> Bool {
+  (indentation, rest) = lines.cut_indentation(line)
+  run = rest.trim()
+  indentation.size <= @indentation + max_extra_indentation
+    and run.size >= @backticks
+    and run.bytes.all(byte => byte == '`')
+}

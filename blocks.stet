@@ -10,6 +10,13 @@ pub data Block {
   line_number: Size,
 }
 
+// Whether the block may hold a session, given any list of the labels that do.
+pub fn Block.is_read(self, labels: [Text]?) -> Bool {
+  label = @label else return true
+  listed = labels else return true
+  listed.any(each => each == label)
+}
+
 // Where a block lies among the document's lines.
 pub data Extent {
   block: Block,

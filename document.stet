@@ -29,7 +29,8 @@ pub type Session { pub readonly block: Block, pub readonly lines: List<Line> }
 
 pub fn Session.line_number(self) -> Size { @lines[0].number }
 
-pub fn find_sessions(programs: [Rules], all: [Str]) -> List<Session> {
+pub fn find_sessions(programs: [Rules], all: [Str], labels: [Text]?) -> List<Session> {
+  from programs, all
   require not programs.is_empty()
 
   var sessions = List<Session>(), at = 0
@@ -40,6 +41,8 @@ pub fn find_sessions(programs: [Rules], all: [Str]) -> List<Session> {
     }
 
     at = extent.next
+    if not extent.block.is_read(labels) { continue }
+
     var tracker = Tracker(programs)
     found = lines.read_block(edit tracker, all, extent.start, extent.end, extent.margin)
     if not found.is_empty() { sessions.push(Session { block: extent.block, lines: found }) }

@@ -60,11 +60,13 @@ pub fn Splitter.split(self, text: Str) -> Transcript {
   Transcript { lines: lines.classify(@programs, text) }
 }
 
-// Finds the sessions in a document's blocks, and classes every other line as prose. The result
-// borrows the text and the splitter.
-pub fn Splitter.split_document(self, text: Str) -> Document {
+// Finds the sessions in a document's blocks, and classes every other line as prose. If `labels` are
+// listed, a block with any other label is all prose. The result borrows the text and the splitter.
+pub fn Splitter.split_document(self, text: Str, labels: [Text]? = none) -> Document {
+  from self, text
+
   all = lines.cut_lines(text)
-  sessions = document.find_sessions(@programs, all)
+  sessions = document.find_sessions(@programs, all, labels)
   Document { lines: document.among_prose(sessions, all), sessions }
 }
 

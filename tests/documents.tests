@@ -24,9 +24,9 @@ data Found {
   prose: List<Int>,
 }
 
-fn split(text: Str) -> Found {
+fn split(text: Str, labels: [Text]? = none) -> Found {
   splitter = Splitter(programs())
-  document = splitter.split_document(text)
+  document = splitter.split_document(text, labels)
   if document.rebuild() != text { panic("the document wasn't rebuilt") }
 
   exchanges = document.exchanges()
@@ -157,3 +157,43 @@ test "an exchange from elsewhere has no block where the document has no session"
 }
 
 test "any document is rebuilt" (text: Text) { _ = split(text) }
+
+const labeled = """
+  ```yaml
+  # the port
+  port: 80
+  ```
+  ``` console title="Run"
+  $ serve
+  ```
+  ```
+  $ stop
+  ```
+
+  """
+
+test "a block whose label isn't listed is all prose" {
+  expect split(labeled, ["console"]) == Found {
+    commands: ["6 shell0 serve", "9 shell0 stop"],
+    outputs: ["", ""],
+    blocks: ["5 console", "8"],
+    prose: [1, 2, 3, 4, 5, 7, 8, 10],
+  }
+}
+
+test "with no list of labels, every block is read" {
+  found = split(labeled)
+  expect found.commands == ["2 shell0 the port", "6 shell0 serve", "9 shell0 stop"]
+  expect found.outputs == ["port: 80\n", "", ""]
+}
+
+test "labels are compared exactly, and a block with none is always read" {
+  expect split(labeled, []).commands == ["9 shell0 stop"]
+  expect split(labeled, ["Console", "con", "console ", "title=\"Run\"", ""]).commands
+    == ["9 shell0 stop"]
+  expect split("``` \t\r\n$ ls", []).blocks == ["1"]
+}
+
+test "nothing opens inside a block whose label isn't listed" {
+  expect split("````md\n```sh\n$ a\n```\n  $ b\n````\n", ["sh"]).commands.is_empty()
+}

@@ -33,7 +33,7 @@ pub fn find_sessions(programs: [Rules], all: [Str], labels: [Text]?) -> List<Ses
   from programs, all
   require not programs.is_empty()
 
-  var sessions = List<Session>(), at = 0
+  var sessions = List<Session>(), tracker = Tracker(programs), at = 0
   while at < all.size {
     extent = blocks.opened_at(all, at, programs) else {
       at += 1
@@ -43,7 +43,6 @@ pub fn find_sessions(programs: [Rules], all: [Str], labels: [Text]?) -> List<Ses
     at = extent.next
     if not extent.block.is_read(labels) { continue }
 
-    var tracker = Tracker(programs)
     found = lines.read_block(edit tracker, all, extent.start, extent.end, extent.margin)
     if not found.is_empty() { sessions.push(Session { block: extent.block, lines: found }) }
   }

@@ -138,10 +138,15 @@ pub fn read_block(
   var lines = List<Line>()
   for at in start..end {
     plain = cut_layout(all[at], at + 1, margin, is_first: at == start)
-    line = read_line(edit tracker, plain, proof_only(lines))
-    if line.kind is :command or not lines.is_empty() { lines.push(line) }
+    if not lines.is_empty() {
+      lines.push(read_line(edit tracker, plain, proof_only(lines)))
+    } else if tracker.read_first(plain.text) is some(prompt_size) {
+      name = tracker.programs[tracker.program()].name
+      lines.push(plain.cut_prompt(:command, prompt_size, name, tracker.depth()))
+    }
   }
 
+  tracker.end_block()
   lines
 }
 
@@ -210,15 +215,21 @@ fn read_line(edit tracker: Tracker, plain: PlainLine, before: ProofOnly<List<Lin
     and remembers(tracker, before + [result])
 
   (kind, prompt_size) = tracker.read(plain.text)
+  plain.cut_prompt(kind, prompt_size, tracker.programs[tracker.program()].name, tracker.depth())
+}
+
+fn PlainLine.cut_prompt(self, kind: Kind, size: Size, program: Str, depth: Size) -> Line {
+  proved require @text.is_boundary(size)
+
   Line {
-    number: plain.number,
+    number: @number,
     kind,
-    program: tracker.programs[tracker.program()].name,
-    depth: tracker.depth(),
-    margin: plain.margin,
-    prompt: plain.text[..prompt_size],
-    text: plain.text[prompt_size..],
-    ending: plain.ending,
+    program,
+    depth,
+    margin: @margin,
+    prompt: @text[..size],
+    text: @text[size..],
+    ending: @ending,
   }
 }
 

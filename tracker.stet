@@ -27,6 +27,9 @@ type Reading = command(Move, Size) | continuation(Size) | output
 // A way to read a line, and the patterns that its prompt is one of.
 type Guess { reading: Reading, prompts: [Pattern] }
 
+// A block's first command. If the nesting starts afresh, its move is made by a new tracker.
+type FirstCommand { move: Move, prompt_size: Size, is_afresh: Bool }
+
 pub type Tracker {
   pub readonly programs: [Rules],
   levels: List<Level> = [Level { program: 0, ways_out: [] }],
@@ -133,10 +136,7 @@ pub fn Tracker.read(edit self, line: Str) -> (Kind, Size) {
 
   match @classify(line) {
     :command(move, size) => {
-      @go(move)
-      @has_seen_command = true
-      @unfinished = none
-      @note_typing(line[size..], so_far: "")
+      @begin_command(move, line[size..])
       (:command, size)
     }
     :continuation(size) => {
@@ -148,6 +148,22 @@ pub fn Tracker.read(edit self, line: Str) -> (Kind, Size) {
       (:output, 0)
     }
   }
+}
+
+// Reads a line of a block that has had no command yet. If it's one, returns the size of its prompt.
+// Otherwise it's prose, and changes nothing.
+pub fn Tracker.read_first(edit self, line: Str) -> Size? {
+  first = try @first_command(line)
+  if first.is_afresh { self = Tracker(@programs) }
+  @begin_command(first.move, line[first.prompt_size..])
+  first.prompt_size
+}
+
+// No command goes on past its block, and one that's cut off after a joiner never ran.
+pub fn Tracker.end_block(edit self) {
+  if @previous is :joined_command { @announced.clear() }
+  @unfinished = none
+  @previous = :output
 }
 
 pub spec fn Tracker.is_after_command(self) -> Bool { @previous is not :output }
@@ -184,6 +200,15 @@ spec fn Tracker.is_asked_by(self, move: Move, command: [u8]) -> Bool {
   }
 }
 
+fn Tracker.begin_command(edit self, move: Move, typed: Str) {
+  proved require move.is_within(@levels.size, @programs.size)
+
+  @go(move)
+  @has_seen_command = true
+  @unfinished = none
+  @note_typing(typed, so_far: "")
+}
+
 // Takes in a line of a command. `so_far` is none if the command has already asked for its moves.
 fn Tracker.note_typing(edit self, typed: Str, take so_far: Text?) {
   proved require @unfinished is none
@@ -210,6 +235,18 @@ fn Tracker.classify(self, line: Str) -> Reading {
 
   // This comes last, so that a stray joiner can't pull the next prompt into its command.
   if @previous is :joined_command { :continuation(0) } else { :output }
+}
+
+// A block's first prompt is one that could come next, or else one that could begin a transcript.
+fn Tracker.first_command(self, line: Str) -> FirstCommand? {
+  fresh = Tracker(@programs)
+  var guesses = @guesses(line)
+  carried_over = guesses.size
+  if fresh.classify(line) is :command(..) { guesses.append(fresh.guesses(line)) }
+
+  at = try guesses.find_where(guess => not guess.runs_past_any(guesses, line))
+  :command(move, prompt_size) = guesses[at].reading else return none
+  FirstCommand { move, prompt_size, is_afresh: at >= carried_over }
 }
 
 // Returns a guess for each prompt that could come next and matches the line, the likeliest first.

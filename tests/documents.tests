@@ -24,8 +24,8 @@ data Found {
   prose: List<Int>,
 }
 
-fn split(text: Str, labels: [Text]? = none) -> Found {
-  splitter = Splitter(programs())
+fn split(text: Str, labels: [Text]? = none, described: [Program] = programs()) -> Found {
+  splitter = Splitter(described)
   document = splitter.split_document(text, labels)
   if document.rebuild() != text { panic("the document wasn't rebuilt") }
 
@@ -132,9 +132,8 @@ test "a fenced block's margin comes from all of its own lines, and not from its 
 }
 
 test "a fenced block has no margin if a prompt is indented" {
-  splitter = Splitter([Program { name: "cram", prompts: ["  $ "] }])
-  document = splitter.split_document("```\n  $ ls\n  a\n```")
-  expect document.exchanges().map(each => (each.command(), each.output())) == [("ls", "  a\n")]
+  found = split("```\n  $ ls\n  a\n```", described: [Program { name: "cram", prompts: ["  $ "] }])
+  expect found.commands == ["2 cram0 ls"] and found.outputs == ["  a\n"]
 }
 
 test "a byte order mark doesn't hide a fenced block's first prompt, and is text further on" {
@@ -196,4 +195,136 @@ test "labels are compared exactly, and a block with none is always read" {
 
 test "nothing opens inside a block whose label isn't listed" {
   expect split("````md\n```sh\n$ a\n```\n  $ b\n````\n", ["sh"]).commands.is_empty()
+}
+
+const across_prose = """
+  ```
+  $ node
+  ```
+  > A quoted remark.
+  ```js
+  > 1 + 1
+  2
+  ```
+  Back in the shell:
+  ```
+  $ ls
+  ```
+
+  """
+
+test "a program goes on across prose" {
+  expect split(across_prose) == Found {
+    commands: ["2 shell0 node", "6 node1 1 + 1", "11 shell0 ls"],
+    outputs: ["", "2\n", ""],
+    blocks: ["1", "5 js", "10"],
+    prose: [1, 3, 4, 5, 8, 9, 10, 12],
+  }
+}
+
+test "a prompt that couldn't begin a transcript doesn't begin a block" {
+  expect split(across_prose.lines()[3..].join("\n")).commands == ["8 shell0 ls"]
+  expect follow([">>> 1", "> 2"]) == ["python1 1"]
+}
+
+test "only a block's first prompt is free" {
+  text = """
+    ```pycon
+    >>> print("$ 5")
+    $ 5
+    ```
+    ```
+    $ cat notes
+    >>> 1
+    ```
+
+    """
+
+  found = split(text)
+  expect found.commands == [`2 python1 print("$ 5")`, "6 shell0 cat notes"]
+  expect found.outputs == ["$ 5\n", ">>> 1\n"]
+}
+
+test "nothing continues into the next block" {
+  text = """
+    ```
+    $ node \\
+    ```
+    ```
+    > 1
+    banner
+    $ ls
+    ```
+
+    """
+
+  expect split(text) == Found {
+    commands: ["2 shell0 node \\", "7 shell0 ls"],
+    outputs: ["", ""],
+    blocks: ["1", "4"],
+    prose: [1, 3, 4, 5, 6, 8],
+  }
+
+  expect follow(["$ echo 'a", "> b'"]) == ["shell0 echo 'a"]
+}
+
+// Fences each block, and shows each command with its program and depth.
+fn follow(blocks: [Str], described: [Program] = programs()) -> List<Text> {
+  text = blocks.map(block => "```\n{block}\n```\n").join("Then:\n")
+  split(text, described: described).commands.map(shown => Text(shown.cut(' ').1 else ""))
+}
+
+fn nesting() -> List<Program> {
+  shell = Program {
+    name: "shell",
+    prompts: ["$ "],
+    continuations: ["+ "],
+    line_joiner: '\\',
+    started_by: ["bash"],
+    starts_itself: true,
+    ended_by: ["exit"],
+  }
+
+  [shell, programs()[1], Program { name: "pdb", prompts: ["(Pdb) "] }]
+}
+
+test "a start or an exit waits through prose, and through blocks with no command" {
+  expect follow(["$ bash", "Welcome", "$ exit", "", "$ ls"], nesting())
+    == ["shell0 bash", "shell1 exit", "shell0 ls"]
+  expect split("```\n$ node\n```\n```text\n$ ls\n```\n```\n> 1", []).commands
+    == ["2 shell0 node", "8 node1 1"]
+}
+
+test "prose neither starts nor ends a program" {
+  expect split("$ node\n```text\n$ node\n```\n```\n> 1", []).commands.is_empty()
+  expect follow(["$ bash\n$ a", "exit\n+ exit\n$ b"], nesting())
+    == ["shell0 bash", "shell1 a", "shell1 b"]
+}
+
+test "a command that's cut off after a joiner starts and ends nothing" {
+  expect follow([each("$ bash \\", "$ bash\n+ a \\"), "$ ls"], nesting()).last() == "shell0 ls"
+  expect follow(["$ bash", each("$ exit \\", "$ exit\n+ a \\"), "$ ls"], nesting()).last()
+    == "shell1 ls"
+  expect follow(["$ bash \\\\\n$ \\\nbash", "$ ls"], nesting()).last() == "shell1 ls"
+}
+
+test "the nesting only starts afresh if a block's first prompt couldn't come next" {
+  expect follow(["$ bash\n$ python3", ">>> 1", "(Pdb) c", ">>> exit()", "$ ls"], nesting())
+    == ["shell0 bash", "shell1 python3", "python2 1", "pdb3 c", "python2 exit()", "shell1 ls"]
+  expect follow(["$ bash\n$ a", ">>> exit()\n$ ls"], nesting())
+    == ["shell0 bash", "shell1 a", "python1 exit()", "shell0 ls"]
+  expect follow(["$ bash\n$ python3\n>>> 1", "$ ls"], nesting()).last() == "shell0 ls"
+}
+
+test "the running program's continuation prompt doesn't begin a block" {
+  dots = Program { name: "dots", prompts: ["... "], started_by: ["dots"] }
+  expect follow([">>> 1", "... 2"], nesting() + [dots]) == ["python1 1"]
+  expect follow(["$ 1", "... 2"], nesting() + [dots]) == ["shell0 1", "dots1 2"]
+}
+
+test "the running program's pattern doesn't run past a block's first prompt" {
+  mysql = Program { name: "mysql", prompts: ["<text>> "], started_by: ["mysql"], needs_exit: true }
+  expect follow(["db> 1", "$ ls > a"], [programs()[0], mysql]) == ["mysql1 1", "shell0 ls > a"]
+  expect follow(["$ ls > a", "$ ls > b"], [programs()[0], mysql])
+    == ["shell0 ls > a", "shell0 ls > b"]
 }

@@ -2,6 +2,7 @@
 
 import ./lines
 import ./program { Rules }
+import ./tracker { Tracker }
 
 pub data Block {
   // The first word after the opening fence, if there is one.
@@ -29,14 +30,38 @@ pub data Extent {
 }
 
 // Returns the block that opens at this index, if one does. That line mustn't be inside another.
-pub fn opened_at(all: [Str], at: Size, programs: [Rules]) -> Extent? {
+pub fn opened_at(all: [Str], at: Size, tracker: Tracker) -> Extent? {
   from all
   proved require at < all.size
   claim if result is some(extent) {
     at <= extent.start <= extent.end <= extent.next <= all.size and at < extent.next
   }
 
-  fence = try opening_fence(lines.unmarked(all[at], is_first: at == 0))
+  line = lines.without_ending(lines.unmarked(all[at], is_first: at == 0))
+  if opening_fence(line) is some(fence) { return fenced(all, at, fence, tracker.programs) }
+
+  (indentation, rest) = lines.cut_indentation(line)
+  if indentation.is_empty() or not tracker.could_come_first(rest) { return none }
+  indented(all, at, indentation)
+}
+
+fn indented(all: [Str], start: Size, margin: Str) -> Extent {
+  proved require start < all.size
+
+  var end = start + 1
+  for at in start + 1..all.size {
+    if lines.is_blank(all[at]) { continue }
+    if not all[at].starts_with(margin) { break }
+    end = at + 1
+  }
+
+  Extent { block: Block { label: none, line_number: start + 1 }, start, end, next: end, margin }
+}
+
+fn fenced(all: [Str], at: Size, fence: Fence, programs: [Rules]) -> Extent {
+  from all, fence
+  proved require at < all.size
+
   start = at + 1
   end = start + (all[start..].find_where(line => fence.is_closed_by(line)) else all.size - start)
   Extent {

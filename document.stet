@@ -35,7 +35,7 @@ pub fn find_sessions(programs: [Rules], all: [Str], labels: [Text]?) -> List<Ses
 
   var sessions = List<Session>(), tracker = Tracker(programs), at = 0
   while at < all.size {
-    extent = blocks.opened_at(all, at, programs) else {
+    extent = blocks.opened_at(all, at, tracker) else {
       at += 1
       continue
     }

@@ -280,6 +280,8 @@ pub fn cut_indentation(line: Str) -> (Str, Str) {
   (line[..line.size - rest.size], rest)
 }
 
+pub fn is_blank(line: Str) -> Bool { without_ending(cut_indentation(line).1).is_empty() }
+
 spec fn is_blank_line(line: [u8]) -> Bool { is_spacing(line.trim_end_chars(endings)) }
 
 spec fn is_indented_by(line: [u8], indentation: [u8]) -> Bool {

@@ -150,6 +150,9 @@ pub fn Tracker.read(edit self, line: Str) -> (Kind, Size) {
   }
 }
 
+// Whether the line has a main prompt that could be a block's first.
+pub fn Tracker.could_come_first(self, line: Str) -> Bool { @first_command(line) is not none }
+
 // Reads a line of a block that has had no command yet. If it's one, returns the size of its prompt.
 // Otherwise it's prose, and changes nothing.
 pub fn Tracker.read_first(edit self, line: Str) -> Size? {

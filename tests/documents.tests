@@ -328,3 +328,69 @@ test "the running program's pattern doesn't run past a block's first prompt" {
   expect follow(["$ ls > a", "$ ls > b"], [programs()[0], mysql])
     == ["shell0 ls > a", "shell0 ls > b"]
 }
+
+test "a bug report's indented sessions are found" {
+  text = """
+    Steps:
+        $ cat a.py
+        if x:
+
+            y
+
+    Then:
+
+      >>> if x:
+      ...     y
+      ...
+      1
+    Thanks.
+
+    """
+
+  expect split(each(text, text.replace("\n", "\r\n"))) == Found {
+    commands: ["2 shell0 cat a.py", "9 python1 if x:\n    y\n"],
+    outputs: ["if x:\n\n    y\n", "1\n"],
+    blocks: ["2", "9"],
+    prose: [1, 6, 7, 8, 13],
+  }
+}
+
+test "an indented block ends before its last blank lines, and where its margin does" {
+  expect split("\u{feff}  $ a\n \n\t\n  b\n   \n\n").prose == [5, 6]
+  expect split("    $ a\n      $ b\n  $ c\n\t$ d\n$ e") == Found {
+    commands: ["1 shell0 a", "3 shell0 c", "4 shell0 d"],
+    outputs: ["  $ b\n", "", ""],
+    blocks: ["1", "3", "4"],
+    prose: [5],
+  }
+}
+
+test "only a prompt that could come first opens an indented block" {
+  expect split("  Hi\n  > quoted\n    $ ls\n  there").prose == [1, 2, 4]
+  expect split("  $ node\nThen:\n  > 1", []).commands == ["1 shell0 node", "3 node1 1"]
+  expect split("  $ node \\\n\nThen:\n  > 1").commands == ["1 shell0 node \\"]
+}
+
+test "a fence inside an indented block is output, and one outside its margin opens a block" {
+  found = split("  $ a\n  ```\n ```sh\n$ b")
+  expect found.outputs == ["```\n", ""] and found.blocks == ["1", "3 sh"]
+}
+
+test "a line that could open either kind of block is a fence" {
+  loose = Program { name: "sh", prompts: ["<text>$ "] }
+  expect split("  ```a$ b\n$ ls", described: [loose]).commands == ["2 sh0 ls"]
+}
+
+test "an indented block's margin is all of its first line's indentation" {
+  both = programs() + [Program { name: "cram", prompts: ["  % "] }]
+  expect split("  % a\nThen:\n  $ b\n    % c", described: both).commands
+    == ["3 shell0 b", "4 cram1 c"]
+}
+
+test "a session at the left edge, between tildes or in a block quote is prose" {
+  expect split(each("$ ls\na", "~~~\n$ ls\n~~~", "> ```\n> $ ls\n> ```")).commands.is_empty()
+}
+
+test "prose that's indented as far as the session before it reads as output" {
+  expect split("1. Run:\n\n   $ ls\n\n   Now look.\n").outputs == ["\nNow look.\n"]
+}

@@ -34,7 +34,9 @@ pub fn opened_at(all: [Str], at: Size, tracker: Tracker) -> Extent? {
   from all
   proved require at < all.size
   claim if result is some(extent) {
-    at <= extent.start <= extent.end <= extent.next <= all.size and at < extent.next
+    at <= extent.start <= extent.end <= extent.next <= all.size
+      and at < extent.next
+      and lines.is_margin_of(extent.margin, all[extent.start..extent.end])
   }
 
   line = lines.without_ending(lines.unmarked(all[at], is_first: at == 0))

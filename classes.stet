@@ -8,6 +8,14 @@ pub spec fn follow_the_rules(lines: [Line], programs: [Rules]) -> Bool {
   every at, line in lines { follows_the_rules(line, lines[..at], programs) }
 }
 
+// From a block's first command on, the rules are the same. `earlier` is the lines of the sessions
+// before it, so prose plays no part in them.
+pub spec fn block_follows_the_rules(lines: [Line], earlier: [Line], programs: [Rules]) -> Bool {
+  every at in 1..lines.size {
+    follows_the_rules(lines[at], earlier + lines[..at], programs)
+  }
+}
+
 pub spec fn follows_the_rules(line: Line, before: [Line], programs: [Rules]) -> Bool {
   unstarted_program_rule(line, before, programs) and every running in programs {
     if running.name == running_after(before, programs) {

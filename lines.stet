@@ -124,30 +124,60 @@ pub fn classify(programs: [Rules], text: Str) -> List<Line> {
   lines
 }
 
-// Reads the block whose contents are `all[start..end]`. Returns its lines from the first command
-// on.
+// Reads the block that holds `all[start..end]`, and returns its lines from the first command on.
 pub fn read_block(
   edit tracker: Tracker,
   all: [Str],
   start: Size,
   end: Size,
   margin: Str,
+  earlier: ProofOnly<List<Line>>,
 ) -> List<Line> {
-  proved require start <= end <= all.size
+  proved require start <= end <= all.size and is_margin_of(margin, all[start..end])
+  proved require program.have_own_names(tracker.programs) and opened_only_by(tracker, earlier)
+  claim tracker.programs == old tracker.programs and opened_only_by(tracker, earlier + result)
+  claim result.size <= end - start and are_just_before(result, all, end)
+  claim result.is_empty() or result[0].kind is :command
+  claim continuations_follow_commands(result) and only_layout_is_set_aside(result)
+  claim every line in result { is_cut_right(line, tracker.programs) }
+  claim classes.block_follows_the_rules(result, earlier, tracker.programs)
 
   var lines = List<Line>()
   for at in start..end {
-    plain = cut_layout(all[at], at + 1, margin, is_first: at == start)
-    if not lines.is_empty() {
-      lines.push(read_line(edit tracker, plain, proof_only(lines)))
-    } else if tracker.read_first(plain.text) is some(prompt_size) {
-      name = tracker.programs[tracker.program()].name
-      lines.push(plain.cut_prompt(:command, prompt_size, name, tracker.depth()))
+    invariant tracker.programs == old tracker.programs
+    invariant lines.size <= at - start and are_just_before(lines, all, at)
+    invariant continuations_follow_commands(lines)
+    invariant every done, line in lines {
+      line.has_margin(margin, is_first: done == 0) and is_cut_right(line, tracker.programs)
     }
+
+    // Once there's a command, the tracker remembers the sessions as if they were one transcript.
+    invariant classes.block_follows_the_rules(lines, earlier, tracker.programs)
+    invariant if lines.is_empty() {
+      opened_only_by(tracker, earlier)
+    } else {
+      lines[0].kind is :command and remembers(tracker, earlier + lines)
+    }
+
+    plain = cut_layout(all[at], at + 1, margin, is_first: at == start)
+    line = if lines.is_empty() {
+      read_first_line(edit tracker, plain, earlier) else continue
+    } else {
+      read_line(edit tracker, plain, proof_only(earlier + lines))
+    }
+
+    lines.push(line)
   }
 
   tracker.end_block()
   lines
+}
+
+// Whether these are the last lines of `all[..end]`, with their numbers.
+pub spec fn are_just_before(lines: [Line], all: [Str], end: Int) -> Bool {
+  lines.size <= end <= all.size and every at, line in lines {
+    line.number == end - lines.size + at + 1 and line.pasted() == all[end - lines.size + at]
+  }
 }
 
 // Whether the margin is this indentation, or in a blank line, some of it.
@@ -195,15 +225,41 @@ spec fn remembers(tracker: Tracker, lines: [Line]) -> Bool {
     and tracker.is_after_joiner() == classes.ends_with_joiner(lines, tracker.running())
     and tracker.has_seen_command == (classes.latest_command(lines, tracker.programs) is not none)
     and (tracker.unfinished is not none) == classes.is_unfinished(lines, tracker.programs)
-    and (every index in 1..tracker.programs.size {
-      if tracker.is_open(index) { classes.was_typed_into(lines, tracker.programs[index]) }
-    })
+    and opened_only_by(tracker, lines)
     and if classes.latest_command(lines, tracker.programs) is some(command) {
       tracker.awaits_what_was_asked(command)
         and if tracker.unfinished is some(so_far) { so_far == command }
     } else {
       every index in 0..tracker.programs.size { not tracker.awaits(index) }
     }
+}
+
+// Whether each open program but the outermost has had a command among these lines.
+pub spec fn opened_only_by(tracker: Tracker, lines: [Line]) -> Bool {
+  every index in 1..tracker.programs.size {
+    if tracker.is_open(index) { classes.was_typed_into(lines, tracker.programs[index]) }
+  }
+}
+
+// Returns none if the line is prose, since it can't be a block's first command.
+fn read_first_line(
+  edit tracker: Tracker,
+  plain: PlainLine,
+  before: ProofOnly<List<Line>>,
+) -> Line? {
+  proved require program.have_own_names(tracker.programs) and opened_only_by(tracker, before)
+  claim tracker.programs == old tracker.programs
+  claim if result is some(line) {
+    line.kind is :command
+      and line.is_cut_from(plain)
+      and is_cut_right(line, tracker.programs)
+      and remembers(tracker, before + [line])
+  } else {
+    identical(tracker, old tracker)
+  }
+
+  prompt_size = try tracker.read_first(plain.text)
+  plain.cut_prompt(:command, prompt_size, tracker.programs[tracker.program()].name, tracker.depth())
 }
 
 fn read_line(edit tracker: Tracker, plain: PlainLine, before: ProofOnly<List<Line>>) -> Line {
@@ -243,8 +299,14 @@ spec fn Line.is_cut_from(self, plain: PlainLine) -> Bool {
 const spaces = ascii_set(" \t")
 const byte_order_mark = "\u{feff}"
 
+// Whether it's indentation that all the lines have, apart from blank ones.
+pub spec fn is_margin_of(margin: [u8], lines: [Str]) -> Bool {
+  is_spacing(margin) and every at, line in lines { is_indented_by(unmarked(line, at == 0), margin) }
+}
+
 pub fn margin_of(lines: [Str], programs: [Rules]) -> Str {
   from lines
+  claim is_margin_of(result, lines)
 
   // If a prompt begins with a space, the shared indentation may be part of it.
   has_indented_prompt = programs.any(rules => rules.prompts.any(prompt => prompt.is_indented()))
@@ -253,8 +315,7 @@ pub fn margin_of(lines: [Str], programs: [Rules]) -> Str {
 
 // Blank lines don't count, since editors strip their indentation.
 fn shared_indentation(lines: [Str]) -> Str {
-  claim is_spacing(result)
-  claim every at, line in lines { is_indented_by(unmarked(line, at == 0), result) }
+  claim is_margin_of(result, lines)
 
   var shared: Str? = none
   for at, pasted in lines {

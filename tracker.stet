@@ -156,6 +156,23 @@ pub fn Tracker.could_come_first(self, line: Str) -> Bool { @first_command(line) 
 // Reads a line of a block that has had no command yet. If it's one, returns the size of its prompt.
 // Otherwise it's prose, and changes nothing.
 pub fn Tracker.read_first(edit self, line: Str) -> Size? {
+  claim (result is not none) == (old self).could_come_first(line)
+  claim if result is none { identical(self, old self) }
+  claim @programs == old @programs
+  claim if result is some(size) {
+    line.is_boundary(size)
+      and is_cut_at_prompt(@running(), line, :command, size)
+      and @has_seen_command
+      and @is_after_command()
+      and @is_after_joiner() == @running().is_joined(line.bytes[size..])
+      and @has_noted(program.unwrapped([], line[size..], @is_after_joiner()))
+  }
+
+  // It opens no program but its own, and the outermost.
+  claim every index in 1..@programs.size {
+    if @is_open(index) { index == @program() or (old self).is_open(index) }
+  }
+
   first = try @first_command(line)
   if first.is_afresh { self = Tracker(@programs) }
   @begin_command(first.move, line[first.prompt_size..])
@@ -164,6 +181,9 @@ pub fn Tracker.read_first(edit self, line: Str) -> Size? {
 
 // No command goes on past its block, and one that's cut off after a joiner never ran.
 pub fn Tracker.end_block(edit self) {
+  claim @programs == old @programs and @levels == old @levels and not @is_after_command()
+  claim @announced == if (old self).is_after_joiner() { [] } else { old @announced }
+
   if @previous is :joined_command { @announced.clear() }
   @unfinished = none
   @previous = :output
@@ -242,6 +262,10 @@ fn Tracker.classify(self, line: Str) -> Reading {
 
 // A block's first prompt is one that could come next, or else one that could begin a transcript.
 fn Tracker.first_command(self, line: Str) -> FirstCommand? {
+  claim if result is some(first) {
+    (if first.is_afresh { Tracker(@programs) } else { self }).leads_to_prompt(first, line)
+  }
+
   fresh = Tracker(@programs)
   var guesses = @guesses(line)
   carried_over = guesses.size

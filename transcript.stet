@@ -124,6 +124,10 @@ pub fn Document.block_of(self, exchange: Exchange) -> Block? {
 }
 
 fn exchanges_in(all: [Line]) -> List<Exchange> {
+  proved require lines.continuations_follow_commands(all)
+  claim all[..next_command(all, 0)] + result.flat_map(exchange => exchange.lines) == all
+  claim terminates
+
   var exchanges = List<Exchange>(), start = next_command(all, 0)
   while start < all.size {
     end = next_command(all, start + 1)

@@ -43,6 +43,13 @@ spec fn Tracker.is_command(self, guess: Guess, line: [u8]) -> Bool {
     and line.is_boundary(size)
 }
 
+// Whether the move can be made, and the line has that program's prompt.
+spec fn Tracker.leads_to_prompt(self, first: FirstCommand, line: [u8]) -> Bool {
+  first.move.is_within(@levels.size, @programs.size)
+    and is_cut_at_prompt(@programs[@program_after(first.move)], line, :command, first.prompt_size)
+    and line.is_boundary(first.prompt_size)
+}
+
 // Whether these guesses come from these moves, and don't leave out the running program's prompt.
 spec fn Tracker.are_guesses_after(self, guesses: [Guess], moves: [Move], line: [u8]) -> Bool {
   (every guess in guesses {

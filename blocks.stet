@@ -18,6 +18,37 @@ pub fn Block.is_read(self, labels: [Text]?) -> Bool {
   listed.any(each => each == label)
 }
 
+// Whether the block holds the lines `all[start..end]`, and none after them.
+pub spec fn Block.ends_with(self, all: [Str], start: Int, end: Int) -> Bool {
+  if not (0 < @line_number <= start + 1 and start <= end and @line_number <= end <= all.size) {
+    return false
+  }
+
+  line = text_at(all, @line_number - 1)
+  if opening_fence(line) is some(fence) {
+    return @label == fence.label
+      and @line_number <= start
+      and (every at in @line_number..end { not fence.is_closed_by(all[at]) })
+      and (end == all.size or fence.is_closed_by(all[end]))
+  }
+
+  margin = lines.cut_indentation(line).0
+  @label is none and not margin.is_empty() and is_indented_run(all, @line_number, end, margin)
+}
+
+// Whether `end` is just past the last line from `start` on that has the margin, where only blank
+// lines may come between.
+spec fn is_indented_run(all: [Str], start: Int, end: Int, margin: [u8]) -> Bool {
+  0 <= start <= end <= all.size
+    and (every at in start..end { lines.is_blank(all[at]) or all[at].bytes.starts_with(margin) })
+    and (end == start or not lines.is_blank(all[end - 1]))
+    and every next in end..all.size {
+      lines.is_blank(all[next])
+        or not all[next].bytes.starts_with(margin)
+        or any at in end..next { not lines.is_blank(all[at]) }
+    }
+}
+
 // Where a block lies among the document's lines.
 pub data Extent {
   block: Block,
@@ -37,9 +68,10 @@ pub fn opened_at(all: [Str], at: Size, tracker: Tracker) -> Extent? {
     at <= extent.start <= extent.end <= extent.next <= all.size
       and at < extent.next
       and lines.is_margin_of(extent.margin, all[extent.start..extent.end])
+      and extent.block.ends_with(all, extent.start, extent.end)
   }
 
-  line = lines.without_ending(lines.unmarked(all[at], is_first: at == 0))
+  line = text_at(all, at)
   if opening_fence(line) is some(fence) { return fenced(all, at, fence, tracker.programs) }
 
   (indentation, rest) = lines.cut_indentation(line)
@@ -47,8 +79,16 @@ pub fn opened_at(all: [Str], at: Size, tracker: Tracker) -> Extent? {
   indented(all, at, indentation)
 }
 
+// Returns a line without its ending, or a byte order mark that begins the document.
+fn text_at(all: [Str], at: Size) -> Str {
+  proved require at < all.size
+
+  lines.without_ending(lines.unmarked(all[at], is_first: at == 0))
+}
+
 fn indented(all: [Str], start: Size, margin: Str) -> Extent {
   proved require start < all.size
+  claim is_indented_run(all, start + 1, result.end, margin)
 
   var end = start + 1
   for at in start + 1..all.size {

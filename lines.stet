@@ -41,7 +41,7 @@ pub spec fn are_lines_of(lines: [Line], text: [u8]) -> Bool {
     and every at in 1..lines.size { lines[at - 1].pasted().last() == '\n' }
 }
 
-spec fn is_one_line(text: [u8]) -> Bool {
+pub spec fn is_one_line(text: [u8]) -> Bool {
   text.size > 0 and every at in 0..text.size - 1 { text[at] != '\n' }
 }
 
@@ -204,7 +204,7 @@ pub fn cut_lines(text: Str) -> List<Str> {
   lines
 }
 
-spec fn are_cut_from(lines: [Str], text: [u8]) -> Bool {
+pub spec fn are_cut_from(lines: [Str], text: [u8]) -> Bool {
   lines.flat_map(line => line.bytes) == text
     and (every line in lines { is_one_line(line) })
     and every at in 1..lines.size { lines[at - 1].bytes.last() == '\n' }

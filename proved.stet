@@ -7,6 +7,12 @@ pub proof fn pieces_rebuild_the_transcript(splitter: Splitter, text: Str) {
   }
 }
 
+pub proof fn pieces_rebuild_the_document(splitter: Splitter, text: Str, labels: [Text]?) {
+  claim if splitter.split_document(text, labels) returns document {
+    if document.rebuild() returns rebuilt { rebuilt == text }
+  }
+}
+
 // A copied command is its lines, each from just where its prompt ends.
 pub proof fn a_copied_command_has_no_prompt(splitter: Splitter, text: Str) {
   claim if splitter.split(text) returns session and session.exchanges() returns exchanges {
@@ -16,6 +22,18 @@ pub proof fn a_copied_command_has_no_prompt(splitter: Splitter, text: Str) {
           copied
             == exchange.typed_lines().map(line => line.content()[line.prompt.size..]).join("\n")
         }
+    }
+  }
+}
+
+// No line of a document's exchange is prose, and each is cut just where its prompt ends.
+pub proof fn prose_is_in_no_exchange(splitter: Splitter, text: Str, labels: [Text]?) {
+  claim if splitter.split_document(text, labels) returns document
+      and document.exchanges() returns exchanges {
+    every exchange in exchanges {
+      every line in exchange.lines {
+        document.session_lines().has(line) and splitter.cuts_right(line)
+      }
     }
   }
 }

@@ -65,6 +65,19 @@ pub fn Splitter.split(self, text: Str) -> Transcript {
 pub fn Splitter.split_document(self, text: Str, labels: [Text]? = none) -> Document {
   from self, text
 
+  // Each line of the text is one DocumentLine, which is prose or has one class.
+  claim document.are_lines_of(result.lines, text)
+
+  // Only lines inside a block that's read are commands or output, and they run to its end.
+  claim if lines.cut_lines(text) returns all {
+    every session in result.sessions { session.is_in_block(all, labels) }
+  }
+
+  // Those lines are cut and classed as a transcript's are, and prose has no say in their classes.
+  claim every line in result.session_lines() { @cuts_right(line) }
+  claim document.follow_the_rules(result.sessions, @programs)
+  claim terminates
+
   all = lines.cut_lines(text)
   sessions = document.find_sessions(@programs, all, labels)
   Document { lines: document.among_prose(sessions, all), sessions }
@@ -101,9 +114,17 @@ pub fn Transcript.exchanges(self) -> List<Exchange> {
 }
 
 pub type Document { pub readonly lines: List<DocumentLine>, sessions: List<document.Session> }
+  claim @lines.filter_map(line => line.in_session()) == document.lines_in(@sessions)
+
+// The lines that aren't prose.
+pub spec fn Document.session_lines(self) -> List<Line> {
+  @lines.filter_map(line => line.in_session())
+}
 
 // Puts the pieces back together, which gives the text that was split.
 pub fn Document.rebuild(self) -> Text {
+  claim result == @lines.flat_map(line => line.pasted())
+
   var text = ""
   for line in @lines { text.add(line.rebuild()) }
   text
@@ -111,7 +132,17 @@ pub fn Document.rebuild(self) -> Text {
 
 // Returns each command with its output. These hold every line that isn't prose once.
 pub fn Document.exchanges(self) -> List<Exchange> {
-  @sessions.flat_map(session => exchanges_in(session.lines))
+  claim result.flat_map(exchange => exchange.lines) == @session_lines()
+  claim terminates
+
+  var exchanges = List<Exchange>()
+  for at, session in @sessions {
+    invariant exchanges.flat_map(exchange => exchange.lines) == document.lines_in(@sessions[..at])
+
+    exchanges.append(exchanges_in(session.lines))
+  }
+
+  exchanges
 }
 
 // Returns the block that one of this document's exchanges is in. It goes by the exchange's line

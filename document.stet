@@ -98,9 +98,6 @@ pub fn find_sessions(programs: [Rules], all: [Str], labels: [Text]?) -> List<Ses
   while at < all.size {
     invariant at <= all.size and lie_within(sessions, all, at)
     invariant tracker.programs == programs and lines.opened_only_by(tracker, lines_in(sessions))
-    invariant follow_the_rules(sessions, programs)
-    invariant every session in sessions { session.is_in_block(all, labels) }
-    invariant every line in lines_in(sessions) { lines.is_cut_right(line, programs) }
 
     extent = blocks.opened_at(all, at, tracker) else {
       at += 1
@@ -132,7 +129,6 @@ pub fn among_prose(sessions: [Session], all: [Str]) -> List<DocumentLine> {
 
   var classed = List<DocumentLine>()
   for at, session in sessions {
-    invariant are_first_of(classed, all)
     invariant classed.size == if at == 0 { 0 } else { sessions[at - 1].end() }
     invariant classed.filter_map(line => line.in_session()) == lines_in(sessions[..at])
 

@@ -144,15 +144,14 @@ pub fn read_block(
 
   var lines = List<Line>()
   for at in start..end {
-    invariant tracker.programs == old tracker.programs
     invariant lines.size <= at - start and are_just_before(lines, all, at)
-    invariant continuations_follow_commands(lines)
     invariant every done, line in lines {
       line.has_margin(margin, is_first: done == 0) and is_cut_right(line, tracker.programs)
     }
 
-    // Once there's a command, the tracker remembers the sessions as if they were one transcript.
     invariant classes.block_follows_the_rules(lines, earlier, tracker.programs)
+
+    // Once there's a command, the tracker remembers the sessions as if they were one transcript.
     invariant if lines.is_empty() {
       opened_only_by(tracker, earlier)
     } else {

@@ -1,7 +1,8 @@
 # transcript
 A Stet package that splits a pasted console session into prompts, commands, continuation lines and
 output. It follows the prompt into and out of nested programs, and compares fresh output with the
-transcript's, which may have wildcards. It runs nothing and reads no files.
+transcript's, which may have wildcards. It can also find the sessions in a whole tutorial or bug
+report. It runs nothing and reads no files.
 
 Add it with `stet add PATH/TO/THIS/FOLDER local/transcript`, and then:
 
@@ -76,13 +77,75 @@ In expected output, `[..]` stands for any text within a line, and `...` alone on
 of lines. To change a marker or turn it off, pass `Wildcards { any_text: "...", any_lines: none }` or
 the like to `expected`.
 
+## Splitting a whole document
+`split_document` finds the sessions in fenced and indented blocks. Everything else is prose, which
+belongs to no exchange, even if it looks like a prompt.
+
+````stet
+import local/transcript { Program, Splitter }
+
+const tutorial = """
+  # Install
+  ```console
+  $ make
+  ok [..]
+  ```
+  ```yaml
+  # the port
+  ```
+  Then check it:
+
+      $ shop --version
+  """
+
+fn main() {
+  splitter = Splitter([Program { name: "shell", prompts: ["$ ", "# "] }])
+  document = splitter.split_document(tutorial, labels: ["console"])
+  for exchange in document.exchanges() {
+    block = document.block_of(exchange) else panic("it's from this document")
+    label = block.label else "no label"
+    Console.print("{exchange.command()} (block at line {block.line_number}, {label})")
+  }
+}
+````
+```text
+make (block at line 2, console)
+shop --version (block at line 11, no label)
+```
+
+- A fenced block lies between runs of three or more backticks, and its label is the first word after
+  the opening run. If you list `labels`, a block with any other label is all prose. Labels are compared
+  exactly, and a block with none is always read.
+- An indented block begins at an indented main prompt, and goes on while that indentation does.
+- A block's lines before its first command are prose. From there to its end, it's read as a transcript.
+- The running program carries over from block to block, and so does a start or an exit. A block may
+  also begin at any prompt that could begin a transcript, and the nesting then starts afresh.
+- No command continues into another block. One that's cut off after a line joiner starts and ends
+  nothing.
+
+| Call | What it gives |
+|-|-|
+| `document.lines` | Each line, as `:session(line)` with a `Line` as above, or as `:prose(line)` with its `number`, `margin`, `text` and `ending`. Prose has no margin but a byte order mark. |
+| `document.rebuild()` | The text that was split |
+| `document.exchanges()` | The exchanges of all the blocks, in order. They offer all that a transcript's do. |
+| `document.block_of(exchange)` | Its block's `label`, if any, and `line_number`, which is the opening fence's if there is one |
+
+Line numbers, also in a mismatch, count from the top of the document. The limits below apply, and
+these too:
+- A session at the left edge with no fence, between tildes or in a block quote is prose. One that's
+  indented between tildes is still an indented block.
+- Prose that's indented as far as the session before it reads as output, unless a fence closes that
+  session first.
+- A prompt whose pattern begins with a space or a tab can't open an indented block.
+- With no `labels`, a comment such as `# the port` in any block reads as a command if `# ` is a prompt.
+
 ## What a transcript can't show
 - Output that begins with the running program's prompt reads as a command. **Don't run commands from
   a transcript that you don't trust.** Narrow patterns and `needs_exit` make this rarer.
 - A continuation prompt directly after a command line joins the command, as when `cat` prints
   `> quoted` first. In Python that includes a `...` that was meant as a wildcard.
-- The only wildcards are `[..]` and `...`. Where those are real text, or in Python, choose other
-  markers.
+- The wildcards are `[..]` and `...`, and neither can be escaped. Where they're real text, or in
+  Python, choose other markers.
 - A prompt ends a wrapped command, even after a line joiner. So with `<text>$ `, the wrapped line
   `  -e x$ file` reads as the command `file`.
 - A continuation pattern may hide a main prompt, as `<word>> ` hides psql's `<word>=> `. The
@@ -97,11 +160,13 @@ the like to `expected`.
   a variable part takes the output, it's in the prompt.
 - A `$` alone in output, as from `cat -A`, reads as a prompt at which nothing was typed.
 
-Splitting takes time in proportion to the text: two million lines take about a second. So does a
-typical comparison, but at worst each expected line after a `...` is tried on each fresh line.
+Splitting a transcript or a document takes time in proportion to the text: two million lines take a
+second or two. So does a typical comparison, but at worst each expected line after a `...` is tried
+on each fresh line.
 
 ## What's proved
-These hold for every text and every description that `Splitter(…)` accepts.
+These hold for every text and every description that `Splitter(…)` accepts. The first three groups
+are about `split`.
 
 **Nothing is lost**
 - Each line of the text is exactly one `Line`, with one class, and the pieces rebuild the text byte
@@ -141,8 +206,20 @@ These hold for every text and every description that `Splitter(…)` accepts.
   in blank lines at the end.
 - A mismatch names lines that exist, and if it says that two lines differ, they do.
 
-Nothing in the package panics, short of running out of memory. `split`, `exchanges` and `mismatch`
-always finish.
+**Documents**
+- Each line of the text is exactly one `DocumentLine`, and the pieces rebuild the text byte for byte.
+- The exchanges hold every line that isn't prose once, in order, and no prose.
+- Those lines lie in blocks, and run from a command to the block's end. In a fenced block that's after
+  the opening fence and before the first that closes it, and its label is one that you allow. Telling
+  which lines are fences, and finding every block and its first command, are only tested.
+- Each of them is cut just where its prompt ends, and otherwise only loses its ending and a margin, as
+  above.
+- After a block's first command, the rules under Classes hold, and no prompt takes in the running
+  program's own. They go by the earlier sessions' lines alone, so prose never counts as the command
+  that starts a program. The program of a block's first command needs no start.
+
+Nothing in the package panics, short of running out of memory. `split`, `split_document`, `exchanges`
+and `mismatch` always finish.
 
 ## What's only tested
 - Which program a prompt is credited to if it could be several, whether a start or an exit is followed,
@@ -155,6 +232,11 @@ always finish.
 - Which mismatch is reported, if there are several to choose from.
 - That a sound description is accepted, and what's said of a faulty one.
 - An exchange's `prompt()`, `program()`, `depth()` and `line_number()`, which read its first line.
-- Speed, on transcripts that are very long or deeply nested.
+- In a document: which lines are fences, what their labels are, which lines are blank, that every block
+  is found and none opens inside another, which line is a block's first command and whose it is, what
+  carries over between blocks, and `block_of`. These are compared with the slow model too.
+- That one fenced block gives the same exchanges as its contents alone, and that rewording the prose
+  changes no exchange. Both are checked on random documents.
+- Speed, on transcripts and documents that are very long or deeply nested.
 
 NOTES.md has the open questions and the finer rules.

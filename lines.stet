@@ -203,7 +203,7 @@ pub fn cut_lines(text: Str) -> List<Str> {
   lines
 }
 
-pub spec fn are_cut_from(lines: [Str], text: [u8]) -> Bool {
+spec fn are_cut_from(lines: [Str], text: [u8]) -> Bool {
   lines.flat_map(line => line.bytes) == text
     and (every line in lines { is_one_line(line) })
     and every at in 1..lines.size { lines[at - 1].bytes.last() == '\n' }

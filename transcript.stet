@@ -148,6 +148,8 @@ pub fn Document.exchanges(self) -> List<Exchange> {
 // Returns the block that one of this document's exchanges is in. It goes by the exchange's line
 // number, and returns none if that line is prose here or doesn't exist.
 pub fn Document.block_of(self, exchange: Exchange) -> Block? {
+  from self
+
   number = exchange.line_number()
   begun = @sessions.partition_point(session => session.line_number() <= number)
   session = try @sessions[..begun].last()

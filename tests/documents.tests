@@ -155,6 +155,13 @@ test "an exchange from elsewhere has no block where the document has no session"
   expect other.exchanges().all(exchange => document.block_of(exchange) is none)
 }
 
+test "a block can be kept after its exchange is gone" {
+  splitter = Splitter(programs())
+  document = splitter.split_document("```sh\n$ a\n```")
+  blocks = document.exchanges().filter_map(exchange => document.block_of(exchange))
+  expect blocks.map(block => (block.line_number, block.label else "")) == [(1, "sh")]
+}
+
 test "any document is rebuilt" (text: Text) { _ = split(text) }
 
 const labeled = """

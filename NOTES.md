@@ -1,9 +1,12 @@
 # Notes
 
 ## Open questions
-- **Is a byte order mark on a fenced block's first line part of the margin?** In a transcript it's text
-  anywhere but on line 1. We say yes, since the block's contents would lose it if they were split alone,
-  and rule 8 needs the same exchanges from both.
+- **Should a continuation prompt join a command across a comment, if no line joiner carries it on?**
+  The ticket on comments reads the other lines as if the comments weren't there, which would join it.
+  Rule 3 and SPEC.md only join it directly after a command line, and the ticket doesn't name that rule,
+  so we keep it, and the line is output. Otherwise `$ cat a.md`, `# Title`, `> rm it` would be copied
+  as a command that runs `rm it`. The price is that an author's comment between two `> ` lines still
+  cuts the copy short, unless it has the prompt too or follows a joiner.
 
 ## Rules that must always hold
 1. Nothing that I pasted is lost or doubled: each line has one class, and the pieces rebuild the
@@ -16,11 +19,14 @@
 4. Each command is credited to the program that it was typed into, and output that only shows the
    prompt of a program that I never started stays output. That needs the program to have a
    `started_by`, and the first prompt of a transcript or a block may be any program's.
-5. Fresh output passes if it differs only where the transcript has a wildcard, and fails otherwise.
+5. Fresh output passes if it differs only where the transcript has a wildcard, and fails otherwise. It
+   may have all of the comments below the command's last line, or none of them.
 6. No transcript or document, however odd, is refused or crashes my tool.
 7. Prose is never copied as a command or expected as output, and never starts or ends a program.
 8. A document that is one fenced block gives the same exchanges as its contents split alone, apart from
    line numbers, unless I left its label off my list.
+9. A comment is never copied as part of a command, and fresh output never needs to have it.
+10. If I give no comment marker, no line is a comment, and no answer depends on the rules for them.
 
 ## Other rules
 - A line ends at LF, and CRs at its end are part of its ending. Other CRs, and color codes, are text.
@@ -52,12 +58,27 @@
   expected output are dropped, and fresh output may have spare ones there. Other whitespace counts.
 - After a `...`, a mismatch is reported at the first of the places where the most lines matched.
 
+## Other rules for comments
+- A comment begins, after any spaces and tabs, with the marker of the program that the latest command
+  was typed into, even if that command started or ended a program. Before any, it's the outermost's.
+- A line with a prompt that could come next is never a comment. A continuation prompt can only come
+  next where it would join the command, so elsewhere a line with the marker is a comment, even if it
+  fits that prompt's pattern.
+- Comments count when blocks and margins are found. Beyond that, and the open question above, the other
+  lines are read as if they weren't there. So a line joiner reaches over comments to the next line, or
+  to the block's end, and one at the end of a comment does nothing.
+- A marker is faulty if it's empty or begins with any of Unicode's whitespace. It's compared exactly, so
+  with the marker `# `, a `#` alone isn't a comment.
+- If fresh output matches neither with the comments nor without, the mismatch is the one without. Its
+  line number counts comments.
+
 ## Other rules for documents
 - A fenced block opens at a line that begins, after any indentation, with three or more backticks, and
   has no later backtick. It closes at the next line that holds only whitespace and a run of at least as
   many, with at most three more characters of indentation, or else at the document's end. A tab is one
   character, and whitespace is ASCII's.
-- A fenced block's margin is found from all the lines inside it, as a transcript's is.
+- A fenced block's margin is found from all the lines inside it, as a transcript's is. A byte order
+  mark on the first of them is margin.
 - An indented block opens at an indented line that has, after its indentation, a main prompt that could
   come first in a block. That indentation is its margin, even if some program's prompt is indented. It
   goes on over blank lines and lines that begin with its margin, and ends at the last that isn't blank.

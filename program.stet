@@ -26,6 +26,8 @@ pub data Program {
   // Whether only those commands end it. Otherwise, so does the prompt of a program that it's
   // inside.
   needs_exit: Bool = false,
+  // The fixed text, such as "#", that a comment begins with, after any indentation.
+  comment_marker: Text? = none,
 }
 
 pub type BadDescription =
@@ -33,6 +35,7 @@ pub type BadDescription =
   | same_name(program: Text)
   | no_prompts(program: Text)
   | bad_pattern(program: Text, source: Text, problem: pattern.Problem)
+  | bad_comment_marker(program: Text)
 
 BadDescription is Shown {
   fn text(self) -> Text {
@@ -41,6 +44,8 @@ BadDescription is Shown {
       :same_name(program) => "two programs are named {program}"
       :no_prompts(program) => "{program} has no prompts"
       :bad_pattern(program, source, problem) => "in {program}'s pattern \"{source}\", {problem}"
+      :bad_comment_marker(program) =>
+        "{program}'s comment marker is empty or begins with whitespace"
     }
   }
 }
@@ -55,6 +60,7 @@ pub data Rules {
   starts_itself: Bool,
   ended_by: List<Pattern>,
   needs_exit: Bool,
+  comment_marker: Text?,
 }
 
 // Whether these are the rules that the programs describe, in the same order.
@@ -71,6 +77,7 @@ spec fn Rules.are_for(self, program: Program) -> Bool {
     and @starts_itself == program.starts_itself
     and are_parsed_from(@ended_by, program.ended_by)
     and @needs_exit == program.needs_exit
+    and @comment_marker == program.comment_marker
 }
 
 spec fn are_parsed_from(patterns: [Pattern], sources: [Text]) -> Bool {
@@ -99,6 +106,9 @@ fn compile(program: Program) -> Rules fails BadDescription {
   claim if succeeds { result.are_for(program) }
 
   if program.prompts.is_empty() { fail :no_prompts(program.name) }
+  if program.comment_marker is some(marker) and not begins_with_word(marker) {
+    fail :bad_comment_marker(program.name)
+  }
 
   Rules {
     name: program.name,
@@ -109,7 +119,13 @@ fn compile(program: Program) -> Rules fails BadDescription {
     starts_itself: program.starts_itself,
     ended_by: program.parse_all(program.ended_by, pattern.parse),
     needs_exit: program.needs_exit,
+    comment_marker: program.comment_marker,
   }
+}
+
+fn begins_with_word(text: Str) -> Bool {
+  var rest = text
+  rest.next_char() is some(first) and not first.is_space()
 }
 
 fn Program.parse_all(

@@ -70,6 +70,13 @@ test "each fault in a description has its own message" {
   expect refusal([Program { ..shell(), ended_by: ["exit <number>"] }]) == "accepted"
 }
 
+test "a comment marker is refused if it's empty or begins with whitespace" {
+  expect refusal([python(), Program { ..shell(), comment_marker: each("", " #", "\t", "\u{a0}#") }])
+    == "shell's comment marker is empty or begins with whitespace"
+  expect refusal([Program { ..shell(), comment_marker: each("#", "REM ", "<!--", "⍝") }])
+    == "accepted"
+}
+
 fn commands(program: Program, text: Str) -> List<Text> {
   Splitter([program]).split(text).exchanges().map(exchange => exchange.command())
 }

@@ -2,7 +2,7 @@
 
 part proofs/expected
 
-import ./lines { without_ending }
+import ./lines { Line, without_ending }
 
 pub type Marker = Text where not it.is_empty(), "can't be empty"
 
@@ -20,19 +20,19 @@ pub type ExpectedLine =
   | wild(first: Text, middle: List<Text>, last: Text)
   | any_lines
 
-// `lines_before` counts the lines of the transcript that come before the output.
-pub type Expected { pub readonly lines: List<ExpectedLine>, lines_before: Size }
+// `numbers` says where each line of the output is in the transcript.
+pub type Expected { pub readonly lines: List<ExpectedLine>, numbers: List<Size> }
+  claim @lines.size <= @numbers.size
 
 // Whether this is what the lines say, with these markers.
-pub spec fn is_parsed_from(
-  parsed: Expected,
-  lines: [Str],
-  wildcards: Wildcards,
-  lines_before: Int,
-) -> Bool {
-  parsed.lines_before == lines_before
-    and is_content_end(lines, parsed.lines.size)
-    and every at, line in parsed.lines { line.is_parsed_from(lines[at], wildcards) }
+pub spec fn is_parsed_from(parsed: Expected, printed: [Line], wildcards: Wildcards) -> Bool {
+  are_parsed_from(parsed.lines, printed.map(line => line.text), wildcards)
+    and parsed.numbers == printed.map(line => line.number)
+}
+
+spec fn are_parsed_from(parsed: [ExpectedLine], lines: [Str], wildcards: Wildcards) -> Bool {
+  is_content_end(lines, parsed.size)
+    and every at, line in parsed { line.is_parsed_from(lines[at], wildcards) }
 }
 
 spec fn ExpectedLine.is_parsed_from(self, line: [u8], wildcards: Wildcards) -> Bool {
@@ -58,13 +58,19 @@ spec fn are_blank(lines: [Str]) -> Bool {
   every line in lines { line.bytes.trim().is_empty() }
 }
 
-pub fn parse(lines: [Str], wildcards: Wildcards, lines_before: Size) -> Expected {
-  claim is_parsed_from(result, lines, wildcards, lines_before)
+pub fn parse(printed: [Line], wildcards: Wildcards) -> Expected {
+  claim is_parsed_from(result, printed, wildcards)
 
   Expected {
-    lines: lines[..content_end(lines)].map(line => parse_line(line, wildcards)),
-    lines_before,
+    lines: parse_lines(printed.map(line => line.text), wildcards),
+    numbers: printed.map(line => line.number),
   }
+}
+
+fn parse_lines(lines: [Str], wildcards: Wildcards) -> List<ExpectedLine> {
+  claim are_parsed_from(result, lines, wildcards)
+
+  lines[..content_end(lines)].map(line => parse_line(line, wildcards))
 }
 
 // Blank lines at the end don't count, since tutorials put them between exchanges.
@@ -164,17 +170,15 @@ spec fn fits(wanted: [ExpectedLine], fresh: [Str]) -> Bool {
 // Whether the mismatch names lines that exist, and if it says that two differ, they do.
 spec fn Expected.is_true_of(self, mismatch: Mismatch, fresh: [Str]) -> Bool {
   match mismatch {
-    :differs(transcript_line, fresh_line) => @line_numbered(transcript_line) is some(wanted)
-      and fresh.get(fresh_line - 1) is some(line)
-      and not wanted.stands_for(line)
-    :missing(transcript_line) =>
-      @line_numbered(transcript_line) is some(wanted) and wanted is not :any_lines
+    :differs(transcript_line, fresh_line) => fresh.get(fresh_line - 1) is some(line)
+      and any at, wanted in @lines {
+        @numbers[at] == transcript_line and not wanted.stands_for(line)
+      }
+    :missing(transcript_line) => any at, wanted in @lines {
+      @numbers[at] == transcript_line and wanted is not :any_lines
+    }
     :extra(fresh_line) => 1 <= fresh_line <= fresh.size and not are_blank(fresh[fresh_line - 1..])
   }
-}
-
-spec fn Expected.line_numbered(self, number: Int) -> ExpectedLine? {
-  @lines.get(number - @lines_before - 1)
 }
 
 fn lines_of(fresh: Str) -> List<Str> {
@@ -234,7 +238,7 @@ pub fn Expected.mismatch(self, fresh: Str) -> Mismatch? {
     used = at + matched
 
     if matched < size {
-      transcript_line = @lines_before + start + matched + 1
+      transcript_line = @numbers[start + matched]
       is_missing = used >= fresh_end or (matched == 0 and not is_first and not is_last)
       return if is_missing {
         :missing(transcript_line)

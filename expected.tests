@@ -1,5 +1,19 @@
 fn expecting(text: Str, wildcards: Wildcards = Wildcards {}) -> Expected {
-  parse(text.lines(), wildcards, 0)
+  var printed = List<Line>()
+  for at, line in text.lines() {
+    printed.push(Line {
+      number: at + 1,
+      kind: :output,
+      program: "sh",
+      depth: 0,
+      margin: "",
+      prompt: "",
+      text: line,
+      ending: "\n",
+    })
+  }
+
+  parse(printed, wildcards)
 }
 
 test "wildcards are parsed" {

@@ -259,13 +259,7 @@ pub fn Exchange.output(self) -> Text {
 
 // Parses the wildcards in the command's output, so that fresh output can be compared with it.
 pub fn Exchange.expected(self, wildcards: Wildcards = Wildcards {}) -> Expected {
-  claim expected.is_parsed_from(
-    result,
-    @output_lines().map(line => line.text),
-    wildcards,
-    @lines[@command_lines().size - 1].number,
-  )
+  claim expected.is_parsed_from(result, @output_lines(), wildcards)
 
-  printed = @output_lines().map(line => line.text)
-  expected.parse(printed, wildcards, lines_before: @lines[@output_start() - 1].number)
+  expected.parse(@output_lines(), wildcards)
 }

@@ -41,7 +41,7 @@ spec fn continuation_prompt_rule(
 
   match line.kind {
     :continuation => ends_with_typing(before)
-    :output => not ends_with_typing(before)
+    :output | :comment => not ends_with_typing(before)
     :command => line.program != running.name
       and (running.runs_past_any_of(programs, line.content())
         or (latest_command(before, programs) is some(command) and any next in programs {

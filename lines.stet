@@ -15,7 +15,7 @@ pub data Line {
   depth: Size,
   // The indentation that the whole transcript shares, and on the first line, any byte order mark.
   margin: Str,
-  // This is empty in a line of output, and in one that only a line joiner made a continuation.
+  // This is empty in output and comments, and in a line that only a joiner made a continuation.
   prompt: Str,
   // What was typed or printed, with its indentation.
   text: Str,
@@ -30,6 +30,9 @@ pub fn Line.rebuild(self) -> Text {
 }
 
 pub spec fn Line.pasted(self) -> List<u8> { @margin.bytes + @prompt + @text + @ending }
+
+// Whether it's a line of a command.
+pub spec fn Line.is_typed(self) -> Bool { @kind is :command | :continuation }
 
 // A line with only its layout cut off. As it was pasted, it's its margin, text and ending.
 pub data PlainLine { number: Size, margin: Str, text: Str, ending: Str }

@@ -185,6 +185,22 @@ pub fn Rules.main_prompt(self, line: Str) -> Size? {
   if @continuation_prompt(line) is none { size } else { none }
 }
 
+// Whether the line is some spaces and tabs, or none, and then the comment marker.
+pub spec fn Rules.is_marked(self, line: [u8]) -> Bool {
+  opaque
+  @comment_marker is some(marker) and any at in 0..=line.size {
+    line[at..].starts_with(marker)
+      and line.get(at) is not some(' ' | '\t')
+      and every byte in line[..at] { byte is ' ' | '\t' }
+  }
+}
+
+pub fn Rules.has_comment_marker(self, line: Str) -> Bool {
+  claim result == @is_marked(line)
+
+  @comment_marker is some(marker) and line.trim_start_chars(ascii_set(" \t")).starts_with(marker)
+}
+
 // Whether this line of a command says that another follows.
 pub spec fn Rules.is_joined(self, typed: [u8]) -> Bool {
   opaque

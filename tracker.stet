@@ -5,9 +5,10 @@ part proofs/tracker
 import ./pattern { Pattern }
 import ./program { Rules }
 
-pub type Kind = command | continuation | output
+pub type Kind = command | continuation | output | comment
 
-// What the line before was. A joined command is a command line that ended with a line joiner.
+// What the line before was. A joined command is a command line that ended with a line joiner, and
+// any comments after it. Any other comment counts as output.
 type Previous = output | command | joined_command
 
 // A program that has been entered and not yet left.
@@ -22,7 +23,7 @@ type Level {
 type Move = to_depth(Size) | enter(Size)
 
 // What a line turned out to be. The sizes are those of its prompt.
-type Reading = command(Move, Size) | continuation(Size) | output
+type Reading = command(Move, Size) | continuation(Size) | output | comment
 
 // A way to read a line, and the patterns that its prompt is one of.
 type Guess { reading: Reading, prompts: [Pattern] }
@@ -75,7 +76,7 @@ pub spec fn is_cut_at_prompt(rules: Rules, line: [u8], kind: Kind, size: Int) ->
     :continuation if rules.has_continuation_prompt(line) =>
       pattern.is_prompt(rules.continuations, line, size)
     :continuation => size == 0 and not rules.has_main_prompt(line)
-    :output => size == 0
+    :output | :comment => size == 0
   }
 }
 
@@ -103,7 +104,7 @@ pub fn Tracker.read(edit self, line: Str) -> (Kind, Size) {
   claim if (old self).running().has_continuation_prompt(line) {
     match result.0 {
       :continuation => (old self).is_after_command()
-      :output => not (old self).is_after_command()
+      :output | :comment => not (old self).is_after_command()
       :command =>
         (old self).awaits(@program()) or (old self).running().runs_past_any_of(@programs, line)
     }
@@ -146,6 +147,11 @@ pub fn Tracker.read(edit self, line: Str) -> (Kind, Size) {
     :output => {
       @previous = :output
       (:output, 0)
+    }
+    // It may be real output, so only a joiner carries a command past it.
+    :comment => {
+      if @previous is :command { @previous = :output }
+      (:comment, 0)
     }
   }
 }
@@ -253,8 +259,14 @@ fn Tracker.classify(self, line: Str) -> Reading {
 
   // Most lines have one guess at most, which saves matching it against itself.
   for guess in guesses {
-    if guesses.size == 1 or not guess.runs_past_any(guesses, line) { return guess.reading }
+    if guesses.size > 1 and guess.runs_past_any(guesses, line) { continue }
+
+    // A stray continuation prompt is no prompt, so the line may yet be a comment.
+    if guess.reading is :output { break }
+    return guess.reading
   }
+
+  if @programs[@program()].has_comment_marker(line) { return :comment }
 
   // This comes last, so that a stray joiner can't pull the next prompt into its command.
   if @previous is :joined_command { :continuation(0) } else { :output }

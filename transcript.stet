@@ -97,9 +97,9 @@ pub fn Transcript.rebuild(self) -> Text {
   text
 }
 
-// Returns the lines before the first command, such as a banner. They're classed as output.
+// Returns the lines before the first command, such as a banner. They're output or comments.
 pub fn Transcript.preamble(self) -> [Line] {
-  claim every line in result { line.kind is :output }
+  claim every line in result { line.kind is :output | :comment }
   claim result.size == @lines.size or @lines[result.size].kind is :command
 
   @lines[..next_command(@lines, 0)]
@@ -183,7 +183,7 @@ fn next_command(all: [Line], start: Size) -> Size {
   }
 }
 
-// A command line, then its continuation lines, and then its output.
+// A command line, then its continuation lines, and then its output, with any comments among them.
 pub type Exchange { pub readonly lines: [Line] }
   claim not @lines.is_empty() and @lines[0].kind is :command
   claim every at in 1..@lines.size { @lines[at].kind is not :command }
@@ -201,48 +201,26 @@ pub fn Exchange.prompt(self) -> Str { @lines[0].prompt }
 pub fn Exchange.line_number(self) -> Size { @lines[0].number }
 
 // The command line and its continuation lines.
-pub fn Exchange.command_lines(self) -> [Line] {
-  claim result + @output_lines() == @lines
+pub fn Exchange.command_lines(self) -> List<Line> {
   claim result == @typed_lines()
 
-  proof output_is_last(@lines, @output_start())
-  @lines[..@output_start()]
+  @lines.filter(line => line.kind is :command | :continuation)
 }
 
-pub fn Exchange.output_lines(self) -> [Line] {
+pub fn Exchange.output_lines(self) -> List<Line> {
   claim result == @printed_lines()
 
-  proof output_is_last(@lines, @output_start())
-  @lines[@output_start()..]
+  @lines.filter(line => line.kind is :output)
 }
 
-fn Exchange.output_start(self) -> Size {
-  claim 0 < result <= @lines.size
-  claim every at, line in @lines { (line.kind is :output) == (at >= result) }
-
-  @lines.find_where(line => line.kind is :output) else @lines.size
-}
-
-proof fn output_is_last(all: [Line], start: Int) {
-  require 0 <= start <= all.size, every at, line in all { (line.kind is :output) == (at >= start) }
-  claim all.filter(line => line.kind is not :output) == all[..start]
-  claim all.filter(line => line.kind is :output) == all[start..]
-
-  if all.size > 0 {
-    output_is_last(all[..all.size - 1], min(start, all.size - 1))
-  }
-}
-
-// Returns the command as it was typed, with no prompts. LF separates its lines.
+// Returns the command as it was typed, with no prompts or comments. LF separates its lines.
 pub fn Exchange.command(self) -> Text {
   claim result == @typed_lines().map(line => line.text.bytes).join("\n")
 
   @command_lines().map(line => line.text).join("\n")
 }
 
-pub spec fn Exchange.typed_lines(self) -> List<Line> {
-  @lines.filter(line => line.kind is not :output)
-}
+pub spec fn Exchange.typed_lines(self) -> List<Line> { @lines.filter(line => line.is_typed()) }
 
 pub spec fn Exchange.printed_lines(self) -> List<Line> {
   @lines.filter(line => line.kind is :output)

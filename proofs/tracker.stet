@@ -18,6 +18,10 @@ spec fn Tracker.is_right_reading(self, reading: Reading, line: [u8]) -> Bool {
     :output => not running.has_main_prompt(line)
       and not @is_after_joiner()
       and not (@is_after_command() and running.has_continuation_prompt(line))
+      and not running.is_marked(line)
+    :comment => not running.has_main_prompt(line)
+      and not (@is_after_command() and running.has_continuation_prompt(line))
+      and running.is_marked(line)
   }
 }
 
@@ -31,6 +35,7 @@ spec fn Tracker.is_sound(self, guess: Guess, line: [u8]) -> Bool {
       and pattern.is_prompt(guess.prompts, line, size)
       and line.is_boundary(size)
     :output => @is_continuation(guess, line) and not @is_after_command()
+    :comment => false
   }
 }
 

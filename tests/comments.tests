@@ -1,0 +1,217 @@
+import transcript { Kind, Mismatch, Program, Splitter }
+
+fn shell() -> Program {
+  Program {
+    name: "shell",
+    prompts: ["$ "],
+    continuations: ["> "],
+    line_joiner: '\\',
+    comment_marker: "#",
+  }
+}
+
+fn psql() -> Program {
+  Program {
+    name: "psql",
+    prompts: ["db=# "],
+    continuations: ["db-# "],
+    started_by: ["psql"],
+    comment_marker: "--",
+  }
+}
+
+data Found { commands: List<Text>, outputs: List<Text>, comments: List<Int> }
+
+fn split(text: Str, outermost: Program = shell()) -> Found {
+  splitter = Splitter([outermost, psql()])
+  session = splitter.split(text)
+  if session.rebuild() != text { panic("the transcript wasn't rebuilt") }
+
+  Found {
+    commands: session.exchanges().map(exchange => exchange.command()),
+    outputs: session.exchanges().map(exchange => exchange.output()),
+    comments: session.lines.filter(line => line.kind is :comment).map(line => line.number),
+  }
+}
+
+// Compares fresh output with that of the first command.
+fn compare(text: Str, fresh: Str, outermost: Program = shell()) -> Mismatch? {
+  Splitter([outermost, psql()]).split(text).exchanges()[0].expected().mismatch(fresh)
+}
+
+const between = """
+  # Build it
+  $ make
+  ok [..]
+
+  # Then run it
+  $ ./shop # on port 80
+  up
+
+  """
+
+test "comments between commands aren't output" {
+  text = each(between, "\u{feff}" + between.replace("\n", "\r\n"))
+  expect split(text) == Found {
+    commands: ["make", "./shop # on port 80"],
+    outputs: ["ok [..]\n\n", "up\n"],
+    comments: [1, 5],
+  }
+
+  expect compare(text, "ok 3") is none
+}
+
+test "a comment stays in the preamble or the exchange where it stands" {
+  splitter = Splitter([shell(), psql()])
+  session = splitter.split(between)
+  expect session.preamble().map(line => line.number) == [1]
+
+  make = session.exchanges()[0]
+  expect make.lines.map(line => line.kind) == [Kind.command, :output, :output, :comment]
+  expect make.output_lines().map(line => line.text) == ["ok [..]", ""]
+}
+
+test "with no marker, they're output" {
+  plain = Program { ..shell(), comment_marker: none }
+  expect split(between, plain).comments.is_empty()
+  expect split(between, plain).outputs[0] == "ok [..]\n\n# Then run it\n"
+  expect compare(between, "ok 3", plain) == :missing(4)
+}
+
+const wrapped = """
+  $ docker run \\
+      # remove it afterwards
+      --rm shop
+  up
+  # see C:\\
+  done
+
+  """
+
+test "a wrapped command goes on past a comment, and a joiner in a comment does nothing" {
+  expect split(wrapped) == Found {
+    commands: ["docker run \\\n    --rm shop"],
+    outputs: ["up\ndone\n"],
+    comments: [2, 5],
+  }
+
+  expect Splitter([shell()]).split(wrapped).exchanges()[0].command_lines().map(line => line.number)
+    == [1, 3]
+  expect split("$ ls\n# a \\\nb").outputs == ["b\n"]
+}
+
+test "a continuation prompt is cut off after a joiner and comments" {
+  expect split("$ a \\\n# one\n\t# two\n> b\n> c\n").commands == ["a \\\nb\nc"]
+}
+
+test "with no joiner, a continuation prompt after a comment is output" {
+  expect split("$ cat a.md\n# Title\n> rm it\n")
+    == Found { commands: ["cat a.md"], outputs: ["> rm it\n"], comments: [2] }
+}
+
+test "a start is followed through comments, also inside its command" {
+  start = each("$ psql\n# Now ask\n", "$ \\\n# not this\n  psql\n")
+  expect split("{start}db=# select 1;").commands.last() == "select 1;"
+  expect split("$ \\\n# psql\ndb=# 1").commands == ["\\\ndb=# 1"]
+}
+
+test "each program has its own marker" {
+  text = """
+    $ psql
+    db=# select note from t;
+    # 1
+    -- Now leave
+    $ ls
+    -- a
+
+    """
+
+  expect split(text) == Found {
+    commands: ["psql", "select note from t;", "ls"],
+    outputs: ["", "# 1\n", "-- a\n"],
+    comments: [4],
+  }
+}
+
+test "the marker is the outermost program's before any command, and until its prompt changes" {
+  expect split("-- a\n# b\ndb=# 1").comments == [2]
+  expect split("$ psql\n-- a\n# b\ndb=# 1").comments == [3]
+}
+
+test "a prompt comes first" {
+  text = """
+    $ su
+    # if true
+    > # why not
+    > then id; fi
+    #note
+
+    """
+
+  expect split(text, Program { ..shell(), prompts: ["$ ", "# "] }) == Found {
+    commands: ["su", "if true\n# why not\nthen id; fi"],
+    outputs: ["", ""],
+    comments: [5],
+  }
+}
+
+test "a prompt that couldn't come next doesn't keep a line from being a comment" {
+  zsh = Program { ..shell(), continuations: ["<text>> "] }
+  expect split("$ a\n# a > b\nok\n# a > b\n# a > b", zsh).comments == [4, 5]
+
+  like_psql = Program { ..shell(), comment_marker: "db" }
+  expect split("$ a\ndb=# 1\n$ psql\ndb=# 1", like_psql).comments == [2]
+}
+
+test "only spaces and tabs may come before the marker, and all of it has to be there" {
+  spaced = Program { ..shell(), comment_marker: "# " }
+  expect split("$ a\n \t# b\n#\n#c\nd # e\n\u{a0}# f\n\u{feff}# g\n# ", spaced).comments == [2, 8]
+}
+
+test "comments count when the margin is found" {
+  expect split("  # a\n  $ b\n    # c")
+    == Found { commands: ["b"], outputs: [""], comments: [1, 3] }
+  expect split("# a\n  $ b").commands.is_empty()
+}
+
+test "a mismatch's line number counts comments" {
+  expect compare(wrapped, "up\nfailed") == :differs(6, 2)
+  expect compare("$ a\n# b\n...\n# c\nd\n...", "e") == :missing(5)
+}
+
+test "prose is never a comment" {
+  text = """
+    # Install
+    ```console
+    # First
+    $ make
+    # That's all
+    ```
+    # Use
+
+    """
+
+  splitter = Splitter([shell(), psql()])
+  document = splitter.split_document(text)
+  expect document.rebuild() == text
+  expect document.lines.filter(line => line is :prose(_)).map(line => line.number())
+    == [1, 2, 3, 6, 7]
+  expect document.lines[4] is :session(line) and line.kind is :comment
+
+  [make] = document.exchanges() else panic("there's one command")
+  expect make.command() == "make" and make.output() == "" and make.expected().matches("")
+}
+
+fn commands_in(text: Str) -> List<Text> {
+  Splitter([shell(), psql()]).split_document(text).exchanges().map(exchange => exchange.command())
+}
+
+test "a comment neither opens an indented block nor keeps one open" {
+  expect commands_in("  # a\n  $ b \\\n  # c\n  d \\\n# e\n  f") == ["b \\\nd \\"]
+}
+
+test "a command that's cut off after a joiner and comments starts nothing" {
+  splitter = Splitter([Program { ..shell(), started_by: ["sh"], starts_itself: true }])
+  document = splitter.split_document("```\n$ sh\n> a \\\n# b\n```\n```\n$ c\n```")
+  expect document.exchanges().map(exchange => exchange.depth()) == [0, 0]
+}

@@ -20,14 +20,26 @@ pub type ExpectedLine =
   | wild(first: Text, middle: List<Text>, last: Text)
   | any_lines
 
-// `numbers` says where each line of the output is in the transcript.
-pub type Expected { pub readonly lines: List<ExpectedLine>, numbers: List<Size> }
+pub type Expected {
+  // The output, without comments.
+  pub readonly lines: List<ExpectedLine>,
+  // Where each of those is in the transcript.
+  numbers: List<Size>,
+  // The output with its comments put back, if it has any.
+  with_comments: List<ExpectedLine>?,
+}
   claim @lines.size <= @numbers.size
 
-// Whether this is what the lines say, with these markers.
-pub spec fn is_parsed_from(parsed: Expected, printed: [Line], wildcards: Wildcards) -> Bool {
+// Whether this is what the lines below a command say, with these markers.
+pub spec fn is_parsed_from(parsed: Expected, below: [Line], wildcards: Wildcards) -> Bool {
+  printed = below.filter(line => line.kind is not :comment)
   are_parsed_from(parsed.lines, printed.map(line => line.text), wildcards)
     and parsed.numbers == printed.map(line => line.number)
+    and if parsed.with_comments is some(all) {
+      are_parsed_from(all, below.map(line => line.text), wildcards)
+    } else {
+      every line in below { line.kind is not :comment }
+    }
 }
 
 spec fn are_parsed_from(parsed: [ExpectedLine], lines: [Str], wildcards: Wildcards) -> Bool {
@@ -58,12 +70,20 @@ spec fn are_blank(lines: [Str]) -> Bool {
   every line in lines { line.bytes.trim().is_empty() }
 }
 
-pub fn parse(printed: [Line], wildcards: Wildcards) -> Expected {
-  claim is_parsed_from(result, printed, wildcards)
+// Parses the output and the comments below a command's last line.
+pub fn parse(below: [Line], wildcards: Wildcards) -> Expected {
+  claim is_parsed_from(result, below, wildcards)
 
+  printed = below.filter(line => line.kind is not :comment)
+  has_comments = below.any(line => line.kind is :comment)
   Expected {
     lines: parse_lines(printed.map(line => line.text), wildcards),
     numbers: printed.map(line => line.number),
+    with_comments: if has_comments {
+      parse_lines(below.map(line => line.text), wildcards)
+    } else {
+      none
+    },
   }
 }
 
@@ -167,16 +187,33 @@ spec fn fits(wanted: [ExpectedLine], fresh: [Str]) -> Bool {
   fresh.size > 0 and line.stands_for(fresh[0]) and fits(wanted[1..], fresh[1..])
 }
 
-// Whether the mismatch names lines that exist, and if it says that two differ, they do.
+// Whether the fresh lines fit the output with none of its comments, or with all of them.
+spec fn Expected.is_met_by(self, fresh: [Str]) -> Bool {
+  fits(@lines, fresh) or (@with_comments is some(all) and fits(all, fresh))
+}
+
+// Whether the mismatch names lines that exist, and if it says that two differ, they do. It never
+// names a comment.
 spec fn Expected.is_true_of(self, mismatch: Mismatch, fresh: [Str]) -> Bool {
   match mismatch {
-    :differs(transcript_line, fresh_line) => fresh.get(fresh_line - 1) is some(line)
-      and any at, wanted in @lines {
-        @numbers[at] == transcript_line and not wanted.stands_for(line)
-      }
-    :missing(transcript_line) => any at, wanted in @lines {
-      @numbers[at] == transcript_line and wanted is not :any_lines
+    :differs(transcript_line, fresh_line) => any at in 0..@lines.size {
+      @numbers[at] == transcript_line
+        and Mismatch.differs(at + 1, fresh_line).is_true_of(@lines, fresh)
     }
+    :missing(transcript_line) => any at in 0..@lines.size {
+      @numbers[at] == transcript_line and Mismatch.missing(at + 1).is_true_of(@lines, fresh)
+    }
+    :extra(_) => mismatch.is_true_of(@lines, fresh)
+  }
+}
+
+// The same, where the wanted lines are numbered from 1.
+spec fn Mismatch.is_true_of(self, wanted: [ExpectedLine], fresh: [Str]) -> Bool {
+  match self {
+    :differs(wanted_line, fresh_line) => wanted.get(wanted_line - 1) is some(line)
+      and fresh.get(fresh_line - 1) is some(text)
+      and not line.stands_for(text)
+    :missing(wanted_line) => wanted.get(wanted_line - 1) is some(line) and line is not :any_lines
     :extra(fresh_line) => 1 <= fresh_line <= fresh.size and not are_blank(fresh[fresh_line - 1..])
   }
 }
@@ -190,61 +227,74 @@ fn lines_of(fresh: Str) -> List<Str> {
 }
 
 pub fn Expected.matches(self, fresh: Str) -> Bool {
-  claim result == fits(@lines, lines_of(fresh))
+  claim result == @is_met_by(lines_of(fresh))
 
   @mismatch(fresh) is none
 }
 
-// Returns none if the fresh output matches.
+// Returns none if the fresh output matches, with none of the comments or with all of them.
 pub fn Expected.mismatch(self, fresh: Str) -> Mismatch? {
-  claim (result is none) == fits(@lines, lines_of(fresh))
+  claim (result is none) == @is_met_by(lines_of(fresh))
   claim if result is some(mismatch) { @is_true_of(mismatch, lines_of(fresh)) }
   claim terminates
 
   fresh_lines = lines_of(fresh)
-  fresh_end = content_end(fresh_lines)
+  mismatch = try compare(@lines, fresh_lines)
+
+  // What looks like a comment may be real output.
+  if @with_comments is some(all) and compare(all, fresh_lines) is none { return none }
+
+  match mismatch {
+    :differs(wanted_line, fresh_line) => :differs(@numbers[wanted_line - 1], fresh_line)
+    :missing(wanted_line) => :missing(@numbers[wanted_line - 1])
+    :extra(_) => mismatch
+  }
+}
+
+// The mismatch numbers the wanted lines from 1.
+fn compare(wanted: [ExpectedLine], fresh: [Str]) -> Mismatch? {
+  claim (result is none) == fits(wanted, fresh)
+  claim if result is some(mismatch) { mismatch.is_true_of(wanted, fresh) }
+
+  fresh_end = content_end(fresh)
 
   // A block is the lines up to the next `any_lines`. The earliest place for each block leaves the
   // most room for the others.
   var start = 0, used = 0
   loop {
-    decreases @lines.size - start
+    decreases wanted.size - start
 
     // The answer is that for the lines that are left, from the latest `any_lines` on.
-    invariant start <= @lines.size and used <= fresh_lines.size
+    invariant start <= wanted.size and used <= fresh.size
     invariant if start == 0 {
       used == 0
     } else {
-      @lines[start - 1] is :any_lines
-        and fits(@lines, fresh_lines) == fits_from(@lines[start..], fresh_lines, used)
+      wanted[start - 1] is :any_lines
+        and fits(wanted, fresh) == fits_from(wanted[start..], fresh, used)
     }
 
-    size = @lines[start..].find_where(line => line is :any_lines) else @lines.size - start
+    size = wanted[start..].find_where(line => line is :any_lines) else wanted.size - start
     is_first = start == 0
-    is_last = start + size == @lines.size
+    is_last = start + size == wanted.size
 
     // The first block has to begin the output, and the last has to end it.
     earliest = if is_last and not is_first { max(used, fresh_end - size) } else { used }
-    latest = if is_first { 0 } else { fresh_lines.size }
-    (at, matched) = best_place(@lines[start..start + size], fresh_lines, earliest, latest)
+    latest = if is_first { 0 } else { fresh.size }
+    (at, matched) = best_place(wanted[start..start + size], fresh, earliest, latest)
     proof if is_first {
-      block_at(@lines, size, fresh_lines, 0)
+      block_at(wanted, size, fresh, 0)
     } else if is_last {
-      last_block(@lines[start..], fresh_lines, used, fresh_end, at, matched)
+      last_block(wanted[start..], fresh, used, fresh_end, at, matched)
     } else {
-      middle_block(@lines[start..], size, fresh_lines, used, at, matched)
+      middle_block(wanted[start..], size, fresh, used, at, matched)
     }
 
     used = at + matched
 
     if matched < size {
-      transcript_line = @numbers[start + matched]
+      wanted_line = start + matched + 1
       is_missing = used >= fresh_end or (matched == 0 and not is_first and not is_last)
-      return if is_missing {
-        :missing(transcript_line)
-      } else {
-        :differs(transcript_line, used + 1)
-      }
+      return if is_missing { :missing(wanted_line) } else { :differs(wanted_line, used + 1) }
     }
 
     if is_last {

@@ -237,7 +237,13 @@ pub fn Exchange.output(self) -> Text {
 
 // Parses the wildcards in the command's output, so that fresh output can be compared with it.
 pub fn Exchange.expected(self, wildcards: Wildcards = Wildcards {}) -> Expected {
-  claim expected.is_parsed_from(result, @output_lines(), wildcards)
+  claim expected.is_parsed_from(result, @below_command(), wildcards)
 
-  expected.parse(@output_lines(), wildcards)
+  expected.parse(@below_command(), wildcards)
+}
+
+// Returns the output, and the comments below the command's last line.
+fn Exchange.below_command(self) -> [Line] {
+  last = @lines.find_last_where(line => line.kind is :continuation) else 0
+  @lines[last + 1..]
 }

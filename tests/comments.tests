@@ -1,4 +1,4 @@
-import transcript { Kind, Mismatch, Program, Splitter }
+import transcript { Kind, Mismatch, Program, Splitter, Wildcards }
 
 fn shell() -> Program {
   Program {
@@ -177,6 +177,37 @@ test "comments count when the margin is found" {
 test "a mismatch's line number counts comments" {
   expect compare(wrapped, "up\nfailed") == :differs(6, 2)
   expect compare("$ a\n# b\n...\n# c\nd\n...", "e") == :missing(5)
+}
+
+const marked_output = """
+  $ cat conf
+  # made on [..]
+  port: 80
+  # the host
+  host: a
+
+  """
+
+test "fresh output may have all of the comments, or none" {
+  expect split(marked_output).outputs == ["port: 80\nhost: a\n"]
+  expect compare(marked_output, "port: 80\nhost: a") is none
+  expect compare(marked_output, "# made on Monday\nport: 80\n# the host\nhost: a") is none
+  expect compare(marked_output, "port: 80\nhost: b") == :differs(5, 2)
+  expect compare(marked_output, "# made on Monday\nport: 80\nhost: a") == :differs(3, 1)
+}
+
+test "only the comments below the command's last line are put back, with their indentation" {
+  text = "$ a \\\n# b\n  c\n  # d\n\n# e\n\n"
+  expect compare(text, each("", "  # d\n\n# e\n")) is none
+  expect compare(text, each("# b\n  # d\n\n# e", "# d\n\n# e", "  # d", "# b")) == :extra(1)
+}
+
+test "a comment that's put back has the caller's wildcards, which may take whole lines" {
+  splitter = Splitter([shell()])
+  session = splitter.split("$ a\n# at *\n# snip\nb")
+  wanted = session.exchanges()[0].expected(Wildcards { any_text: "*", any_lines: "# snip" })
+  expect wanted.lines == [:exact("b")]
+  expect wanted.matches(each("b", "# at 1\nb", "# at 1\nx\ny\nb")) and not wanted.matches("x\nb")
 }
 
 test "prose is never a comment" {

@@ -13,6 +13,7 @@ fn programs(extra_prompt: Str) -> List<Program> {
       started_by: ["bash"],
       starts_itself: true,
       ended_by: ["exit"],
+      comment_marker: "#",
     },
     Program { name: "node", prompts: ["> "], continuations: ["... "], started_by: ["node"] },
     Program {
@@ -22,11 +23,15 @@ fn programs(extra_prompt: Str) -> List<Program> {
       started_by: ["db <text>"],
       ended_by: ["exit"],
       needs_exit: true,
+      comment_marker: "-",
     },
   ]
 }
 
-const starts: List<Text> = ["", "", "$ ", "$ ", "$", "a@b$ ", "> ", "... ", "db> ", "  -> ", "  % "]
+const starts: List<Text> = [
+  "", "", "# ", "$ ", "$ ", "$", "a@b$ ", "> ", "... ", "db> ", "  -> ", "  % ",
+]
+
 const words: List<Text> = ["", "é", "bash", "node", "db a", "exit", "a \\", "a > b", "```", "\r "]
 const endings: List<Text> = ["\n", "\n", "\r\n", "\r\r\n"]
 

@@ -7,6 +7,13 @@ import transcript { Kind, Line, Program, Splitter }
 const prompts: List<Text> = ["a> ", "b> ", "c> ", "d> "]
 const words: List<Text> = ["x", "y", "z"]
 
+// Two of these also begin a prompt or a command.
+const markers: List<Text> = ["#", "#", "a", "x"]
+
+fn any_text(edit rng: random.Rng) -> Text {
+  one_of(edit rng, if rng.below(5) == 0 { ["#", "#\\"] } else { words + ["\\", ""] })
+}
+
 fn some_of(edit rng: random.Rng, choices: [Text]) -> List<Text> {
   var chosen = List<Text>()
   for choice in choices {
@@ -28,6 +35,7 @@ fn any_program(edit rng: random.Rng, name: Str) -> Program {
     starts_itself: rng.below(2) == 0,
     ended_by: some_of(edit rng, words),
     needs_exit: rng.below(3) == 0,
+    comment_marker: if rng.below(2) == 0 { one_of(edit rng, markers) } else { none },
   }
 }
 
@@ -43,8 +51,9 @@ type Model {
   open: List<Int> = [0],
   // The latest command's lines.
   command: List<Text> = [],
-  // The line before, if it was part of a command.
+  // The latest line that wasn't a comment, if it was part of a command.
   typed: Text? = none,
+  is_after_comment: Bool = false,
   // Whether a block's end cut the latest command off after a joiner.
   is_cut_off: Bool = false,
 }
@@ -109,15 +118,22 @@ fn Model.read(edit self, prompt: Text, text: Text) -> Classed {
     @open = open
     @command = []
     @is_cut_off = false
-  } else if looks_continued and @typed is not none {
+  } else if looks_continued and (is_joined or (@typed is not none and not @is_after_comment)) {
     kind = :continuation
     cut = prompt
+  } else if @running().comment_marker is some(marker)
+      and (prompt + text).trim().starts_with(marker) {
+    kind = :comment
   } else if is_joined {
     kind = :continuation
   }
 
-  if kind is not :output { @command.push(prompt[cut.size..] + text) }
-  @typed = if kind is :output { none } else { text }
+  @is_after_comment = kind is :comment
+  if not @is_after_comment {
+    if kind is not :output { @command.push(prompt[cut.size..] + text) }
+    @typed = if kind is :output { none } else { text }
+  }
+
   Classed { kind, prompt: cut, program: @running().name, depth: @open.size - 1 }
 }
 
@@ -128,7 +144,7 @@ test "each line's class, program and depth agree with the model" (seed: u64) {
     var screen = "", wanted = List<Classed>()
     for _ in 0..30 {
       prompt = one_of(edit rng, prompts + [""])
-      text = one_of(edit rng, words + ["\\", ""])
+      text = any_text(edit rng)
       screen.add("{prompt}{text}\n")
       wanted.push(model.read(prompt, text))
     }
@@ -165,7 +181,7 @@ fn any_lines(edit rng: random.Rng) -> List<Drawn> {
         Drawn { indentation, text, label: one_of(edit rng, ["", "", "", "sh", "md"]) }
       } else {
         prompt = one_of(edit rng, prompts + ["", ""])
-        Drawn { indentation, prompt, text: one_of(edit rng, words + ["\\", ""]) }
+        Drawn { indentation, prompt, text: any_text(edit rng) }
       }
     )
   }

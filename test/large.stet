@@ -52,4 +52,23 @@ fn main() {
     fresh = "noise\nstep 1 ok\n".repeat(count) + "ab".repeat(count)
     splitter.split(text).exchanges()[0].expected().matches(fresh)
   })
+
+  commented = Splitter([Program { ..shell, comment_marker: "#" }])
+  notes = "# note\n".repeat(2 * count)
+
+  check("many comments", () => {
+    text = "$ make\n{notes}ok\n"
+    session = commented.split(text)
+    [make] = session.exchanges() else return false
+    wanted = make.expected()
+    session.rebuild() == text
+      and make.output() == "ok\n"
+      and wanted.mismatch("no") == :differs(1_000_002, 1)
+      and wanted.matches("{notes}ok")
+  })
+
+  check("many comments in a command", () => {
+    text = "$ a\\\n{notes}" + "b\\\n# note\n".repeat(count)
+    commented.split(text).exchanges()[0].command() == "a\\" + "\nb\\".repeat(count)
+  })
 }

@@ -55,6 +55,9 @@ fn main() {
   check(splitter, "a wide margin", " ".repeat(count) + "$ a" + "\n ".repeat(count), 1)
   check(splitter, "a long fence", "`".repeat(count) + "\n$ a" + "\n```".repeat(count), 1)
 
+  commented = Splitter([Program { name: "shell", prompts: ["$ "], comment_marker: "#" }])
+  check(commented, "many comments", "```\n$ a\n" + "# note\n".repeat(count), 1)
+
   // Each block nests two levels deeper, until the last ones start afresh.
   nested =
     " $ node\n > python3\n >>> node\nThen:\n" + " > python3\n >>> node\nThen:\n".repeat(count / 4)

@@ -74,11 +74,17 @@ spec fn are_blank(lines: [Str]) -> Bool {
 pub fn parse(below: [Line], wildcards: Wildcards) -> Expected {
   claim is_parsed_from(result, below, wildcards)
 
-  printed = below.filter(line => line.kind is not :comment)
-  has_comments = below.any(line => line.kind is :comment)
+  var printed = List<Str>(), numbers = List<Size>()
+  for line in below {
+    if line.kind is :comment { continue }
+    printed.push(line.text)
+    numbers.push(line.number)
+  }
+
+  has_comments = printed.size < below.size
   Expected {
-    lines: parse_lines(printed.map(line => line.text), wildcards),
-    numbers: printed.map(line => line.number),
+    lines: parse_lines(printed, wildcards),
+    numbers,
     with_comments: if has_comments {
       parse_lines(below.map(line => line.text), wildcards)
     } else {

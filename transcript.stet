@@ -217,7 +217,9 @@ pub fn Exchange.output_lines(self) -> List<Line> {
 pub fn Exchange.command(self) -> Text {
   claim result == @typed_lines().map(line => line.text.bytes).join("\n")
 
-  @command_lines().map(line => line.text).join("\n")
+  @lines
+    .filter_map(line => if line.kind is :command | :continuation { line.text } else { none })
+    .join("\n")
 }
 
 pub spec fn Exchange.typed_lines(self) -> List<Line> { @lines.filter(line => line.is_typed()) }
@@ -231,7 +233,10 @@ pub fn Exchange.output(self) -> Text {
   claim result == @printed_lines().flat_map(line => line.text.bytes + "\n")
 
   var text = ""
-  for line in @output_lines() { text.add("{line.text}\n") }
+  for line in @lines {
+    if line.kind is :output { text.add("{line.text}\n") }
+  }
+
   text
 }
 

@@ -23,14 +23,16 @@ pub spec fn follows_the_rules(line: Line, before: [Line], programs: [Rules]) -> 
         and main_prompt_rule(line, running)
         and typed_text_rule(line, running, programs)
         and joiner_rule(line, before, running)
+        and comment_rule(line, running)
     }
   }
 }
 
 // A line that has the running program's continuation prompt is a continuation directly after a
-// command line, and otherwise output. The exceptions are a main prompt of another program, which
-// the latest command asked for, as with Node's "> " after "node", and one that the continuation
-// prompt's pattern ran past, as "<text>| " does in "$ ls | wc".
+// command line, or after a joiner and comments. Otherwise it's output or a comment. The exceptions
+// are a main prompt of another program, which the latest command asked for, as with Node's "> "
+// after "node", and one that the continuation prompt's pattern ran past, as "<text>| " does in
+// "$ ls | wc".
 spec fn continuation_prompt_rule(
   line: Line,
   before: [Line],
@@ -40,8 +42,8 @@ spec fn continuation_prompt_rule(
   if not running.has_continuation_prompt(line.content()) { return true }
 
   match line.kind {
-    :continuation => ends_with_typing(before)
-    :output | :comment => not ends_with_typing(before)
+    :continuation => may_go_on(before, running)
+    :output | :comment => not may_go_on(before, running)
     :command => line.program != running.name
       and (running.runs_past_any_of(programs, line.content())
         or (latest_command(before, programs) is some(command) and any next in programs {
@@ -64,11 +66,19 @@ spec fn typed_text_rule(line: Line, running: Rules, programs: [Rules]) -> Bool {
   }
 }
 
-// After a line joiner the command goes on, unless a new one begins. Nothing else continues a
-// command without a prompt.
+// After a line joiner and any comments the command goes on, unless a new one begins. Nothing else
+// continues a command without a prompt.
 spec fn joiner_rule(line: Line, before: [Line], running: Rules) -> Bool {
   if ends_with_joiner(before, running) { return line.kind is not :output }
   line.kind is not :continuation or running.has_continuation_prompt(line.content())
+}
+
+// Only a line with the running program's marker is a comment. Such a line is never output, and is
+// only part of a command if it has a prompt.
+spec fn comment_rule(line: Line, running: Rules) -> Bool {
+  if not running.is_marked(line.content()) { return line.kind is not :comment }
+  line.kind is :comment | :command
+    or (line.kind is :continuation and running.has_continuation_prompt(line.content()))
 }
 
 // No command is credited to a program that has a `started_by` and was never started. The outermost
@@ -88,8 +98,11 @@ pub spec fn was_typed_into(lines: [Line], rules: Rules) -> Bool {
   any line in lines { line.kind is :command and line.program == rules.name }
 }
 
+// Whether the last line that isn't a comment is part of a command, and ends with a joiner.
 pub spec fn ends_with_joiner(lines: [Line], running: Rules) -> Bool {
-  lines.last() is some(line) and line.kind is not :output and running.is_joined(line.text)
+  line = lines.last() else return false
+  if line.kind is :comment { return ends_with_joiner(lines[..lines.size - 1], running) }
+  line.is_typed() and running.is_joined(line.text)
 }
 
 pub spec fn running_after(lines: [Line], programs: [Rules]) -> [u8] {
@@ -97,8 +110,9 @@ pub spec fn running_after(lines: [Line], programs: [Rules]) -> [u8] {
   if programs.first() is some(outermost) { outermost.name.bytes } else { [] }
 }
 
-pub spec fn ends_with_typing(lines: [Line]) -> Bool {
-  lines.last() is some(line) and line.kind is not :output
+// Whether a continuation could come next.
+pub spec fn may_go_on(lines: [Line], running: Rules) -> Bool {
+  (lines.last() is some(line) and line.is_typed()) or ends_with_joiner(lines, running)
 }
 
 // Returns the first line of the latest command, with any that joiners carry it on to.
@@ -109,7 +123,7 @@ pub spec fn latest_command(lines: [Line], programs: [Rules]) -> [u8]? {
 
   before = lines[..lines.size - 1]
   so_far = try latest_command(before, programs)
-  if is_unfinished(before, programs) {
+  if line.kind is not :comment and is_unfinished(before, programs) {
     program.unwrapped(so_far, line.text, is_joined)
   } else {
     so_far
@@ -119,11 +133,11 @@ pub spec fn latest_command(lines: [Line], programs: [Rules]) -> [u8]? {
 // Whether each line of the latest command has ended with a joiner.
 pub spec fn is_unfinished(lines: [Line], programs: [Rules]) -> Bool {
   line = lines.last() else return false
-  has_joiner(line, programs)
+  (line.kind is :comment or has_joiner(line, programs))
     and (line.kind is :command or is_unfinished(lines[..lines.size - 1], programs))
 }
 
 spec fn has_joiner(line: Line, programs: [Rules]) -> Bool {
-  line.kind is not :output
+  line.is_typed()
     and any rules in programs { rules.name == line.program and rules.is_joined(line.text) }
 }

@@ -48,10 +48,17 @@ pub spec fn is_one_line(text: [u8]) -> Bool {
   text.size > 0 and every at in 0..text.size - 1 { text[at] != '\n' }
 }
 
-// Whether each continuation directly follows a command line or another continuation.
+// Whether each continuation follows a command line or another continuation, with only comments
+// between them.
 pub spec fn continuations_follow_commands(lines: [Line]) -> Bool {
   every at, line in lines {
-    if line.kind is :continuation { at > 0 and lines[at - 1].kind is not :output }
+    if line.kind is :continuation { follows_typing(lines, at) }
+  }
+}
+
+spec fn follows_typing(lines: [Line], at: Int) -> Bool {
+  at <= lines.size and any typed in 0..at {
+    lines[typed].is_typed() and every between in typed + 1..at { lines[between].kind is :comment }
   }
 }
 
@@ -223,7 +230,8 @@ fn first_line(text: Str) -> Str {
 
 spec fn remembers(tracker: Tracker, lines: [Line]) -> Bool {
   tracker.running().name == classes.running_after(lines, tracker.programs)
-    and tracker.is_after_command() == classes.ends_with_typing(lines)
+    and tracker.is_after_command() == classes.may_go_on(lines, tracker.running())
+    and (if tracker.is_after_command() { follows_typing(lines, lines.size) })
     and tracker.is_after_joiner() == classes.ends_with_joiner(lines, tracker.running())
     and tracker.has_seen_command == (classes.latest_command(lines, tracker.programs) is not none)
     and (tracker.unfinished is not none) == classes.is_unfinished(lines, tracker.programs)
@@ -268,7 +276,7 @@ fn read_line(edit tracker: Tracker, plain: PlainLine, before: ProofOnly<List<Lin
   proved require program.have_own_names(tracker.programs) and remembers(tracker, before)
   claim result.is_cut_from(plain)
   claim tracker.programs == old tracker.programs and is_cut_right(result, tracker.programs)
-  claim if result.kind is :continuation { classes.ends_with_typing(before) }
+  claim if result.kind is :continuation { follows_typing(before, before.size) }
   claim classes.follows_the_rules(result, before, tracker.programs)
     and remembers(tracker, before + [result])
 

@@ -1,5 +1,5 @@
 // Laws about several calls. This file is only here for its proofs.
-import ./transcript { Splitter }
+import ./transcript { Program, Splitter }
 
 pub proof fn pieces_rebuild_the_transcript(splitter: Splitter, text: Str) {
   claim if splitter.split(text) returns session {
@@ -23,6 +23,14 @@ pub proof fn a_copied_command_has_no_prompt(splitter: Splitter, text: Str) {
             == exchange.typed_lines().map(line => line.content()[line.prompt.size..]).join("\n")
         }
     }
+  }
+}
+
+// Whatever else a description says, it takes a marker to make a line a comment.
+pub proof fn no_marker_means_no_comment(programs: [Program], text: Str) {
+  require every program in programs { program.comment_marker is none }
+  claim if Splitter(programs) returns splitter and splitter.split(text) returns session {
+    every line in session.lines { line.kind is not :comment }
   }
 }
 

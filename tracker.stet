@@ -82,7 +82,7 @@ pub spec fn is_cut_at_prompt(rules: Rules, line: [u8], kind: Kind, size: Int) ->
 
 // Reads the next line. Returns its class, and the size of its prompt.
 pub fn Tracker.read(edit self, line: Str) -> (Kind, Size) {
-  claim @is_after_command() == (result.0 is not :output)
+  claim @is_after_command() == (result.0 is :command | :continuation or @is_after_joiner())
   claim if result.0 is :continuation { (old self).is_after_command() }
 
   claim @programs == old @programs and is_cut_at_prompt(@running(), line, result.0, result.1)
@@ -93,6 +93,8 @@ pub fn Tracker.read(edit self, line: Str) -> (Kind, Size) {
   // A command asks for another program once no joiner carries it on.
   claim if result.0 is :command {
     @has_noted(program.unwrapped([], line[result.1..], @is_after_joiner()))
+  } else if result.0 is :comment {
+    @announced == old @announced and @unfinished == old @unfinished
   } else if old @unfinished is some(so_far) {
     @has_noted(program.unwrapped(so_far, line[result.1..], @is_after_joiner()))
   } else {
@@ -117,11 +119,24 @@ pub fn Tracker.read(edit self, line: Str) -> (Kind, Size) {
 
   // A line joiner carries a command on, and nothing else does without a prompt.
   claim @is_after_joiner()
-    == (result.0 is not :output and @running().is_joined(line.bytes[result.1..]))
+    == if result.0 is :comment {
+      (old self).is_after_joiner()
+    } else {
+      result.0 is not :output and @running().is_joined(line.bytes[result.1..])
+    }
+
   claim if (old self).is_after_joiner() {
     result.0 is not :output
   } else {
     result.0 is not :continuation or @running().has_continuation_prompt(line)
+  }
+
+  // A line is a comment if it has the marker and no prompt.
+  claim if (old self).running().is_marked(line) {
+    result.0 is :comment | :command
+      or (result.0 is :continuation and @running().has_continuation_prompt(line))
+  } else {
+    result.0 is not :comment
   }
 
   // A command is typed into a program that's open, or asked for, or needs no start. It opens no

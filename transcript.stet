@@ -163,6 +163,9 @@ fn exchanges_in(all: [Line]) -> List<Exchange> {
 
   var exchanges = List<Exchange>(), start = next_command(all, 0)
   while start < all.size {
+    invariant all[..next_command(all, 0)] + exchanges.flat_map(exchange => exchange.lines)
+      == all[..start]
+
     end = next_command(all, start + 1)
     exchanges.push(Exchange { lines: all[start..end] })
     start = end
@@ -202,8 +205,10 @@ pub fn Exchange.line_number(self) -> Size { @lines[0].number }
 
 // The command line and its continuation lines.
 pub fn Exchange.command_lines(self) -> List<Line> {
+  claim result + @output_lines() == @lines.filter(line => line.kind is not :comment)
   claim result == @typed_lines()
 
+  proof typing_comes_first(@lines, @lines.size - @below_command().size)
   @lines.filter(line => line.kind is :command | :continuation)
 }
 
@@ -249,6 +254,36 @@ pub fn Exchange.expected(self, wildcards: Wildcards = Wildcards {}) -> Expected 
 
 // Returns the output, and the comments below the command's last line.
 fn Exchange.below_command(self) -> [Line] {
+  spec start = @lines.size - result.size
+  claim start > 0 and result == @lines[start..] and @lines[start - 1].is_typed()
+  claim every line in result { not line.is_typed() }
+  claim every line in @lines[..start] { line.kind is not :output }
+
+  // What fresh output has to have is all of the output, and no comment.
+  claim result.filter(line => line.kind is not :comment) == @printed_lines()
+
   last = @lines.find_last_where(line => line.kind is :continuation) else 0
+  proof output_is_last(self, last)
   @lines[last + 1..]
+}
+
+proof fn typing_comes_first(all: [Line], start: Int) {
+  require every at, line in all {
+    if at < start { line.kind is not :output } else { not line.is_typed() }
+  }
+
+  claim all.filter(line => line.is_typed()) + all.filter(line => line.kind is :output)
+    == all.filter(line => line.kind is not :comment)
+  claim if all.size <= start { all.filter(line => line.kind is :output).is_empty() }
+
+  if all.size > 0 { typing_comes_first(all[..all.size - 1], start) }
+}
+
+proof fn output_is_last(exchange: Exchange, typed: Int) {
+  require 0 <= typed < exchange.lines.size, exchange.lines[typed].is_typed()
+  decreases typed
+  claim every at in 0..typed { exchange.lines[at].kind is not :output }
+
+  spec before = exchange.lines[..typed].find_last_where(line => line.kind is not :comment)
+  if before is some(at) { output_is_last(exchange, at) }
 }

@@ -14,7 +14,11 @@ spec fn Tracker.is_right_reading(self, reading: Reading, line: [u8]) -> Bool {
       }
     :continuation(size) => line.is_boundary(size)
       and is_cut_at_prompt(running, line, :continuation, size)
-      and (@is_after_joiner() or (@is_after_command() and running.has_continuation_prompt(line)))
+      and if running.has_continuation_prompt(line) {
+        @is_after_command()
+      } else {
+        @is_after_joiner() and not running.is_marked(line)
+      }
     :output => not running.has_main_prompt(line)
       and not @is_after_joiner()
       and not (@is_after_command() and running.has_continuation_prompt(line))

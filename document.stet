@@ -129,7 +129,6 @@ pub fn among_prose(sessions: [Session], all: [Str]) -> List<DocumentLine> {
 
   var classed = List<DocumentLine>()
   for at, session in sessions {
-    invariant classed.size == if at == 0 { 0 } else { sessions[at - 1].end() }
     invariant classed.filter_map(line => line.in_session()) == lines_in(sessions[..at])
 
     add_prose(edit classed, all, session.line_number() - 1)

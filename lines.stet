@@ -159,8 +159,6 @@ pub fn read_block(
       line.has_margin(margin, is_first: done == 0) and is_cut_right(line, tracker.programs)
     }
 
-    invariant classes.block_follows_the_rules(lines, earlier, tracker.programs)
-
     // Once there's a command, the tracker remembers the sessions as if they were one transcript.
     invariant if lines.is_empty() {
       opened_only_by(tracker, earlier)

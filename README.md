@@ -1,8 +1,8 @@
 # transcript
-A Stet package that splits a pasted console session into prompts, commands, continuation lines and
-output. It follows the prompt into and out of nested programs, and compares fresh output with the
-transcript's, which may have wildcards. It can also find the sessions in a whole tutorial or bug
-report. It runs nothing and reads no files.
+A Stet package that splits a pasted console session into prompts, commands, continuation lines,
+comments and output. It follows the prompt into and out of nested programs, and compares fresh output
+with the transcript's, which may have wildcards. It can also find the sessions in a whole tutorial or
+bug report. It runs nothing and reads no files.
 
 Add it with `stet add PATH/TO/THIS/FOLDER local/transcript`, and then:
 
@@ -44,6 +44,7 @@ List the outermost program first. `Splitter(…)` fails if a description is faul
 | `starts_itself` | Whether those commands also work inside it, as `ssh <word>` does in a shell. |
 | `ended_by` | Patterns for the commands that end it. |
 | `needs_exit` | Whether only those end it. By default an outer program's prompt does too, as after Ctrl-D. |
+| `comment_marker` | The fixed text, such as `"#"`, that begins a comment. It can't be empty or begin with whitespace. By default there are no comments. |
 
 A pattern is fixed text with variable parts. A prompt's has to end with fixed text.
 
@@ -64,18 +65,66 @@ beside a debugger's `(<word>) `, give the shell `(<word>) <text>$ ` as well as `
 
 | Call | What it gives |
 |-|-|
-| `session.lines` | Each line's `kind` (`:command`, `:continuation` or `:output`), `number`, `program` and `depth`, and its pieces: `margin`, `prompt`, `text` and `ending` |
+| `session.lines` | Each line's `kind` (`:command`, `:continuation`, `:output` or `:comment`), `number`, `program` and `depth`, and its pieces: `margin`, `prompt`, `text` and `ending` |
 | `session.rebuild()` | The text that was split |
 | `session.preamble()` | The lines before the first command |
 | `session.exchanges()` | Each command with its output |
-| `exchange.command()`, `output()` | The text to copy, without prompts or the transcript's margin |
-| `exchange.command_lines()`, `output_lines()` | The same as lines |
+| `exchange.lines` | All of its lines, with any comments |
+| `exchange.command()`, `output()` | The text to copy, without prompts, comments or the transcript's margin |
+| `exchange.command_lines()`, `output_lines()` | The same as lists of lines |
 | `exchange.prompt()`, `program()`, `depth()`, `line_number()` | Where the command was typed |
 | `exchange.expected()` | The parsed output, with `lines`, `matches(fresh)` and `mismatch(fresh)` |
 
 In expected output, `[..]` stands for any text within a line, and `...` alone on a line for any number
 of lines. To change a marker or turn it off, pass `Wildcards { any_text: "...", any_lines: none }` or
 the like to `expected`.
+
+## Telling comments from output
+Give a program a `comment_marker`, and the remarks that authors put between its commands are neither
+copied nor expected.
+
+```stet
+import local/transcript { Program, Splitter }
+
+const tutorial = """
+  $ make \\
+      # on all cores
+      -j
+  ok [..]
+  # Then run it
+  $ ./shop # on port 80
+  """
+
+fn main() {
+  shell = Program { name: "shell", prompts: ["$ "], line_joiner: '\\', comment_marker: "#" }
+  splitter = Splitter([shell])
+  exchanges = splitter.split(tutorial).exchanges()
+  for exchange in exchanges { Console.print(exchange.command()) }
+  Console.print("{exchanges[0].expected().matches("ok 3")}")
+}
+```
+```text
+make \
+    -j
+./shop # on port 80
+true
+```
+
+- A line is a comment if it begins, after any indentation, with the marker of the program that the
+  latest command was typed into. Before any command, that's the outermost program.
+- A line with a prompt that could come next is never a comment, and neither is a document's prose.
+- A comment stays among the lines of its exchange or the preamble. It counts for line numbers, margins
+  and blocks. The other lines are read as if it weren't there, apart from the second limit below.
+- Real output can have such lines too. So fresh output passes if it matches the output as it is, or
+  with all the comments below the command's last line put back, wildcards included. Otherwise the
+  mismatch is the one against the output without comments.
+
+It has two limits:
+- A comment can't be told from real output that begins with the marker, so **fresh output that has lost
+  all such lines passes.**
+- For the same reason, only a line joiner carries a command past a comment. Without one, a continuation
+  prompt after a comment is output, as when `cat` prints `# Title` and `> quoted`. To comment there,
+  write the prompt too: `> # why` is part of the command.
 
 ## Splitting a whole document
 `split_document` finds the sessions in fenced and indented blocks. Everything else is prose, which
@@ -165,14 +214,14 @@ second or two. So does a typical comparison, but at worst each expected line aft
 on each fresh line.
 
 ## What's proved
-These hold for every text and every description that `Splitter(…)` accepts. The first three groups
+These hold for every text and every description that `Splitter(…)` accepts. The first four groups
 are about `split`.
 
 **Nothing is lost**
 - Each line of the text is exactly one `Line`, with one class, and the pieces rebuild the text byte
   for byte.
 - The preamble and the exchanges hold every line once, in order. An exchange is one command line,
-  then its continuations, and then its output.
+  then its continuations, and then its output, with any comments among them.
 
 **A copied command has no prompt, and keeps its indentation**
 - `command()` is the text of the command's lines, and `output()` is that of the output's.
@@ -186,25 +235,34 @@ are about `split`.
   spaces and tabs, the same on every line that isn't blank, and a byte order mark on the first.
 
 **Classes**
-- A continuation only ever comes directly after a command line or another continuation.
+- A continuation only ever comes directly after a command line or another continuation, or after one
+  that ends with a line joiner and then only comments.
 - There, a line with the running program's continuation prompt is a continuation, and anywhere else
-  it's output. It may be another program's command in just two cases. One is that the latest command
-  starts that program or ends the running one, as with Node's `> ` after `node`. The other is that the
-  pattern only matched by running past a main prompt. A program's own continuation prompt never begins
-  a command in it.
+  it's output or a comment. It may be another program's command in just two cases. One is that the
+  latest command starts that program or ends the running one, as with Node's `> ` after `node`. The
+  other is that the pattern only matched by running past a main prompt. A program's own continuation
+  prompt never begins a command in it.
 - Any other line with a main prompt of the running program is a command, and only a command changes
   the program.
-- If a line of a command ends with a line joiner that isn't doubled, the next is never output. Nothing
-  else continues a command without a prompt.
+- If a line of a command ends with a line joiner that isn't doubled, the next that isn't a comment is
+  never output. Nothing else continues a command without a prompt.
 - A program with a `started_by` gets its first command only after one that starts it, with all the
   lines that joiners carry it on to. That leaves out the outermost program, and the program of the
   transcript's first command.
 
+**Comments**
+- Only a line that begins, after spaces and tabs, with the running program's marker is a comment. So
+  with no marker there are none.
+- A line that does is never output, and is only part of a command if it has a prompt.
+- No comment is in `command()` or `output()`.
+
 **Wildcards**
-- `expected` parses the exchange's output with the markers that you give it.
-- Fresh output passes if and only if it differs from that only at wildcards, in its line endings, or
-  in blank lines at the end.
-- A mismatch names lines that exist, and if it says that two lines differ, they do.
+- `expected` parses the exchange's output with the markers that you give it, both without comments and
+  with all those below the command's last line.
+- Fresh output passes if and only if it differs from one of the two only at wildcards, in its line
+  endings, or in blank lines at the end. So it never needs to have a comment.
+- A mismatch names lines that exist and never one of the transcript's comments, and if it says that two
+  lines differ, they do.
 
 **Documents**
 - Each line of the text is exactly one `DocumentLine`, and the pieces rebuild the text byte for byte.
@@ -214,9 +272,9 @@ are about `split`.
   which lines are fences, and finding every block and its first command, are only tested.
 - Each of them is cut just where its prompt ends, and otherwise only loses its ending and a margin, as
   above.
-- After a block's first command, the rules under Classes hold, and no prompt takes in the running
-  program's own. They go by the earlier sessions' lines alone, so prose never counts as the command
-  that starts a program. The program of a block's first command needs no start.
+- After a block's first command, the rules under Classes and Comments hold, and no prompt takes in the
+  running program's own. They go by the earlier sessions' lines alone, so prose never counts as the
+  command that starts a program. The program of a block's first command needs no start.
 
 Nothing in the package panics, short of running out of memory. `split`, `split_document`, `exchanges`
 and `mismatch` always finish.
@@ -228,6 +286,9 @@ and `mismatch` always finish.
   Python, SQLite and Node.
 - That a prompt doesn't run past that of a program which is being entered or returned to, and finding
   one pattern's closing text in another.
+- That a line with another program's prompt isn't a comment if that could come next, which is compared
+  with the slow model. That adding comments changes no command, output, program or depth, within the
+  limit above, is checked on random transcripts.
 - That the margin is all of the shared indentation, and that there's none if a prompt is indented.
 - Which mismatch is reported, if there are several to choose from.
 - That a sound description is accepted, and what's said of a faulty one.

@@ -1,4 +1,4 @@
-// Splits a pasted console session into prompts, commands, continuation lines and output,
+// Splits a pasted console session into prompts, commands, continuation lines, comments and output,
 // following the prompt as it changes from one program to another. Fresh output can then be
 // compared with the transcript's, which may have wildcards. It also finds the sessions among the
 // prose of a whole document.
@@ -53,7 +53,7 @@ pub fn Splitter.split(self, text: Str) -> Transcript {
   claim every line in result.lines { @cuts_right(line) }
 
   // A line that resembles a continuation prompt is output unless it directly follows a command
-  // line. classes.stet has that rule's exceptions, and the other rules.
+  // line. classes.stet has that rule's exceptions, and the other rules, such as that for comments.
   claim classes.follow_the_rules(result.lines, @programs)
   claim terminates
 
@@ -279,6 +279,7 @@ proof fn typing_comes_first(all: [Line], start: Int) {
   if all.size > 0 { typing_comes_first(all[..all.size - 1], start) }
 }
 
+// Going back from a line of the command, there are only comments and more of its lines.
 proof fn output_is_last(exchange: Exchange, typed: Int) {
   require 0 <= typed < exchange.lines.size, exchange.lines[typed].is_typed()
   decreases typed

@@ -225,30 +225,30 @@ are about `split`.
 
 **A copied command has no prompt, and keeps its indentation**
 - `command()` is the text of the command's lines, and `output()` is that of the output's.
-- A command line is cut just where a prompt of its program ends, as your patterns describe it. That's
-  the shortest start that a pattern matches, and NOTES.md says which wins if several do. So is a
-  continuation. If it has no continuation prompt, it isn't cut, and it has no main prompt of that
-  program either.
-- A prompt never takes in the running program's own and some of what was typed after it, as
-  `<text>> ` could in `$ ls > a`, unless a pattern that matches expects that prompt's closing text.
+- A command line or a continuation is cut just where its program's prompt ends. The prompt is the
+  shortest start of the line that your pattern matches, and NOTES.md says which wins if several do.
+- A continuation with no continuation prompt isn't cut, and has no main prompt of its program either.
+- A pattern never runs past the running program's prompt and closes in what was typed, as `<text>> `
+  could in `$ ls > a`. The exception is where a matching pattern spells out how that prompt ends, as
+  `(<word>) <text>$ ` does for `(<word>) `.
 - Besides the prompt, a line only loses its ending, which is CRs and an LF, and its margin. That's
   spaces and tabs, the same on every line that isn't blank, and a byte order mark on the first.
 
 **Classes**
-- A continuation only ever comes directly after a command line or another continuation, or after one
-  that ends with a line joiner and then only comments.
-- There, a line with the running program's continuation prompt is a continuation, and anywhere else
-  it's output or a comment. It may be another program's command in just two cases. One is that the
-  latest command starts that program or ends the running one, as with Node's `> ` after `node`. The
-  other is that the pattern only matched by running past a main prompt. A program's own continuation
-  prompt never begins a command in it.
+- A continuation only comes directly after another line of its command. Comments may stand between
+  the two only if that line ends with a line joiner.
+- A line with the running program's continuation prompt is a continuation in that place, and output or
+  a comment anywhere else. It's never a command of that program.
+- Such a line can be another program's command in just two cases. The latest command started that
+  program or ended the running one, as with Node's `> ` after `node`. Or the continuation's pattern only
+  matched by running past a main prompt.
 - Any other line with a main prompt of the running program is a command, and only a command changes
   the program.
 - If a line of a command ends with a line joiner that isn't doubled, the next that isn't a comment is
   never output. Nothing else continues a command without a prompt.
-- A program with a `started_by` gets its first command only after one that starts it, with all the
-  lines that joiners carry it on to. That leaves out the outermost program, and the program of the
-  transcript's first command.
+- A program with a `started_by` is only entered if the latest command starts it, unless it's the
+  outermost or the transcript begins inside it. That's proved for the first time that it's entered.
+  That it needs a new start once it has ended is only tested.
 
 **Comments**
 - Only a line that begins, after spaces and tabs, with the running program's marker is a comment. So
@@ -259,22 +259,26 @@ are about `split`.
 **Wildcards**
 - `expected` parses the exchange's output with the markers that you give it, both without comments and
   with all those below the command's last line.
-- Fresh output passes if and only if it differs from one of the two only at wildcards, in its line
-  endings, or in blank lines at the end. So it never needs to have a comment.
+- Fresh output passes only if it matches one of the two, apart from wildcards, line endings and blank
+  lines at the end. It never needs to have a comment.
+- If it does match in that way, it passes, with one exception. It can't leave out a blank line at its
+  end that a `[..]` stands for, or that comes before a wildcard. So `[..]` accepts an empty line, but
+  not empty output (bug 2 in REVIEWS.md).
 - A mismatch names lines that exist and never one of the transcript's comments, and if it says that two
-  lines differ, they do.
+  lines differ, they do. It may not name the line that changed (bug 1 in REVIEWS.md).
 
 **Documents**
 - Each line of the text is exactly one `DocumentLine`, and the pieces rebuild the text byte for byte.
 - The exchanges hold every line that isn't prose once, in order, and no prose.
 - Those lines lie in blocks, and run from a command to the block's end. In a fenced block that's after
-  the opening fence and before the first that closes it, and its label is one that you allow. Telling
-  which lines are fences, and finding every block and its first command, are only tested.
+  the opening fence and before the first that closes it, and any label is one that you allow. Telling
+  which lines are fences, and finding every block and its first command, are only tested. So it isn't
+  proved that all you wrote as prose is classed as prose.
 - Each of them is cut just where its prompt ends, and otherwise only loses its ending and a margin, as
   above.
-- After a block's first command, the rules under Classes and Comments hold, and no prompt takes in the
-  running program's own. They go by the earlier sessions' lines alone, so prose never counts as the
-  command that starts a program. The program of a block's first command needs no start.
+- After a block's first command, the rules under Classes and Comments hold, and no pattern runs past the
+  running program's prompt. Prose never counts as the command that starts a program. The program of a
+  block's first command needs no start.
 
 Nothing in the package panics, short of running out of memory. `split`, `split_document`, `exchanges`
 and `mismatch` always finish.

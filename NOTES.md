@@ -1,12 +1,7 @@
 # Notes
 
 ## Open questions
-- **Should a continuation prompt join a command across a comment, if no line joiner carries it on?**
-  The ticket on comments reads the other lines as if the comments weren't there, which would join it.
-  Rule 3 and SPEC.md only join it directly after a command line, and the ticket doesn't name that rule,
-  so we keep it, and the line is output. Otherwise `$ cat a.md`, `# Title`, `> rm it` would be copied
-  as a command that runs `rm it`. The price is that an author's comment between two `> ` lines still
-  cuts the copy short, unless it has the prompt too or follows a joiner.
+None.
 
 ## Rules that must always hold
 1. Nothing that I pasted is lost or doubled: each line has one class, and the pieces rebuild the
@@ -31,7 +26,7 @@
 ## Other rules
 - A line ends at LF, and CRs at its end are part of its ending. Other CRs, and color codes, are text.
 - A prompt at which nothing was typed is an exchange with an empty command. It may have lost its
-  trailing spaces.
+  trailing spaces, unless they're all of its closing text.
 - A prompt is the shortest start of the line that its pattern matches. If several of a program's
   patterns match, the one whose closing fixed text begins first wins, and then the longest.
 - A match doesn't count if it takes in all of another prompt that could come next, and only closes
@@ -64,9 +59,10 @@
 - A line with a prompt that could come next is never a comment. A continuation prompt can only come
   next where it would join the command, so elsewhere a line with the marker is a comment, even if it
   fits that prompt's pattern.
-- Comments count when blocks and margins are found. Beyond that, and the open question above, the other
-  lines are read as if they weren't there. So a line joiner reaches over comments to the next line, or
-  to the block's end, and one at the end of a comment does nothing.
+- With no line joiner, a continuation prompt after a comment is output, as rule 3 says.
+- Comments count when blocks and margins are found. Beyond that, and the rule above, the other lines
+  are read as if they weren't there. So a line joiner reaches over comments to the next line, or to the
+  block's end, and one at the end of a comment does nothing.
 - A marker is faulty if it's empty or begins with any of Unicode's whitespace. It's compared exactly, so
   with the marker `# `, a `#` alone isn't a comment.
 - If fresh output matches neither with the comments nor without, the mismatch is the one without. Its
@@ -78,7 +74,7 @@
   many, with at most three more characters of indentation, or else at the document's end. A tab is one
   character, and whitespace is ASCII's.
 - A fenced block's margin is found from all the lines inside it, as a transcript's is. A byte order
-  mark on the first of them is margin.
+  mark on the first of them is margin, unless that line is prose.
 - An indented block opens at an indented line that has, after its indentation, a main prompt that could
   come first in a block. That indentation is its margin, even if some program's prompt is indented. It
   goes on over blank lines and lines that begin with its margin, and ends at the last that isn't blank.

@@ -54,3 +54,42 @@ test "a prompt that begins with another program's doesn't take that one's comman
   expect session.exchanges().map(exchange => "{exchange.program()} {exchange.command()}")
     == ["shell gdb shop", "gdb print $ + 1"]
 }
+
+// A prompt is a stem and any number of additions. `shown` is how each looks on the screen.
+table Stem | pattern: Str     | shown: Str {
+  fixed    | "$ "             | "$ "
+  arrow    | "➜  <word> "     | "➜  shop "
+  counter  | "In [<number>]:" | "In [12]:"
+  folder   | "<text>> "       | "~/my files> "
+}
+
+table Addition | pattern: Str    | shown: Str {
+  branch       | "git:(<word>) " | "git:(main) "
+  dirty        | "✗ "            | "✗ "
+  jobs         | "<number>: "    | "2: "
+  bracket      | "<<<text>>"     | "<a b>"
+}
+
+// None of these begins like an addition, but some hold one, or the end of a stem.
+const typed: List<Text> = ["", "make", "\t é ", "log git:(x) ✗ 2: <a>", "echo $ ✗ a]:✗ b > ✗ c"]
+
+type Additions = List<Addition> where it.size <= 3
+
+test "what's copied is what was typed, however prompts add to one another" (
+  stem: Stem,
+  family: List<Additions>,
+) {
+  var patterns: List<Text> = [stem.pattern], shown: List<Text> = [stem.shown]
+  for at, additions in family.first_items(6) {
+    pattern = stem.pattern + additions.map(addition => addition.pattern).join("")
+    patterns.insert(if at % 2 == 0 { 0 } else { patterns.size }, pattern)
+    shown.push(stem.shown + additions.map(addition => addition.shown).join(""))
+  }
+
+  lines = shown.flat_map(prompt => typed.map(text => prompt + text)).join("\n")
+  wanted = shown.flat_map(_ => typed)
+  expect commands(Program { name: "main", prompts: patterns }, lines) == wanted
+
+  continued = Program { name: "continued", prompts: ["% "], continuations: patterns }
+  expect commands(continued, "% a\n{lines}") == ["a\n" + wanted.join("\n")]
+}

@@ -1,7 +1,14 @@
 # Notes
 
 ## Open questions
-None.
+- **Should a longer prompt supersede a shorter one that it only matches further on?** With `<text>>`
+  and `<text>> `, the line `C:\>dir > a` fits both, and the longer would leave the command `a`. We keep
+  rule 2 and the rule on running past a prompt, so the command stays `dir > a`. That rule lets the match
+  count if the added part has a variable part, which `➜  <text> git:(<word>) ` needs in `my shop`. The
+  price is that with `<text>$ ` and `<text>$ <number>: `, the line `~$ echo $ 1: a` gives `a`.
+- **Should an unrelated prompt win if it closes inside the added part?** With `<word> `,
+  `<word> [<text>] ` and `<text>: `, the line `~ [a: b] ls` gives `b] ls`. The ticket only says that the
+  shorter doesn't count, so we choose among the rest as before, though rule 11 would ask for `ls`.
 
 ## Rules that must always hold
 1. Nothing that I pasted is lost or doubled: each line has one class, and the pieces rebuild the
@@ -22,13 +29,17 @@ None.
    line numbers, unless I left its label off my list.
 9. A comment is never copied as part of a command, and fresh output never needs to have it.
 10. If I give no comment marker, no line is a comment, and no answer depends on the rules for them.
+11. If I write one of a program's prompts as another with more after it, the added part is never copied.
 
 ## Other rules
 - A line ends at LF, and CRs at its end are part of its ending. Other CRs, and color codes, are text.
 - A prompt at which nothing was typed is an exchange with an empty command. It may have lost its
   trailing spaces, unless they're all of its closing text.
-- A prompt is the shortest start of the line that its pattern matches. If several of a program's
-  patterns match, the one whose closing fixed text begins first wins, and then the longest.
+- A prompt is the shortest start of the line that its pattern matches.
+- If one of a program's main prompts is written as another with more after it, and a line has both, the
+  shorter doesn't count. The same goes for its continuation prompts. Of the patterns that are left, the
+  one whose closing fixed text begins first wins, and then the longest. That only decides where the line
+  is cut, and not whose prompt it has, or of which kind.
 - A match doesn't count if it takes in all of another prompt that could come next, and only closes
   after that, as `<text>> ` does in `$ ls > a`. It still counts if its pattern has the other's closing
   text before its own, as `(<word>) <text>$ ` has that of `(<word>) `.

@@ -60,6 +60,10 @@ A variable part doesn't reach past another prompt that could come next, so `$ ls
 even where `<text>> ` is a prompt too. If one prompt really begins with another, spell that start out:
 beside a debugger's `(<word>) `, give the shell `(<word>) <text>$ ` as well as `<text>$ `.
 
+If a prompt sometimes has more at its end, list it both ways, as `➜  <word> ` and
+`➜  <word> git:(<word>) `. Where a line has both, the shorter doesn't count. That works among a
+program's `prompts`, and among its `continuations`.
+
 ## Reading the result
 `split` returns a `Transcript`, which borrows the text and the splitter.
 
@@ -195,6 +199,9 @@ these too:
   `> quoted` first. In Python that includes a `...` that was meant as a wildcard.
 - The wildcards are `[..]` and `...`, and neither can be escaped. Where they're real text, or in
   Python, choose other markers.
+- If one prompt is written as another with more after it, **a command that begins like the added part
+  loses that part.** With `> ` and `> <number>: `, typing `2: a` at the first reads as `a`. If the
+  shorter has `<text>` and the added part is variable too, that can happen further on in the command.
 - A prompt ends a wrapped command, even after a line joiner. So with `<text>$ `, the wrapped line
   `  -e x$ file` reads as the command `file`.
 - A continuation pattern may hide a main prompt, as `<word>> ` hides psql's `<word>=> `. The
@@ -227,6 +234,8 @@ are about `split`.
 - `command()` is the text of the command's lines, and `output()` is that of the output's.
 - A command line or a continuation is cut just where its program's prompt ends. The prompt is the
   shortest start of the line that your pattern matches, and NOTES.md says which wins if several do.
+- If a line has a prompt that's written as each of its other matching ones with more after it, and
+  doesn't run past them, all of that prompt is cut off.
 - A continuation with no continuation prompt isn't cut, and has no main prompt of its program either.
 - A pattern never runs past the running program's prompt and closes in what was typed, as `<text>> `
   could in `$ ls > a`. The exception is where a matching pattern spells out how that prompt ends, as

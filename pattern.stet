@@ -11,7 +11,13 @@ type Step { class: Class, repeats: Bool = false }
 
 // `opening` and `closing` are the fixed text before the first variable part and after the last. If
 // there's no variable part, each is the whole text. `earlier` has the fixed text before each one.
-pub type Pattern { steps: List<Step>, opening: Text, earlier: List<Text>, closing: Text }
+pub type Pattern {
+  source: Text,
+  steps: List<Step>,
+  opening: Text,
+  earlier: List<Text>,
+  closing: Text,
+}
   claim @closing.size - @closing.trim_end_chars(" ").size <= @steps.size
   claim begin_with(@steps, utf8_chars(@opening)) and end_with(@steps, utf8_chars(@closing))
   claim has_no_more_fixed(@steps, utf8_chars(@closing))
@@ -89,7 +95,7 @@ spec fn first_part(source: [u8]) -> (List<Step>, Int)? {
 spec fn one_or_more(class: Class) -> List<Step> { [Step { class }, Step { class, repeats: true }] }
 
 pub spec fn Pattern.is_parsed_from(self, source: [u8]) -> Bool {
-  steps_of(source) is some(steps) and steps == @steps
+  @source == source and steps_of(source) is some(steps) and steps == @steps
 }
 
 pub fn parse(source: Str) -> Pattern fails Problem {
@@ -135,7 +141,7 @@ pub fn parse(source: Str) -> Pattern fails Problem {
     fixed.push_char(char)
   }
 
-  Pattern { steps, opening: earlier.first() else fixed, earlier, closing: fixed }
+  Pattern { source, steps, opening: earlier.first() else fixed, earlier, closing: fixed }
 }
 
 fn variable_part(name: Str) -> List<Step> fails Problem {
@@ -322,14 +328,46 @@ pub spec fn has_prompt(prompts: [Pattern], line: [u8]) -> Bool {
 
 // Whether the line's first `size` bytes are all of one of these prompts, and no more.
 //
-// If several match, the one whose closing text comes first wins, so that "root:/# echo $ x" isn't
-// cut at the "$ ". Among those the longest wins, so that ">" doesn't leave ">>" of a ">>>".
+// If several match, one that's superseded doesn't count. Of the rest, the one whose closing text
+// comes first wins, so that "root:/# echo $ x" isn't cut at the "$ ". Among those the longest wins,
+// so that ">" doesn't leave ">>" of a ">>>".
 pub spec fn is_prompt(prompts: [Pattern], line: [u8], size: Int) -> Bool {
   opaque
   any prompt in prompts {
-    prompt.is_prompt_of(line, size)
-      and every rival in prompts { rival.gives_way(line, prompt.closing_at(line, size), size) }
+    prompt.counts(prompts, line) and prompt.is_prompt_of(line, size) and every rival in prompts {
+      if rival.counts(prompts, line) { rival.gives_way(line, prompt.closing_at(line, size), size) }
+    }
   }
+}
+
+// Whether the line has this prompt, and none of the others supersedes it.
+spec fn Pattern.counts(self, prompts: [Pattern], line: [u8]) -> Bool {
+  @begins(line) and every other in prompts { not other.supersedes(self, line) }
+}
+
+// Whether this prompt is written as the other with more after it, and the line has both. As ever, a
+// match that runs past the other isn't one, so "<text>> " leaves "C:\>ls > a" to "<text>>".
+spec fn Pattern.supersedes(self, shorter: Pattern, line: [u8]) -> Bool {
+  @adds_to(shorter) and @begins(line) and any size in 0..=line.size {
+    shorter.is_prompt_of(line, size) and not @closes_after(shorter, line, size)
+  }
+}
+
+fn Pattern.adds_to(self, shorter: Pattern) -> Bool {
+  @source.size > shorter.source.size and @source.starts_with(shorter.source)
+}
+
+// Finds this prompt at the start of the line, unless one of the others supersedes it.
+fn Pattern.find_among(self, prompts: [Pattern], line: Str) -> Found? {
+  claim (result is not none) == @counts(prompts, line)
+  claim if result is some(found) {
+    @is_prompt_of(line, found.end) and found.closing_at == @closing_at(line, found.end)
+  }
+
+  found = try @find_at_start(line)
+  is_superseded =
+    prompts.any(longer => longer.adds_to(self) and longer.stands_beside(self, found, line))
+  if is_superseded { none } else { found }
 }
 
 spec fn Pattern.gives_way(self, line: [u8], closing_at: Int, size: Int) -> Bool {
@@ -345,17 +383,34 @@ pub fn prompt_size(prompts: [Pattern], line: Str) -> Size? {
   claim (result is not none) == has_prompt(prompts, line)
   claim if result is some(size) { line.is_boundary(size) and is_prompt(prompts, line, size) }
 
+  // If a prompt supersedes each of the others that the line has, none of it is left to be copied.
+  claim every longest in prompts {
+    if longest.begins(line) and every other in prompts {
+      identical(other, longest) or not other.begins(line) or longest.supersedes(other, line)
+    } {
+      result is some(size) and longest.is_prompt_of(line, size)
+    }
+  }
+
+  proof longest_counts(prompts, line)
   var best: Found? = none
   for at, prompt in prompts {
     // The best so far is one of the prompts that have been tried, and the others give way to it.
-    invariant (best is not none) == has_prompt(prompts[..at], line)
     invariant if best is some(won) {
-      (any tried in prompts[..at] {
-        tried.is_prompt_of(line, won.end) and tried.closing_at(line, won.end) == won.closing_at
-      }) and every tried in prompts[..at] { tried.gives_way(line, won.closing_at, won.end) }
+      any tried in prompts[..at] {
+        tried.counts(prompts, line)
+          and tried.is_prompt_of(line, won.end)
+          and tried.closing_at(line, won.end) == won.closing_at
+      }
     }
 
-    found = prompt.find_at_start(line) else continue
+    invariant every tried in prompts[..at] {
+      if tried.counts(prompts, line) {
+        best is some(won) and tried.gives_way(line, won.closing_at, won.end)
+      }
+    }
+
+    found = prompt.find_among(prompts, line) else continue
     if best is some(other) and (other.closing_at, found.end) <= (found.closing_at, other.end) {
       continue
     }
@@ -398,9 +453,13 @@ pub fn run_past(prompts: [Pattern], others: [Pattern], line: Str) -> Bool {
   claim result == only_run_past(prompts, others, line)
 
   others.any(
-    other => other.find_at_start(line) is some(inner) and prompts.all(prompt => {
-      found = prompt.find_at_start(line) else return true
-      inner.end <= found.closing_at < found.end and not prompt.extends(other)
-    })
+    other => other.find_at_start(line) is some(inner)
+      and not prompts.any(prompt => prompt.stands_beside(other, inner, line))
   )
+}
+
+// Whether the line has this prompt too, without running past the other, which was found at `inner`.
+fn Pattern.stands_beside(self, other: Pattern, inner: Found, line: Str) -> Bool {
+  found = @find_at_start(line) else return false
+  not (inner.end <= found.closing_at < found.end) or @extends(other)
 }

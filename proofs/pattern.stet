@@ -236,3 +236,11 @@ pub spec fn first_end(prompts: [Pattern], line: [u8], from: Int) -> Int {
   if from > line.size or any prompt in prompts { prompt.is_prompt_of(line, from) } { return from }
   first_end(prompts, line, from + 1)
 }
+
+// Nothing supersedes the prompt with the longest source, so one is always left.
+proof fn longest_counts(prompts: [Pattern], line: [u8]) {
+  require prompts.size <= Size.max_items()
+  claim has_prompt(prompts, line) == any prompt in prompts { prompt.counts(prompts, line) }
+
+  spec longest = prompts.max_by(prompt => if prompt.begins(line) { prompt.source.size } else { -1 })
+}

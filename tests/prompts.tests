@@ -39,6 +39,26 @@ test "nor is the part that one continuation prompt adds to another" {
   expect commands(counting, "$ for a in b\n> 2: do echo\n> done\n") == ["for a in b\ndo echo\ndone"]
 }
 
+test "a command that begins like the added part loses that part" {
+  expect commands(Program { ..shell(), prompts: ["$ ", "$ <number>: "] }, "$ 1: a") == ["a"]
+}
+
+test "a longer prompt doesn't count if it only matches by running past the shorter" {
+  windows = Program { name: "windows", prompts: ["<text>>", "<text>> "] }
+  expect commands(windows, "C:\\>dir > a\nPS C:\\> dir > b") == ["dir > a", "dir > b"]
+}
+
+test "a variable part of the longer prompt may take more than it does in the shorter" {
+  spaced = Program { ..shell(), prompts: ["➜  <text> ", "➜  <text> git:(<word>) "] }
+  expect commands(spaced, "➜  my shop git:(main) make") == ["make"]
+}
+
+test "an unrelated prompt competes with the longer one, if the line has that" {
+  prompts: List<Text> = ["<word> ", "<word> [<text>] ", "<text>: "]
+  expect commands(Program { ..shell(), prompts }, "~ ls a: b\n~ [main] ls a: b\n~ [a: b] ls")
+    == ["ls a: b", "ls a: b", "b] ls"]
+}
+
 test "among other prompts, the one that closes first still wins" {
   either = Program { ..shell(), prompts: ["<text>$ ", "<text># "] }
   expect commands(either, "root:/# echo $ x\n") == ["echo $ x"]

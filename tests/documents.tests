@@ -126,6 +126,66 @@ test "only a run that's long enough, alone and not much further in closes a fenc
   expect split(" ````\n$ ls\n{inside}\n$ pwd").outputs == ["{inside}\n", ""]
 }
 
+fn marked_shell() -> List<Program> { [Program { ..programs()[0], comment_marker: "#" }] }
+
+test "a fence may open on a list item's own line" {
+  text = """
+    - ```yaml
+      a: 1
+      ```
+    # Usage
+    {each("10. ", "- 1) ")}```console
+        $ make
+        ok
+        ```
+    $ 5 a month
+
+    """
+
+  expect split(text, ["console"], marked_shell()) == Found {
+    commands: ["6 shell0 make"],
+    outputs: ["ok\n"],
+    blocks: ["5 console"],
+    prose: [1, 2, 3, 4, 5, 8, 9],
+  }
+}
+
+test "a closing fence has no list marker, and a marker needs a space after it" {
+  text = """
+    ```console
+    $ cat a.md
+    - ```sh
+    - ```
+    end
+    ```
+    -```
+    $ 5 a month
+
+    """
+
+  expect split(text, described: [Program { ..marked_shell()[0], prompts: ["$ "] }]) == Found {
+    commands: ["2 shell0 cat a.md"],
+    outputs: ["- ```sh\n- ```\nend\n"],
+    blocks: ["1 console"],
+    prose: [1, 6, 7, 8],
+  }
+}
+
+test "a list marker is a bullet, or digits and a dot or a bracket, and then spaces or tabs" {
+  markers = each("+ ", "*\t", " \t-  \t", "0) ", "12345678901. ", "- + 1.\t* ", "\u{feff}- ")
+  expect split("{markers}```\n$ ls").commands == ["2 shell0 ls"]
+
+  others =
+    each("1.", "1 ", ". ", ") ", "a. ", "-- ", "- -", "1.2. ", "٣. ", "-\u{a0}", "- a ", "- > ")
+  expect split("{others}```\n$ ls").commands.is_empty()
+  expect split("- {each("``", "``` a`", "")}\n$ ls").commands.is_empty()
+}
+
+test "list markers count as indentation for the closing fence" {
+  expect split(" 1. -\t```\n$ ls\n{" ".repeat(each(0, 6, 9))}```\n$ pwd").prose == [1, 3, 4]
+  expect split(" 1. -\t```\n$ ls\n{" ".repeat(10)}```\n$ pwd").prose == [1]
+}
+
 test "a fenced block's margin comes from all of its own lines, and not from its fences" {
   expect split("```\n  $ ls\n\n   a\n```\n    ```\n$ pwd\n b").outputs == ["\n a\n", " b\n"]
   expect split("```\nHi\n  $ ls\n```").commands.is_empty()

@@ -1,5 +1,5 @@
-// Two things that must hold of any document, checked on random ones: a fence around a transcript
-// changes only its line numbers, and what the prose says changes nothing.
+// What must hold of any document, checked on random ones: a fence around a transcript changes only
+// its line numbers, and neither what the prose says nor a list around a block changes anything.
 import random
 import transcript { Exchange, Line, Program, Splitter }
 
@@ -94,4 +94,40 @@ test "what's written between blocks, or in one that isn't listed, changes no exc
   plain = splitter.split_document(quiet, ["sh"])
   changed = splitter.split_document(noisy, ["sh"])
   expect renumbered(changed.exchanges(), 0) == renumbered(plain.exchanges(), 0)
+}
+
+// Makes the lines a list item, as Markdown does: the first has the marker, and the rest line up.
+fn as_item(lines: [Text], marker: Str) -> List<Text> {
+  [marker + lines[0]] + lines[1..].map(line => " ".repeat(marker.size) + line)
+}
+
+test "a block in any depth of list gives the same commands and output as outside it" (seed: u64) {
+  var rng = random.new(seed), flat = "", listed = ""
+  for _ in 0..8 {
+    var block: List<Text> = ["````" + one_of(edit rng, ["", "sh", "text"])]
+    for _ in 0..rng.below(5) {
+      block.push(one_of(edit rng, starts) + one_of(edit rng, words))
+    }
+
+    block.push("````")
+
+    prose = "\n$ 5 a month\n"
+    flat.add(block.join("\n") + prose)
+    for _ in 0..rng.below(4) {
+      marker = one_of(edit rng, ["-", "+", "*", "{rng.below(200)}.", "{rng.below(20)})"])
+      block = as_item(block, marker + one_of(edit rng, [" ", " ", "   ", "\t"]))
+    }
+
+    listed.add(block.join("\n") + prose)
+  }
+
+  splitter = Splitter(programs("db> "))
+  expect summaries(splitter, listed) == summaries(splitter, flat)
+  expect not summaries(splitter, listed).any(found => found.contains("a month"))
+}
+
+fn summaries(splitter: Splitter, text: Str) -> List<Text> {
+  splitter.split_document(text, ["sh"]).exchanges().map(exchange => {
+    "{exchange.line_number()} {exchange.program()} {exchange.command()}\n{exchange.output()}"
+  })
 }

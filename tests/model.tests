@@ -155,7 +155,13 @@ test "each line's class, program and depth agree with the model" (seed: u64) {
 }
 
 // A line of a document, in the parts that it's made of. `text` may be a run of backticks.
-data Drawn { indentation: Text, prompt: Text = "", text: Text, label: Text = "" }
+data Drawn {
+  indentation: Text,
+  bullets: Text = "",
+  prompt: Text = "",
+  text: Text,
+  label: Text = "",
+}
 
 fn Drawn.is_blank(self) -> Bool { @prompt.is_empty() and @text.is_empty() }
 
@@ -163,9 +169,10 @@ fn Drawn.is_fence(self) -> Bool { @prompt.is_empty() and @text.starts_with("```"
 
 fn Drawn.closes(self, opening: Drawn) -> Bool {
   @is_fence()
+    and @bullets.is_empty()
     and @label.is_empty()
     and @text.size >= opening.text.size
-    and @indentation.size - opening.indentation.size <= 3
+    and @indentation.size - opening.indentation.size - opening.bullets.size <= 3
 }
 
 const indentations: List<Text> = ["", "", " ", "\t", "  ", "    ", "     "]
@@ -178,7 +185,13 @@ fn any_lines(edit rng: random.Rng) -> List<Drawn> {
     all.push(
       if rng.below(4) == 0 {
         text = one_of(edit rng, ["``", "```", "```", "````"])
-        Drawn { indentation, text, label: one_of(edit rng, ["", "", "", "sh", "md"]) }
+        bullets = if rng.below(3) == 0 {
+          one_of(edit rng, ["- ", "*\t", "1. ", "+ 10)  "])
+        } else {
+          ""
+        }
+
+        Drawn { indentation, bullets, text, label: one_of(edit rng, ["", "", "", "sh", "md"]) }
       } else {
         prompt = one_of(edit rng, prompts + ["", ""])
         Drawn { indentation, prompt, text: any_text(edit rng) }
@@ -218,7 +231,7 @@ fn Model.read_block(edit self, all: [Drawn], opening: Int, start: Int, end: Int)
     line = all[at]
     extra = line.indentation[line.indentation.common_prefix(margin).size..]
     prompt: Text = if extra.is_empty() { line.prompt } else { "" }
-    whole = "{extra}{line.prompt}{line.text}{line.label}"
+    whole = "{extra}{line.bullets}{line.prompt}{line.text}{line.label}"
     classed = if placed.is_empty() {
       @read_first(prompt, line.text) else continue
     } else {
@@ -271,7 +284,9 @@ test "a document's sessions and their blocks agree with the model" (seed: u64) {
     labels: List<Text>? = if rng.below(2) == 0 { ["sh"] } else { none }
     ending = one_of(edit rng, ["\n", "\r\n"])
     text = one_of(edit rng, ["", "\u{feff}"])
-      + all.map(line => "{line.indentation}{line.prompt}{line.text}{line.label}{ending}").join("")
+      + all
+        .map(line => "{line.indentation}{line.bullets}{line.prompt}{line.text}{line.label}{ending}")
+        .join("")
 
     splitter = Splitter(model.programs)
     document = splitter.split_document(text, labels)

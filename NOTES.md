@@ -80,10 +80,11 @@
   line number counts comments.
 
 ## Other rules for documents
-- A fenced block opens at a line that begins, after any indentation, with three or more backticks, and
-  has no later backtick. It closes at the next line that holds only whitespace and a run of at least as
-  many, with at most three more characters of indentation, or else at the document's end. A tab is one
-  character, and whitespace is ASCII's.
+- A fenced block opens at a line that begins, after any indentation and list markers, with three or more
+  backticks, and has no later backtick. It closes at the next line that holds only whitespace and a run
+  of at least as many, with at most three more characters before it, or else at the document's end. A
+  tab is one character, and whitespace and digits are ASCII's.
+- A list marker is `-`, `+`, `*`, or digits and then `.` or `)`, with at least one space or tab after it.
 - A fenced block's margin is found from all the lines inside it, as a transcript's is. A byte order
   mark on the first of them is margin, unless that line is prose.
 - An indented block opens at an indented line that has, after its indentation, a main prompt that could

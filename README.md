@@ -169,6 +169,7 @@ shop --version (block at line 11, no label)
 - A fenced block lies between runs of three or more backticks, and its label is the first word after
   the opening run. If you list `labels`, a block with any other label is all prose. Labels are compared
   exactly, and a block with none is always read.
+- An opening fence may come after list markers, such as `- ` or `1. `. A closing fence has none.
 - An indented block begins at an indented main prompt, and goes on while that indentation does.
 - A block's lines before its first command are prose. From there to its end, it's read as a transcript.
 - The running program carries over from block to block, and so does a start or an exit. A block may
@@ -309,8 +310,8 @@ and `mismatch` always finish.
 - In a document: which lines are fences, what their labels are, which lines are blank, that every block
   is found and none opens inside another, which line is a block's first command and whose it is, what
   carries over between blocks, and `block_of`. These are compared with the slow model too.
-- That one fenced block gives the same exchanges as its contents alone, and that rewording the prose
-  changes no exchange. Both are checked on random documents.
+- That one fenced block gives the same exchanges as its contents alone, and that rewording the prose or
+  putting a block in a list changes no exchange. These are checked on random documents.
 - Speed, on transcripts and documents that are very long or deeply nested.
 
 NOTES.md has the open questions and the finer rules.

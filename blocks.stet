@@ -115,17 +115,39 @@ fn fenced(all: [Str], at: Size, fence: Fence, programs: [Rules]) -> Extent {
   }
 }
 
+// All that comes before the backticks counts as indentation.
 type Fence { indentation: Size, backticks: Size, label: Str? }
 
 const min_backticks = 3
 const max_extra_indentation = 3
 
 fn opening_fence(line: Str) -> Fence? {
-  (indentation, rest) = lines.cut_indentation(line)
+  rest = after_list_markers(line)
   after = rest.trim_start_chars("`")
   backticks = rest.size - after.size
   if backticks < min_backticks or after.has('`') { return none }
-  Fence { indentation: indentation.size, backticks, label: after.words().first() }
+  Fence { indentation: line.size - rest.size, backticks, label: after.words().first() }
+}
+
+// Returns the line without its indentation, and any list markers such as "- " and "1. ".
+fn after_list_markers(line: Str) -> Str {
+  var rest = lines.cut_indentation(line).1
+  while list_marker_size(rest) is some(size) {
+    decreases rest.size
+
+    (spacing, item) = lines.cut_indentation(rest[size..])
+    if spacing.is_empty() { break }
+    rest = item
+  }
+
+  rest
+}
+
+fn list_marker_size(text: Str) -> Size? {
+  if text.get(0) is some('-' | '+' | '*') { return 1 }
+
+  digits = text.skip(0, ascii_set("0123456789"))
+  if digits > 0 and text.get(digits) is some('.' | ')') { digits + 1 } else { none }
 }
 
 fn Fence.is_closed_by(self, line: Str) -> Bool {

@@ -54,6 +54,8 @@ fn main() {
   check(splitter, "blank lines after a block", " $ a" + "\n".repeat(count) + "b", 1)
   check(splitter, "a wide margin", " ".repeat(count) + "$ a" + "\n ".repeat(count), 1)
   check(splitter, "a long fence", "`".repeat(count) + "\n$ a" + "\n```".repeat(count), 1)
+  check(splitter, "many list markers", "- 1. ".repeat(count) + "```\n$ a", 1)
+  check(splitter, "a long list of blocks", "1. ```\n   $ a\n   ```\n".repeat(count / 2), count / 2)
 
   commented = Splitter([Program { name: "shell", prompts: ["$ "], comment_marker: "#" }])
   check(commented, "many comments", "```\n$ a\n" + "# note\n".repeat(count), 1)

@@ -196,6 +196,34 @@ test "fresh output may have all of the comments, or none" {
   expect compare(marked_output, "# made on Monday\nport: 80\nhost: a") == :differs(3, 1)
 }
 
+const remarked = """
+  $ cat conf
+  # made
+  port: 80
+  # end
+
+  # Now run it
+  $ ./shop
+
+  """
+
+test "output with the marker passes, though a comment comes after it" {
+  expect split(remarked).commands == ["cat conf", "./shop"]
+  expect compare(remarked, each("port: 80", "# made\nport: 80", "# made\nport: 80\n# end")) is none
+  expect compare(remarked, "# made\nport: 80\n# end\n\n# Now run it\n") is none
+
+  query = "db=# select 1 a;\n a\n---\n 1\n(1 row)\n\n-- Now leave\n"
+  expect compare(query, " a\n---\n 1\n(1 row)\n") is none
+}
+
+test "it can't stop before the last line of output, or skip a comment" {
+  expect compare(remarked, "port: 80\n# end") == :extra(2)
+  expect compare(
+    remarked,
+    each("# made", "# made\nport: 81\n# end", "# made\nport: 80\n\n# Now run it"),
+  ) == :differs(3, 1)
+}
+
 test "only the comments below the command's last line are put back, with their indentation" {
   text = "$ a \\\n# b\n  c\n  # d\n\n# e\n\n"
   expect compare(text, each("", "  # d\n\n# e\n")) is none

@@ -1,5 +1,5 @@
-// Adds comments to random transcripts. What's right is worked out by a splitter that has no marker,
-// from the same transcript without them.
+// Adds comments to random transcripts. What's right is known from what was printed, or is worked
+// out by a splitter that has no marker.
 import random
 import transcript { Exchange, Line, Mismatch, Program, Splitter }
 
@@ -76,7 +76,29 @@ fn any_lines(edit rng: random.Rng, choices: [Text]) -> List<Text> {
   lines
 }
 
-test "fresh output is compared without the comments, unless it matches with them all" (seed: u64) {
+test "what a command printed passes, whatever remarks come after it" (seed: u64) {
+  var rng = random.new(seed), shown = List<Text>(), printed = ""
+  for _ in 0..rng.below(7) {
+    line = one_of(edit rng, ["a\n", "\n", "#a\n", " # b\n"])
+    printed.add(line)
+    shown.push(one_of(edit rng, [line, line, line, line.replace("a", "[..]"), "...\n"]))
+  }
+
+  remarks = any_lines(edit rng, ["", "#a", "# Now [..]"])
+  expect compare(shown + remarks, printed, has_markers: true) is none
+}
+
+// Whether the fresh output matches with the comments put back, up to a place where it may stop.
+fn matches_with_comments(below: [Text], fresh: Str) -> Bool {
+  for end in reverse 0..=below.size {
+    if compare(below[..end], fresh, has_markers: false) is none { return true }
+    if end > 0 and not (below[end - 1].is_blank() or below[end - 1].starts_with("#")) { break }
+  }
+
+  false
+}
+
+test "fresh output is compared without the comments, unless it matches with them" (seed: u64) {
   var rng = random.new(seed)
   for _ in 0..30 {
     below = any_lines(edit rng, ["a", "", "...", "[..]", "#a", "#[..]"])
@@ -90,7 +112,7 @@ test "fresh output is compared without the comments, unless it matches with them
 
     without = compare(below.filter(line => not line.starts_with("#")), fresh, has_markers: false)
     wanted: Mismatch? = match without {
-      _ if compare(below, fresh, has_markers: false) is none => none
+      _ if matches_with_comments(below, fresh) => none
       some(:differs(number, fresh_line)) => :differs(numbers[number - 1], fresh_line)
       some(:missing(number)) => :missing(numbers[number - 1])
       else => without

@@ -22,7 +22,8 @@
    prompt of a program that I never started stays output. That needs the program to have a
    `started_by`, and the first prompt of a transcript or a block may be any program's.
 5. Fresh output passes if it differs only where the transcript has a wildcard, and fails otherwise. It
-   may have all of the comments below the command's last line, or none of them.
+   may have none of the comments below the command's last line. With them put back, it may stop anywhere
+   after the last line of output that's neither blank nor a comment, or anywhere if there's no such line.
 6. No transcript or document, however odd, is refused or crashes my tool.
 7. Prose is never copied as a command or expected as output, and never starts or ends a program.
 8. A document that is one fenced block gives the same exchanges as its contents split alone, apart from

@@ -120,12 +120,13 @@ true
 - A comment stays among the lines of its exchange or the preamble. It counts for line numbers, margins
   and blocks. The other lines are read as if it weren't there, apart from the second limit below.
 - Real output can have such lines too. So fresh output passes if it matches the output as it is, or
-  with all the comments below the command's last line put back, wildcards included. Otherwise the
-  mismatch is the one against the output without comments.
+  with the comments below the command's last line put back, wildcards included. It may then stop
+  anywhere after the last line of output that's neither blank nor a comment, or anywhere at all if
+  there's no such line. Otherwise the mismatch is the one against the output without comments.
 
 It has two limits:
 - A comment can't be told from real output that begins with the marker, so **fresh output that has lost
-  all such lines passes.**
+  all such lines passes, and so does output that has lost some from its end.**
 - For the same reason, only a line joiner carries a command past a comment. Without one, a continuation
   prompt after a comment is output, as when `cat` prints `# Title` and `> quoted`. To comment there,
   write the prompt too: `> # why` is part of the command.
@@ -270,7 +271,8 @@ are about `split`.
 - `expected` parses the exchange's output with the markers that you give it, both without comments and
   with all those below the command's last line.
 - Fresh output passes only if it matches one of the two, apart from wildcards, line endings and blank
-  lines at the end. It never needs to have a comment.
+  lines at the end. It never needs to have a comment, and with them it may stop anywhere after the
+  last line that's neither blank nor a comment.
 - If it does match in that way, it passes, with one exception. It can't leave out a blank line at its
   end that a `[..]` stands for, or that comes before a wildcard. So `[..]` accepts an empty line, but
   not empty output (bug 2 in REVIEWS.md).

@@ -26,9 +26,14 @@ pub type Expected {
   // Where each of those is in the transcript.
   numbers: List<Size>,
   // The output with its comments put back, if it has any.
-  with_comments: List<ExpectedLine>?,
+  with_comments: WithComments?,
 }
   claim @lines.size <= @numbers.size
+
+// Fresh output may stop anywhere after the first `needed` lines, since the author's remarks may
+// follow what was printed.
+type WithComments { lines: List<ExpectedLine>, needed: Size }
+  claim @needed <= @lines.size
 
 // Whether this is what the lines below a command say, with these markers.
 pub spec fn is_parsed_from(parsed: Expected, below: [Line], wildcards: Wildcards) -> Bool {
@@ -36,7 +41,8 @@ pub spec fn is_parsed_from(parsed: Expected, below: [Line], wildcards: Wildcards
   are_parsed_from(parsed.lines, printed.map(line => line.text), wildcards)
     and parsed.numbers == printed.map(line => line.number)
     and if parsed.with_comments is some(all) {
-      are_parsed_from(all, below.map(line => line.text), wildcards)
+      are_parsed_from(all.lines, below.map(line => line.text), wildcards)
+        and is_output_end(below, all.needed)
     } else {
       every line in below { line.kind is not :comment }
     }
@@ -66,6 +72,13 @@ spec fn is_content_end(lines: [Str], end: Int) -> Bool {
     and (end == 0 or not lines[end - 1].bytes.trim().is_empty())
 }
 
+// Whether the last line that's neither blank nor a comment comes just before `end`.
+spec fn is_output_end(below: [Line], end: Int) -> Bool {
+  0 <= end <= below.size and every at in max(end - 1, 0)..below.size {
+    (below[at].kind is :comment or below[at].text.bytes.trim().is_empty()) == (at >= end)
+  }
+}
+
 spec fn are_blank(lines: [Str]) -> Bool {
   every line in lines { line.bytes.trim().is_empty() }
 }
@@ -86,11 +99,22 @@ pub fn parse(below: [Line], wildcards: Wildcards) -> Expected {
     lines: parse_lines(printed, wildcards),
     numbers,
     with_comments: if has_comments {
-      parse_lines(below.map(line => line.text), wildcards)
+      WithComments {
+        lines: parse_lines(below.map(line => line.text), wildcards),
+        needed: output_end(below),
+      }
     } else {
       none
     },
   }
+}
+
+fn output_end(below: [Line]) -> Size {
+  claim is_output_end(below, result)
+
+  last =
+    below.find_last_where(line => line.kind is not :comment and not line.text.trim().is_empty())
+  last.map(at => at + 1) else 0
 }
 
 fn parse_lines(lines: [Str], wildcards: Wildcards) -> List<ExpectedLine> {
@@ -181,21 +205,23 @@ Mismatch is Shown {
 }
 
 // Whether the fresh lines differ from the wanted ones only at wildcards, apart from blank lines at
-// the end.
-spec fn fits(wanted: [ExpectedLine], fresh: [Str]) -> Bool {
+// the end. They may stop anywhere after the first `needed` of the wanted ones.
+spec fn fits(wanted: [ExpectedLine], needed: Int, fresh: [Str]) -> Bool {
   decreases wanted.size
 
-  line = wanted.first() else return are_blank(fresh)
+  if needed <= 0 and are_blank(fresh) { return true }
+  line = wanted.first() else return false
   if line is :any_lines {
-    return any taken in 0..=fresh.size { fits(wanted[1..], fresh[taken..]) }
+    return any taken in 0..=fresh.size { fits(wanted[1..], needed - 1, fresh[taken..]) }
   }
 
-  fresh.size > 0 and line.stands_for(fresh[0]) and fits(wanted[1..], fresh[1..])
+  fresh.size > 0 and line.stands_for(fresh[0]) and fits(wanted[1..], needed - 1, fresh[1..])
 }
 
-// Whether the fresh lines fit the output with none of its comments, or with all of them.
+// Whether the fresh lines fit the output with none of its comments, or with them put back.
 spec fn Expected.is_met_by(self, fresh: [Str]) -> Bool {
-  fits(@lines, fresh) or (@with_comments is some(all) and fits(all, fresh))
+  fits(@lines, @lines.size, fresh)
+    or (@with_comments is some(all) and fits(all.lines, all.needed, fresh))
 }
 
 // Whether the mismatch names lines that exist, and if it says that two differ, they do. It never
@@ -238,17 +264,19 @@ pub fn Expected.matches(self, fresh: Str) -> Bool {
   @mismatch(fresh) is none
 }
 
-// Returns none if the fresh output matches, with none of the comments or with all of them.
+// Returns none if the fresh output matches, with none of the comments or with them put back.
 pub fn Expected.mismatch(self, fresh: Str) -> Mismatch? {
   claim (result is none) == @is_met_by(lines_of(fresh))
   claim if result is some(mismatch) { @is_true_of(mismatch, lines_of(fresh)) }
   claim terminates
 
   fresh_lines = lines_of(fresh)
-  mismatch = try compare(@lines, fresh_lines)
+  mismatch = try compare(@lines, @lines.size, fresh_lines)
 
   // What looks like a comment may be real output.
-  if @with_comments is some(all) and compare(all, fresh_lines) is none { return none }
+  if @with_comments is some(all) and compare(all.lines, all.needed, fresh_lines) is none {
+    return none
+  }
 
   match mismatch {
     :differs(wanted_line, fresh_line) => :differs(@numbers[wanted_line - 1], fresh_line)
@@ -258,8 +286,9 @@ pub fn Expected.mismatch(self, fresh: Str) -> Mismatch? {
 }
 
 // The mismatch numbers the wanted lines from 1.
-fn compare(wanted: [ExpectedLine], fresh: [Str]) -> Mismatch? {
-  claim (result is none) == fits(wanted, fresh)
+fn compare(wanted: [ExpectedLine], needed: Size, fresh: [Str]) -> Mismatch? {
+  proved require needed <= wanted.size
+  claim (result is none) == fits(wanted, needed, fresh)
   claim if result is some(mismatch) { mismatch.is_true_of(wanted, fresh) }
 
   fresh_end = content_end(fresh)
@@ -276,7 +305,7 @@ fn compare(wanted: [ExpectedLine], fresh: [Str]) -> Mismatch? {
       used == 0
     } else {
       wanted[start - 1] is :any_lines
-        and fits(wanted, fresh) == fits_from(wanted[start..], fresh, used)
+        and fits(wanted, needed, fresh) == fits_from(wanted[start..], needed - start, fresh, used)
     }
 
     size = wanted[start..].find_where(line => line is :any_lines) else wanted.size - start
@@ -286,18 +315,21 @@ fn compare(wanted: [ExpectedLine], fresh: [Str]) -> Mismatch? {
     // The first block has to begin the output, and the last has to end it.
     earliest = if is_last and not is_first { max(used, fresh_end - size) } else { used }
     latest = if is_first { 0 } else { fresh.size }
-    (at, matched) = best_place(wanted[start..start + size], fresh, earliest, latest)
+    block = wanted[start..start + size]
+    (at, matched) = best_place(block, fresh, earliest, latest)
     proof if is_first {
-      block_at(wanted, size, fresh, 0)
+      first_block(wanted, size, needed, fresh)
     } else if is_last {
-      last_block(wanted[start..], fresh, used, fresh_end, at, matched)
+      last_block(wanted[start..], needed - start, fresh, used, fresh_end, at, matched)
     } else {
-      middle_block(wanted[start..], size, fresh, used, at, matched)
+      middle_block(wanted[start..], size, needed - start, fresh, used, at, matched)
     }
 
     used = at + matched
 
     if matched < size {
+      if stops_within(block, needed - start, fresh, fresh_end, earliest, latest) { return none }
+
       wanted_line = start + matched + 1
       is_missing = used >= fresh_end or (matched == 0 and not is_first and not is_last)
       return if is_missing { :missing(wanted_line) } else { :differs(wanted_line, used + 1) }
@@ -326,22 +358,62 @@ fn best_place(block: [ExpectedLine], fresh: [Str], earliest: Size, latest: Size)
     invariant (every tried in earliest..at { not run_matches(block, fresh, tried, most + 1) })
       and every tried in earliest..best { not run_matches(block, fresh, tried, most) }
 
-    var matched = 0
-    while matched < block.size
-        and at + matched < fresh.size
-        and block[matched].accepts(fresh[at + matched]) {
-      matched += 1
-    }
-
+    matched = matched_at(block, fresh, at)
     if matched > most {
       best = at
       most = matched
     }
 
-    if most == block.size { break }
+    // No later place could do better.
+    if most == block.size or at + most >= fresh.size { break }
   }
 
   (best, most)
+}
+
+// Whether the fresh output may stop partway through the block, at one of these places.
+fn stops_within(
+  block: [ExpectedLine],
+  needed: Int,
+  fresh: [Str],
+  fresh_end: Size,
+  earliest: Size,
+  latest: Size,
+) -> Bool {
+  proved require is_content_end(fresh, fresh_end) and latest <= fresh.size
+  claim result == any at in earliest..=latest { stops_at(block, needed, fresh, at) }
+
+  for at in max(earliest, fresh_end - block.size)..=latest {
+    invariant every tried in earliest..at { not stops_at(block, needed, fresh, tried) }
+
+    if fresh.size - at < needed { break }
+    matched = matched_at(block, fresh, at)
+    if matched >= needed and at + matched >= fresh_end { return true }
+  }
+
+  false
+}
+
+// Whether at least `needed` of the block's leading lines match from `at` on, and end the output.
+spec fn stops_at(block: [ExpectedLine], needed: Int, fresh: [Str], at: Int) -> Bool {
+  any count in needed..=block.size {
+    run_matches(block, fresh, at, count) and are_blank(fresh[at + count..])
+  }
+}
+
+// Returns how many of the block's leading lines match the fresh ones from `at` on.
+fn matched_at(block: [ExpectedLine], fresh: [Str], at: Size) -> Size {
+  proved require at <= fresh.size
+  claim run_matches(block, fresh, at, result) and not run_matches(block, fresh, at, result + 1)
+
+  var matched = 0
+  while matched < block.size
+      and at + matched < fresh.size
+      and block[matched].accepts(fresh[at + matched]) {
+    matched += 1
+  }
+
+  matched
 }
 
 spec fn is_best_place(

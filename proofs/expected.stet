@@ -37,8 +37,8 @@ proof fn earliest_part(text: Str, parts: [Text], last: [u8]) {
 }
 
 // Whether the wanted lines fit the fresh ones from `used` on, or from any later one.
-spec fn fits_from(wanted: [ExpectedLine], fresh: [Str], used: Int) -> Bool {
-  any at in max(used, 0)..=fresh.size { fits(wanted, fresh[at..]) }
+spec fn fits_from(wanted: [ExpectedLine], needed: Int, fresh: [Str], used: Int) -> Bool {
+  any at in max(used, 0)..=fresh.size { fits(wanted, needed, fresh[at..]) }
 }
 
 spec fn is_block(wanted: [ExpectedLine], size: Int) -> Bool {
@@ -46,23 +46,41 @@ spec fn is_block(wanted: [ExpectedLine], size: Int) -> Bool {
 }
 
 // What it takes for the wanted lines to fit, if their first block stands at `at`.
-proof fn block_at(wanted: [ExpectedLine], size: Int, fresh: [Str], at: Int) {
+proof fn block_at(wanted: [ExpectedLine], size: Int, needed: Int, fresh: [Str], at: Int) {
   require is_block(wanted, size),
     size == wanted.size or wanted[size] is :any_lines,
     0 <= at <= fresh.size
-  claim fits(wanted, fresh[at..])
-    == (run_matches(wanted[..size], fresh, at, size)
-      and if size == wanted.size {
-        are_blank(fresh[at + size..])
-      } else {
-        fits_from(wanted[size + 1..], fresh, at + size)
-      })
+  decreases size
+  claim fits(wanted, needed, fresh[at..])
+    == (stops_at(wanted[..size], needed, fresh, at)
+      or (size < wanted.size
+        and run_matches(wanted[..size], fresh, at, size)
+        and fits_from(wanted[size + 1..], needed - size - 1, fresh, at + size)))
+
+  if size > 0 and at < fresh.size { block_at(wanted[1..], size - 1, needed - 1, fresh, at + 1) }
+}
+
+// The first block has only one place.
+proof fn first_block(wanted: [ExpectedLine], size: Int, needed: Int, fresh: [Str]) {
+  require is_block(wanted, size), size == wanted.size or wanted[size] is :any_lines
+  claim fits(wanted, needed, fresh)
+    == if size < wanted.size and run_matches(wanted[..size], fresh, 0, size) {
+      fits_from(wanted[size + 1..], needed - size - 1, fresh, size)
+    } else {
+      stops_at(wanted[..size], needed, fresh, 0)
+    }
+
+  block_at(wanted, size, needed, fresh, 0)
+  prove if needed <= size < wanted.size {
+    fits(wanted[size + 1..], needed - size - 1, fresh[fresh.size..])
+  }
 }
 
 // A block between two `any_lines` can be taken at the first place where it matches.
 proof fn middle_block(
   wanted: [ExpectedLine],
   size: Int,
+  needed: Int,
   fresh: [Str],
   used: Int,
   at: Int,
@@ -70,36 +88,50 @@ proof fn middle_block(
 ) {
   require is_block(wanted, size), size < wanted.size, wanted[size] is :any_lines, 0 <= used
   require is_best_place(wanted[..size], fresh, used, fresh.size, at, matched)
-  claim fits_from(wanted, fresh, used)
-    == (matched == size and fits_from(wanted[size + 1..], fresh, at + size))
 
-  block_at(wanted, size, fresh, at)
+  spec goes_on = fits_from(wanted[size + 1..], needed - size - 1, fresh, at + size)
+  spec stops = any other in used..=fresh.size { stops_at(wanted[..size], needed, fresh, other) }
+  claim fits_from(wanted, needed, fresh, used) == if matched == size { goes_on } else { stops }
+
+  block_at(wanted, size, needed, fresh, at)
+  prove if needed <= size {
+    fits(wanted[size + 1..], needed - size - 1, fresh[fresh.size..])
+  }
+
   prove every other in used..=fresh.size {
-    if fits(wanted, fresh[other..]) {
-      matched == size and fits_from(wanted[size + 1..], fresh, at + size)
+    if matched == size {
+      if fits(wanted, needed, fresh[other..]) { goes_on }
+    } else {
+      fits(wanted, needed, fresh[other..]) == stops_at(wanted[..size], needed, fresh, other)
     }
   } by {
-    block_at(wanted, size, fresh, other)
+    block_at(wanted, size, needed, fresh, other)
   }
 }
 
-// The last block fits if it matches anywhere that leaves only blank lines after it.
+// The last block fits if enough of it matches anywhere that leaves only blank lines after it.
 proof fn last_block(
   wanted: [ExpectedLine],
+  needed: Int,
   fresh: [Str],
   used: Int,
   end: Int,
   at: Int,
   matched: Int,
 ) {
-  require is_block(wanted, wanted.size), is_content_end(fresh, end), 0 <= used
-  require is_best_place(wanted, fresh, max(used, end - wanted.size), fresh.size, at, matched)
-  claim fits_from(wanted, fresh, used) == (matched == wanted.size)
+  spec earliest = max(used, end - wanted.size)
 
-  block_at(wanted, wanted.size, fresh, at)
+  require is_block(wanted, wanted.size), is_content_end(fresh, end), 0 <= used
+  require needed <= wanted.size, is_best_place(wanted, fresh, earliest, fresh.size, at, matched)
+
+  claim fits_from(wanted, needed, fresh, used)
+    == any other in earliest..=fresh.size { stops_at(wanted, needed, fresh, other) }
+  claim if matched == wanted.size { stops_at(wanted, needed, fresh, at) }
+
   prove every other in used..=fresh.size {
-    if fits(wanted, fresh[other..]) { matched == wanted.size }
+    fits(wanted, needed, fresh[other..])
+      == (other >= earliest and stops_at(wanted, needed, fresh, other))
   } by {
-    block_at(wanted, wanted.size, fresh, other)
+    block_at(wanted, wanted.size, needed, fresh, other)
   }
 }

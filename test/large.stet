@@ -67,6 +67,17 @@ fn main() {
       and wanted.matches("{notes}ok")
   })
 
+  check("many comments after the output", () => {
+    some_notes = "# note\n".repeat(count)
+    wanted = commented.split("$ make\nok\n{notes}").exchanges()[0].expected()
+    wanted.matches("ok\n{some_notes}") and wanted.mismatch("ok\n{some_notes}no") == :extra(2)
+  })
+
+  check("many comments between a wildcard and a remark", () => {
+    wanted = commented.split("$ make\n# a\nb\n...\n{notes}ok\n# end").exchanges()[0].expected()
+    wanted.matches("# a\nb\nnoise\n{notes}ok\n\n")
+  })
+
   check("many comments in a command", () => {
     text = "$ a\\\n{notes}" + "b\\\n# note\n".repeat(count)
     commented.split(text).exchanges()[0].command() == "a\\" + "\nb\\".repeat(count)

@@ -188,7 +188,7 @@ const marked_output = """
 
   """
 
-test "fresh output may have all of the comments, or none" {
+test "fresh output may have all of the comments among its lines, or none" {
   expect split(marked_output).outputs == ["port: 80\nhost: a\n"]
   expect compare(marked_output, "port: 80\nhost: a") is none
   expect compare(marked_output, "# made on Monday\nport: 80\n# the host\nhost: a") is none
@@ -226,8 +226,8 @@ test "it can't stop before the last line of output, or skip a comment" {
 
 test "only the comments below the command's last line are put back, with their indentation" {
   text = "$ a \\\n# b\n  c\n  # d\n\n# e\n\n"
-  expect compare(text, each("", "  # d\n\n# e\n")) is none
-  expect compare(text, each("# b\n  # d\n\n# e", "# d\n\n# e", "  # d", "# b")) == :extra(1)
+  expect compare(text, each("", "  # d", "  # d\n\n# e\n")) is none
+  expect compare(text, each("# b\n  # d\n\n# e", "# d\n\n# e", "# b")) == :extra(1)
 }
 
 test "a comment that's put back has the caller's wildcards, which may take whole lines" {

@@ -180,6 +180,22 @@ test "fresh output is compared with an exchange's, by the transcript's line numb
   expect session.exchanges()[0].expected().mismatch("no such folder") == :extra(1)
 }
 
+test "fresh output needn't have the blank lines that would end it" {
+  text = "$ git log\nInitial commit\n\n...\n$ echo $EDITOR\n[..]\n$ make\n[..]\ndone\n"
+  splitter = Splitter([Program { ..shell(), comment_marker: "#" }])
+  session = splitter.split(text)
+  expect session.rebuild() == text
+
+  [log, echo, make] = session.exchanges().map(exchange => exchange.expected()) else {
+    panic("there are three commands")
+  }
+
+  expect log.matches("Initial commit" + each("", "\n", "\n\n", "\n \n"))
+  expect log.mismatch("Initial commit\nx") == :differs(3, 2)
+  expect echo.matches(each("", "\n"))
+  expect not make.matches("done")
+}
+
 test "an exchange's output is parsed with the caller's wildcards" {
   splitter = Splitter([shell()])
   session = splitter.split("$ run\nv* [..]\n...\n<snip>\n")

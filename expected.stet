@@ -261,6 +261,10 @@ fn lines_of(fresh: Str) -> List<Str> {
 pub fn Expected.matches(self, fresh: Str) -> Bool {
   claim result == @is_met_by(lines_of(fresh))
 
+  // Blank lines at the end never decide.
+  spec all = lines_of(fresh)
+  claim result == @is_met_by(all[..content_end(all)])
+
   @mismatch(fresh) is none
 }
 

@@ -90,13 +90,15 @@ fn model_line(wanted: [u8], line: [u8]) -> Bool {
   wanted[0] == line[0] and model_line(wanted[1..], line[1..])
 }
 
+// Past its end, the fresh output has as many empty lines as it needs.
 fn model(wanted: [Str], fresh: [Str]) -> Bool {
   if wanted.all(line => line == "") { return fresh.all(line => line == "") }
   if wanted[0] == "..." {
     return model(wanted[1..], fresh) or (fresh.size > 0 and model(wanted, fresh[1..]))
   }
 
-  fresh.size > 0 and model_line(wanted[0], fresh[0]) and model(wanted[1..], fresh[1..])
+  if fresh.is_empty() { return model_line(wanted[0], "") and model(wanted[1..], fresh) }
+  model_line(wanted[0], fresh[0]) and model(wanted[1..], fresh[1..])
 }
 
 test "every small line agrees with the model" {

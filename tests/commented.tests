@@ -88,6 +88,24 @@ test "what a command printed passes, whatever remarks come after it" (seed: u64)
   expect compare(shown + remarks, printed, has_markers: true) is none
 }
 
+test "blank lines at the end of fresh output never decide whether it passes" (seed: u64) {
+  var rng = random.new(seed), shown = List<Text>(), printed = ""
+  for _ in 0..rng.below(7) {
+    line = one_of(edit rng, ["a", "#a", "", " ", "\t "])
+    printed.add("{line}\n")
+    shown.push(one_of(edit rng, [line, line, line.replace(" ", "[..] [..]"), "[..]", "..."]) + "\n")
+  }
+
+  below = shown + any_lines(edit rng, ["", "# Now"])
+  ending = any_lines(edit rng, ["", " ", "\t ", "\r"]).join("")
+  trimmed = printed.trim_end()
+  expect compare(below, each(trimmed, "{trimmed}\n{ending}"), has_markers: true) is none
+
+  other = any_lines(edit rng, ["a", "#a", " "]).join("").trim_end()
+  passes = compare(below, other, has_markers: true) is none
+  expect passes == (compare(below, "{other}\n{ending}", has_markers: true) is none)
+}
+
 // Whether the fresh output matches with the comments put back, up to a place where it may stop.
 fn matches_with_comments(below: [Text], fresh: Str) -> Bool {
   for end in reverse 0..=below.size {

@@ -31,6 +31,7 @@
 9. A comment is never copied as part of a command, and fresh output never needs to have it.
 10. If I give no comment marker, no line is a comment, and no answer depends on the rules for them.
 11. If I write one of a program's prompts as another with more after it, the added part is never copied.
+12. Blank lines at the end of fresh output never decide whether it passes.
 
 ## Other rules
 - A line ends at LF, and CRs at its end are part of its ending. Other CRs, and color codes, are text.
@@ -62,7 +63,8 @@
 - A transcript that begins inside a program other than the first has it at depth 1, directly inside
   the first. So if it begins in a debugger, Python's prompt after that still needs its start command.
 - A comparison ignores line endings, or the lack of a last one. Blank lines at the end of the
-  expected output are dropped, and fresh output may have spare ones there. Other whitespace counts.
+  expected output are dropped. Fresh output passes if it would with other blank lines at its end, or with
+  none. A blank line holds only ASCII whitespace. Other whitespace counts.
 - After a `...`, a mismatch is reported at the first of the places where the most lines matched.
 
 ## Other rules for comments

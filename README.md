@@ -273,9 +273,9 @@ are about `split`.
 - Fresh output passes only if it matches one of the two, apart from wildcards, line endings and blank
   lines at the end. It never needs to have a comment, and with them it may stop anywhere after the
   last line that's neither blank nor a comment.
-- If it does match in that way, it passes, with one exception. It can't leave out a blank line at its
-  end that a `[..]` stands for, or that comes before a wildcard. So `[..]` accepts an empty line, but
-  not empty output (bug 2 in REVIEWS.md).
+- If it does match in that way, it passes.
+- Blank lines at the end of fresh output never decide whether it passes. It may stop before closing
+  lines that have nothing but whitespace and wildcards, so `[..]` accepts empty output.
 - A mismatch names lines that exist and never one of the transcript's comments, and if it says that two
   lines differ, they do. It may not name the line that changed (bug 1 in REVIEWS.md).
 

@@ -25,15 +25,17 @@ pub type Expected {
   pub readonly lines: List<ExpectedLine>,
   // Where each of those is in the transcript.
   numbers: List<Size>,
+  // Fresh output may stop anywhere after this many, since the rest can stand for blank lines.
+  needed: Size,
   // The output with its comments put back, if it has any.
   with_comments: WithComments?,
 }
-  claim @lines.size <= @numbers.size
+  claim @lines.size <= @numbers.size and is_needed_end(@lines, @needed)
 
 // Fresh output may stop anywhere after the first `needed` lines, since the author's remarks may
 // follow what was printed.
 type WithComments { lines: List<ExpectedLine>, needed: Size }
-  claim @needed <= @lines.size
+  claim needs_no_blank_end(@lines, @needed)
 
 // Whether this is what the lines below a command say, with these markers.
 pub spec fn is_parsed_from(parsed: Expected, below: [Line], wildcards: Wildcards) -> Bool {
@@ -42,7 +44,9 @@ pub spec fn is_parsed_from(parsed: Expected, below: [Line], wildcards: Wildcards
     and parsed.numbers == printed.map(line => line.number)
     and if parsed.with_comments is some(all) {
       are_parsed_from(all.lines, below.map(line => line.text), wildcards)
-        and is_output_end(below, all.needed)
+        and any end in 0..=all.lines.size {
+          is_output_end(below, end) and is_needed_end(all.lines[..end], all.needed)
+        }
     } else {
       every line in below { line.kind is not :comment }
     }
@@ -79,6 +83,15 @@ spec fn is_output_end(below: [Line], end: Int) -> Bool {
   }
 }
 
+// Whether the last line that can't stand for a blank one comes just before `end`.
+spec fn is_needed_end(wanted: [ExpectedLine], end: Int) -> Bool {
+  needs_no_blank_end(wanted, end) and every line in wanted[end..] { line.may_be_blank() }
+}
+
+spec fn needs_no_blank_end(wanted: [ExpectedLine], needed: Int) -> Bool {
+  0 <= needed <= wanted.size and (needed == 0 or not wanted[needed - 1].may_be_blank())
+}
+
 spec fn are_blank(lines: [Str]) -> Bool {
   every line in lines { line.bytes.trim().is_empty() }
 }
@@ -94,19 +107,20 @@ pub fn parse(below: [Line], wildcards: Wildcards) -> Expected {
     numbers.push(line.number)
   }
 
-  has_comments = printed.size < below.size
-  Expected {
-    lines: parse_lines(printed, wildcards),
-    numbers,
-    with_comments: if has_comments {
-      WithComments {
-        lines: parse_lines(below.map(line => line.text), wildcards),
-        needed: output_end(below),
-      }
-    } else {
-      none
-    },
+  var with_comments: WithComments? = none
+  if printed.size < below.size {
+    all = parse_lines(below.map(line => line.text), wildcards)
+    with_comments = WithComments { needed: needed_end(all[..output_end(below)]), lines: all }
   }
+
+  parsed = parse_lines(printed, wildcards)
+  Expected { needed: needed_end(parsed), lines: parsed, numbers, with_comments }
+}
+
+fn needed_end(wanted: [ExpectedLine]) -> Size {
+  claim is_needed_end(wanted, result)
+
+  wanted.find_last_where(line => not line.may_be_blank()).map(at => at + 1) else 0
 }
 
 fn output_end(below: [Line]) -> Size {
@@ -184,6 +198,16 @@ fn ExpectedLine.accepts(self, line: Str) -> Bool {
   }
 }
 
+fn ExpectedLine.may_be_blank(self) -> Bool {
+  match self {
+    :exact(text) => text.trim().is_empty()
+    :wild(first, middle, last) => first.trim().is_empty()
+      and middle.all(part => part.trim().is_empty())
+      and last.trim().is_empty()
+    :any_lines => true
+  }
+}
+
 // Where fresh output departs from the transcript. Lines are numbered from 1.
 pub type Mismatch =
   | differs(transcript_line: Int, fresh_line: Int)
@@ -220,7 +244,7 @@ spec fn fits(wanted: [ExpectedLine], needed: Int, fresh: [Str]) -> Bool {
 
 // Whether the fresh lines fit the output with none of its comments, or with them put back.
 spec fn Expected.is_met_by(self, fresh: [Str]) -> Bool {
-  fits(@lines, @lines.size, fresh)
+  fits(@lines, @needed, fresh)
     or (@with_comments is some(all) and fits(all.lines, all.needed, fresh))
 }
 
@@ -265,6 +289,11 @@ pub fn Expected.matches(self, fresh: Str) -> Bool {
   spec all = lines_of(fresh)
   claim result == @is_met_by(all[..content_end(all)])
 
+  proof blank_end(@lines, @needed, all, content_end(all))
+  proof if @with_comments is some(whole) {
+    blank_end(whole.lines, whole.needed, all, content_end(all))
+  }
+
   @mismatch(fresh) is none
 }
 
@@ -275,7 +304,7 @@ pub fn Expected.mismatch(self, fresh: Str) -> Mismatch? {
   claim terminates
 
   fresh_lines = lines_of(fresh)
-  mismatch = try compare(@lines, @lines.size, fresh_lines)
+  mismatch = try compare(@lines, @needed, fresh_lines)
 
   // What looks like a comment may be real output.
   if @with_comments is some(all) and compare(all.lines, all.needed, fresh_lines) is none {

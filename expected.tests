@@ -97,7 +97,10 @@ fn model(wanted: [Str], fresh: [Str]) -> Bool {
     return model(wanted[1..], fresh) or (fresh.size > 0 and model(wanted, fresh[1..]))
   }
 
-  if fresh.is_empty() { return model_line(wanted[0], "") and model(wanted[1..], fresh) }
+  if fresh.is_empty() {
+    return model_line(wanted[0], "") and model(wanted[1..], fresh)
+  }
+
   model_line(wanted[0], fresh[0]) and model(wanted[1..], fresh[1..])
 }
 

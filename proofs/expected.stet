@@ -135,3 +135,52 @@ proof fn last_block(
     block_at(wanted, wanted.size, needed, fresh, other)
   }
 }
+
+// The last line that's needed can't take a blank one, so those at the end are never what it took.
+proof fn blank_end(wanted: [ExpectedLine], needed: Int, fresh: [Str], end: Int) {
+  require needed <= 0 or needs_no_blank_end(wanted, needed)
+  require 0 <= end <= fresh.size, are_blank(fresh[end..])
+  decreases wanted.size
+  claim fits(wanted, needed, fresh) == fits(wanted, needed, fresh[..end])
+  claim if needed > 0 and end == 0 { not fits(wanted, needed, fresh) }
+
+  if wanted.first() is some(line) {
+    if line is :any_lines {
+      prove every taken in 0..=fresh.size {
+        fits(wanted[1..], needed - 1, fresh[taken..])
+            == fits(wanted[1..], needed - 1, fresh[..end][min(taken, end)..])
+          and if needed > 0 and end == 0 { not fits(wanted[1..], needed - 1, fresh[taken..]) }
+      } by {
+        blank_end(wanted[1..], needed - 1, fresh[taken..], max(end - taken, 0))
+      }
+    } else if fresh.size > 0 {
+      takes_blank(line, fresh[0])
+      blank_end(wanted[1..], needed - 1, fresh[1..], max(end - 1, 0))
+    }
+  }
+}
+
+proof fn takes_blank(line: ExpectedLine, text: Str) {
+  claim if line.stands_for(text) and text.bytes.trim().is_empty() { line.may_be_blank() }
+
+  if line is :wild(first, middle, last) and text.starts_with(first) {
+    has_blank_parts(text.bytes[first.size..], middle, last)
+  }
+}
+
+proof fn has_blank_parts(text: [u8], parts: [Text], last: [u8]) {
+  decreases parts.size
+  claim if has_in_order(text, parts, last) and text.trim().is_empty() {
+    last.trim().is_empty() and every part in parts { part.bytes.trim().is_empty() }
+  }
+
+  if parts.first() is some(part) {
+    prove every at in 0..=text.size - part.size {
+      if has_in_order(text[at + part.size..], parts[1..], last) and text.trim().is_empty() {
+        last.trim().is_empty() and every later in parts[1..] { later.bytes.trim().is_empty() }
+      }
+    } by {
+      has_blank_parts(text[at + part.size..], parts[1..], last)
+    }
+  }
+}

@@ -53,6 +53,11 @@ fn main() {
     splitter.split(text).exchanges()[0].expected().matches(fresh)
   })
 
+  check("many wildcards that stand for blank lines", () => {
+    text = "$ run\n...\n" + "[..]\n".repeat(2 * count)
+    splitter.split(text).exchanges()[0].expected().matches("a\n".repeat(count))
+  })
+
   commented = Splitter([Program { ..shell, comment_marker: "#" }])
   notes = "# note\n".repeat(2 * count)
 

@@ -196,6 +196,15 @@ test "fresh output needn't have the blank lines that would end it" {
   expect not make.matches("done")
 }
 
+test "after the last wildcard, a mismatch names the line that changed" {
+  splitter = Splitter([Program { ..shell(), comment_marker: "#" }])
+  wanted = splitter.split("$ make test\n...\n12 passed\ndone\n").exchanges()[0].expected()
+  expect wanted.mismatch("cc a.c\n12 passed\nFAILED\nsee log") == :differs(4, 3)
+  expect wanted.mismatch("cc a.c\n12 passed\ndone\nwarning: old") == :extra(4)
+  expect wanted.mismatch("cc a.c\n11 passed\ndone") == :differs(3, 2)
+  expect wanted.mismatch("12 passed\nx\n12 passed\nFAILED") == :differs(4, 4)
+}
+
 test "an exchange's output is parsed with the caller's wildcards" {
   splitter = Splitter([shell()])
   session = splitter.split("$ run\nv* [..]\n...\n<snip>\n")

@@ -122,3 +122,55 @@ test "every small output agrees with the model" {
     }
   }
 }
+
+// The model counts the lines that match at every place. `wanted` is what comes after a lone "...".
+fn model_mismatch(wanted: [Str], fresh: [Str]) -> Mismatch {
+  var end = fresh.size, counts = List<Int>()
+  while end > 0 and fresh[end - 1] == "" { end -= 1 }
+  for at in 0..=fresh.size {
+    var count = 0
+    while wanted.get(count) is some(line)
+        and fresh.get(at + count) is some(text)
+        and model_line(line, text) {
+      count += 1
+    }
+
+    counts.push(count)
+  }
+
+  // A place from which the lines would end the output wins a tie.
+  most = counts.max() else panic("there's always a place")
+  ending = max(end - wanted.size, 0)
+  from = if counts[ending..].has(most) { ending } else { 0 }
+  at = from + (counts[from..].find(most) else panic("some place has the most"))
+  if most == wanted.size { return :extra(at + most + 1) }
+  if at + most < end { :differs(most + 2, at + most + 1) } else { :missing(most + 2) }
+}
+
+test "every small mismatch after the last wildcard agrees with the model" {
+  outputs = texts(["a\n", "b\n", "\n"], 6)
+  for wanted in texts(["a\n", "b\n", "\n", "[..]\n"], 3) {
+    parsed = expecting("...\n{wanted}")
+    wanted_lines = wanted.trim_end().lines()
+    for fresh in outputs {
+      mismatch = parsed.mismatch(fresh) else continue
+      expect mismatch == model_mismatch(wanted_lines, fresh.lines())
+    }
+  }
+}
+
+test "a mismatch names the one line that changed, however much output comes around it" {
+  shown = each("a\nb\nc", "...\na\nb\nc", "...\na\nb\nc\n...", "...\nfirst\n...\na\nb\nc")
+  before = if shown.starts_with("...") { "first\n" + "noise\n".repeat(each(0..3)) } else { "" }
+  after = "more\n".repeat(each(0..5))
+  changed = each("b", "c")
+
+  fresh = before + "a\nb\nc\n".replace(changed, "new") + after
+  expect expecting(shown).mismatch(fresh) is some(:differs(transcript_line, fresh_line))
+    and shown.lines()[transcript_line - 1] == changed
+    and fresh.lines()[fresh_line - 1] == "new"
+
+  if not after.is_empty() and not shown.ends_with("...") {
+    expect expecting(shown).mismatch("{before}a\nb\nc\n{after}") == :extra(before.count("\n") + 4)
+  }
+}

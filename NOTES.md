@@ -65,7 +65,9 @@
 - A comparison ignores line endings, or the lack of a last one. Blank lines at the end of the
   expected output are dropped. Fresh output passes if it would with other blank lines at its end, or with
   none. A blank line holds only ASCII whitespace. Other whitespace counts.
-- After a `...`, a mismatch is reported at the first of the places where the most lines matched.
+- After a `...`, a mismatch is reported at the first of the places where the most lines match, counting
+  from their first. After the last `...`, a tie goes to the places from which those lines would reach
+  the output's last line that isn't blank.
 
 ## Other rules for comments
 - A comment begins, after any spaces and tabs, with the marker of the program that the latest command

@@ -277,7 +277,7 @@ are about `split`.
 - Blank lines at the end of fresh output never decide whether it passes. It may stop before closing
   lines that have nothing but whitespace and wildcards, so `[..]` accepts empty output.
 - A mismatch names lines that exist and never one of the transcript's comments, and if it says that two
-  lines differ, they do. It may not name the line that changed (bug 1 in REVIEWS.md).
+  lines differ, they do.
 
 **Documents**
 - Each line of the text is exactly one `DocumentLine`, and the pieces rebuild the text byte for byte.
@@ -306,7 +306,8 @@ and `mismatch` always finish.
   with the slow model. That adding comments changes no command, output, program or depth, within the
   limit above, is checked on random transcripts.
 - That the margin is all of the shared indentation, and that there's none if a prompt is indented.
-- Which mismatch is reported, if there are several to choose from.
+- Which mismatch is reported, if there are several to choose from, and so that it names the line that
+  changed. After the last `...`, that's compared with a slow model on every small output.
 - That a sound description is accepted, and what's said of a faulty one.
 - An exchange's `prompt()`, `program()`, `depth()` and `line_number()`, which read its first line.
 - In a document: which lines are fences, what their labels are, which lines are blank, that every block

@@ -283,10 +283,10 @@ fn lines_of(fresh: Str) -> List<Str> {
 }
 
 pub fn Expected.matches(self, fresh: Str) -> Bool {
-  claim result == @is_met_by(lines_of(fresh))
+  spec all = lines_of(fresh)
+  claim result == @is_met_by(all)
 
   // Blank lines at the end never decide.
-  spec all = lines_of(fresh)
   claim result == @is_met_by(all[..content_end(all)])
 
   proof blank_end(@lines, @needed, all, content_end(all))
@@ -294,7 +294,7 @@ pub fn Expected.matches(self, fresh: Str) -> Bool {
     blank_end(whole.lines, whole.needed, all, content_end(all))
   }
 
-  @mismatch(fresh) is none
+  @misfit(lines_of(fresh)) is none
 }
 
 // Returns none if the fresh output matches, with none of the comments or with them put back.
@@ -304,13 +304,8 @@ pub fn Expected.mismatch(self, fresh: Str) -> Mismatch? {
   claim terminates
 
   fresh_lines = lines_of(fresh)
-  mismatch = try compare(@lines, @needed, fresh_lines)
-
-  // What looks like a comment may be real output.
-  if @with_comments is some(all) and compare(all.lines, all.needed, fresh_lines) is none {
-    return none
-  }
-
+  misfit = try @misfit(fresh_lines)
+  mismatch = misfit.explain(@lines, fresh_lines)
   match mismatch {
     :differs(wanted_line, fresh_line) => :differs(@numbers[wanted_line - 1], fresh_line)
     :missing(wanted_line) => :missing(@numbers[wanted_line - 1])
@@ -318,11 +313,71 @@ pub fn Expected.mismatch(self, fresh: Str) -> Mismatch? {
   }
 }
 
-// The mismatch numbers the wanted lines from 1.
-fn compare(wanted: [ExpectedLine], needed: Size, fresh: [Str]) -> Mismatch? {
+// If the fresh output fails, returns why it doesn't fit the output without comments.
+fn Expected.misfit(self, fresh: [Str]) -> Misfit? {
+  claim (result is none) == @is_met_by(fresh)
+  claim if result is some(misfit) { misfit.is_true_of(@lines, fresh) }
+
+  misfit = try compare(@lines, @needed, fresh)
+
+  // What looks like a comment may be real output.
+  if @with_comments is some(all) and compare(all.lines, all.needed, fresh) is none { return none }
+  misfit
+}
+
+// A block of wanted lines that has no place in the fresh output.
+type Misfit {
+  // The block is `wanted[start..end]`.
+  start: Size,
+  end: Size,
+  // How many fresh lines the blocks before it took.
+  used: Size,
+  // The first place that was tried. From any before it, a last block wouldn't end the output.
+  earliest: Size,
+  // The best of those that were tried, and how many lines match there.
+  at: Size,
+  matched: Size,
+}
+
+spec fn Misfit.is_true_of(self, wanted: [ExpectedLine], fresh: [Str]) -> Bool {
+  @start <= @end <= wanted.size
+    and is_block(wanted[@start..], @end - @start)
+    and @used <= @earliest <= @at
+    and run_matches(wanted[@start..@end], fresh, @at, @matched)
+    and not run_matches(wanted[@start..@end], fresh, @at, @matched + 1)
+    and (@start + @matched < @end or not are_blank(fresh[@at + @matched..]))
+    and (@used == @earliest or @earliest + @end - @start <= content_end(fresh))
+}
+
+// The mismatch numbers the wanted lines from 1. This may search all of the fresh output, so it's
+// kept apart from deciding whether that passes.
+fn Misfit.explain(self, wanted: [ExpectedLine], fresh: [Str]) -> Mismatch {
+  proved require @is_true_of(wanted, fresh)
+  claim result.is_true_of(wanted, fresh)
+
+  block = wanted[@start..@end]
+  var at = @at, matched = @matched
+  if @used < @earliest {
+    (earlier, more) = best_place(block, fresh, @used, @earliest - 1)
+    if more > matched {
+      at = earlier
+      matched = more
+    }
+  }
+
+  fresh_line = at + matched + 1
+  if matched == block.size { return :extra(fresh_line) }
+
+  wanted_line = @start + matched + 1
+  is_between_wildcards = @start > 0 and @end < wanted.size
+  is_missing = fresh_line > content_end(fresh) or (matched == 0 and is_between_wildcards)
+  if is_missing { :missing(wanted_line) } else { :differs(wanted_line, fresh_line) }
+}
+
+fn compare(wanted: [ExpectedLine], needed: Size, fresh: [Str]) -> Misfit? {
   proved require needed <= wanted.size
   claim (result is none) == fits(wanted, needed, fresh)
-  claim if result is some(mismatch) { mismatch.is_true_of(wanted, fresh) }
+  claim if result is some(misfit) { misfit.is_true_of(wanted, fresh) }
 
   fresh_end = content_end(fresh)
 
@@ -358,18 +413,15 @@ fn compare(wanted: [ExpectedLine], needed: Size, fresh: [Str]) -> Mismatch? {
       middle_block(wanted[start..], size, needed - start, fresh, used, at, matched)
     }
 
-    used = at + matched
-
+    misfit = Misfit { start, end: start + size, used, earliest, at, matched }
     if matched < size {
-      if stops_within(block, needed - start, fresh, fresh_end, earliest, latest) { return none }
-
-      wanted_line = start + matched + 1
-      is_missing = used >= fresh_end or (matched == 0 and not is_first and not is_last)
-      return if is_missing { :missing(wanted_line) } else { :differs(wanted_line, used + 1) }
+      may_stop = stops_within(block, needed - start, fresh, fresh_end, earliest, latest)
+      return if may_stop { none } else { misfit }
     }
 
+    used = at + size
     if is_last {
-      return if used < fresh_end { :extra(used + 1) } else { none }
+      return if used < fresh_end { misfit } else { none }
     }
 
     start += size + 1

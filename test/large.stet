@@ -58,6 +58,12 @@ fn main() {
     splitter.split(text).exchanges()[0].expected().matches("a\n".repeat(count))
   })
 
+  check("a mismatch far from the end", () => {
+    steps = List.filled_by(count, at => "step {at}\n").join("")
+    wanted = splitter.split("$ run\n...\n{steps}").exchanges()[0].expected()
+    wanted.mismatch("a\n{steps}" + "b\n".repeat(count)) == :extra(count + 2)
+  })
+
   commented = Splitter([Program { ..shell, comment_marker: "#" }])
   notes = "# note\n".repeat(2 * count)
 
@@ -81,6 +87,13 @@ fn main() {
   check("many comments between a wildcard and a remark", () => {
     wanted = commented.split("$ make\n# a\nb\n...\n{notes}ok\n# end").exchanges()[0].expected()
     wanted.matches("# a\nb\nnoise\n{notes}ok\n\n")
+  })
+
+  // Without its comment this fails, and a search for the closest place would be quadratic.
+  check("many like lines that only pass with a comment", () => {
+    lines = "ok\n".repeat(count)
+    wanted = commented.split("$ make\n...\n{lines}done\n{notes}").exchanges()[0].expected()
+    wanted.mismatch("{lines}{lines}done\n{notes}") is none
   })
 
   check("many comments in a command", () => {

@@ -289,8 +289,14 @@ pub fn Expected.matches(self, fresh: Str) -> Bool {
   // Blank lines at the end never decide.
   claim result == @is_met_by(all[..content_end(all)])
 
+  // Being allowed to stop early never counts against output that has every line.
+  claim if fits(@lines, @lines.size, all) { result }
+  claim if @with_comments is some(whole) and fits(whole.lines, whole.lines.size, all) { result }
+
   proof blank_end(@lines, @needed, all, content_end(all))
+  proof needing_fewer(@lines, @needed, all)
   proof if @with_comments is some(whole) {
+    needing_fewer(whole.lines, whole.needed, all)
     blank_end(whole.lines, whole.needed, all, content_end(all))
   }
 

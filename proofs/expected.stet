@@ -184,3 +184,19 @@ proof fn has_blank_parts(text: [u8], parts: [Text], last: [u8]) {
     }
   }
 }
+
+proof fn needing_fewer(wanted: [ExpectedLine], needed: Int, fresh: [Str]) {
+  require needed <= wanted.size
+  decreases wanted.size
+  claim if fits(wanted, wanted.size, fresh) { fits(wanted, needed, fresh) }
+
+  if wanted.size > 0 {
+    prove every taken in 0..=fresh.size {
+      if fits(wanted[1..], wanted.size - 1, fresh[taken..]) {
+        fits(wanted[1..], needed - 1, fresh[taken..])
+      }
+    } by {
+      needing_fewer(wanted[1..], needed - 1, fresh[taken..])
+    }
+  }
+}

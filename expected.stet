@@ -293,11 +293,12 @@ pub fn Expected.matches(self, fresh: Str) -> Bool {
   claim if fits(@lines, @lines.size, all) { result }
   claim if @with_comments is some(whole) and fits(whole.lines, whole.lines.size, all) { result }
 
+  // Both facts are shown without the comments, and then with them.
   proof blank_end(@lines, @needed, all, content_end(all))
   proof needing_fewer(@lines, @needed, all)
   proof if @with_comments is some(whole) {
-    needing_fewer(whole.lines, whole.needed, all)
     blank_end(whole.lines, whole.needed, all, content_end(all))
+    needing_fewer(whole.lines, whole.needed, all)
   }
 
   @misfit(lines_of(fresh)) is none
@@ -475,8 +476,6 @@ fn stops_within(
   claim result == any at in earliest..=latest { stops_at(block, needed, fresh, at) }
 
   for at in max(earliest, fresh_end - block.size)..=latest {
-    invariant every tried in earliest..at { not stops_at(block, needed, fresh, tried) }
-
     if fresh.size - at < needed { break }
     matched = matched_at(block, fresh, at)
     if matched >= needed and at + matched >= fresh_end { return true }

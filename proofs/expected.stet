@@ -71,9 +71,6 @@ proof fn first_block(wanted: [ExpectedLine], size: Int, needed: Int, fresh: [Str
     }
 
   block_at(wanted, size, needed, fresh, 0)
-  prove if needed <= size < wanted.size {
-    fits(wanted[size + 1..], needed - size - 1, fresh[fresh.size..])
-  }
 }
 
 // A block between two `any_lines` can be taken at the first place where it matches.
@@ -94,9 +91,6 @@ proof fn middle_block(
   claim fits_from(wanted, needed, fresh, used) == if matched == size { goes_on } else { stops }
 
   block_at(wanted, size, needed, fresh, at)
-  prove if needed <= size {
-    fits(wanted[size + 1..], needed - size - 1, fresh[fresh.size..])
-  }
 
   prove every other in used..=fresh.size {
     if matched == size {

@@ -174,6 +174,15 @@ spec fn has_in_order(text: [u8], parts: [Text], last: [u8]) -> Bool {
   }
 }
 
+// The line that it stands for if its wildcards take no text.
+spec fn ExpectedLine.fixed_text(self) -> [u8] {
+  match self {
+    :exact(text) => text.bytes
+    :wild(first, middle, last) => first.bytes + (middle.flat_map(part => part.bytes) + last)
+    :any_lines => []
+  }
+}
+
 fn ExpectedLine.accepts(self, line: Str) -> Bool {
   claim result == @stands_for(line)
 
@@ -199,6 +208,11 @@ fn ExpectedLine.accepts(self, line: Str) -> Bool {
 }
 
 fn ExpectedLine.may_be_blank(self) -> Bool {
+  claim if result {
+    @stands_for(@fixed_text()) and @fixed_text().trim().is_empty()
+  }
+
+  proof if self is :wild(_, middle, last) { has_own_parts(middle, last) }
   match self {
     :exact(text) => text.trim().is_empty()
     :wild(first, middle, last) => first.trim().is_empty()

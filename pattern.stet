@@ -348,9 +348,12 @@ spec fn Pattern.counts(self, prompts: [Pattern], line: [u8]) -> Bool {
 // Whether this prompt is written as the other with more after it, and the line has both. As ever, a
 // match that runs past the other isn't one, so "<text>> " leaves "C:\>ls > a" to "<text>>".
 spec fn Pattern.supersedes(self, shorter: Pattern, line: [u8]) -> Bool {
-  @adds_to(shorter) and @begins(line) and any size in 0..=line.size {
-    shorter.is_prompt_of(line, size) and not @closes_after(shorter, line, size)
-  }
+  @source != shorter.source
+    and @source.bytes.starts_with(shorter.source)
+    and @begins(line)
+    and any size in 0..=line.size {
+      shorter.is_prompt_of(line, size) and not @closes_after(shorter, line, size)
+    }
 }
 
 fn Pattern.adds_to(self, shorter: Pattern) -> Bool {

@@ -194,3 +194,20 @@ proof fn needing_fewer(wanted: [ExpectedLine], needed: Int, fresh: [Str]) {
     }
   }
 }
+
+proof fn has_own_parts(parts: [Text], last: [u8]) {
+  spec text = parts.flat_map(part => part.bytes) + last
+
+  decreases parts.size
+
+  claim has_in_order(text, parts, last)
+  claim if last.trim().is_empty() and every part in parts { part.bytes.trim().is_empty() } {
+    text.trim().is_empty()
+  }
+
+  if parts.first() is some(part) {
+    has_own_parts(parts[1..], last)
+    prove text == part.bytes + (parts[1..].flat_map(later => later.bytes) + last)
+    prove appears_at(text, part, 0)
+  }
+}

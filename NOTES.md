@@ -9,6 +9,9 @@
 - **Should an unrelated prompt win if it closes inside the added part?** With `<word> `,
   `<word> [<text>] ` and `<text>: `, the line `~ [a: b] ls` gives `b] ls`. The ticket only says that the
   shorter doesn't count, so we choose among the rest as before, though rule 11 would ask for `ls`.
+- **Should rule 11 also cover a main prompt that's written as a continuation prompt with more after it?**
+  The ticket only changes the choice within each kind, so `> ` still hides `> db: `, as README.md's limits
+  say. Directly after a command line, `> db: a` then continues it with `db: a`.
 
 ## Rules that must always hold
 1. Nothing that I pasted is lost or doubled: each line has one class, and the pieces rebuild the

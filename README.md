@@ -220,7 +220,8 @@ these too:
 
 Splitting a transcript or a document takes time in proportion to the text: two million lines take a
 second or two. So does a typical comparison, but at worst each expected line after a `...` is tried
-on each fresh line.
+on each fresh line. `mismatch` can meet that case where `matches` doesn't, as it looks for the closest
+place for output that has failed.
 
 ## What's proved
 These hold for every text and every description that `Splitter(…)` accepts. The first four groups
@@ -273,7 +274,7 @@ are about `split`.
 - Fresh output passes only if it matches one of the two, apart from wildcards, line endings and blank
   lines at the end. It never needs to have a comment, and with them it may stop anywhere after the
   last line that's neither blank nor a comment.
-- If it does match in that way, it passes.
+- If it does match in that way, it passes, whether it stops early or has every line.
 - Blank lines at the end of fresh output never decide whether it passes. It may stop before closing
   lines that have nothing but whitespace and wildcards, so `[..]` accepts empty output.
 - A mismatch names lines that exist and never one of the transcript's comments, and if it says that two

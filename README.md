@@ -203,11 +203,17 @@ these too:
   Python, choose other markers.
 - If one prompt is written as another with more after it, **a command that begins like the added part
   loses that part.** With `> ` and `> <number>: `, typing `2: a` at the first reads as `a`. If the
-  shorter has `<text>` and the added part is variable too, that can happen further on in the command.
+  shorter has `<text>` and the added part is variable too, that can happen further on in the command:
+  `<text>$ ` and `<text>$ <number>: ` turn `~$ echo $ 1: a` into `a`.
+- Some of an added part is copied if an unrelated prompt closes inside it. With `<word> `,
+  `<word> [<text>] ` and `<text>: `, the line `~ [a: b] ls` gives `b] ls`.
+- A longer prompt doesn't count if it only matches by running past the shorter. With `<text>>` and
+  `<text>> `, the line `C:\>dir > a` gives `dir > a`.
 - A prompt ends a wrapped command, even after a line joiner. So with `<text>$ `, the wrapped line
   `  -e x$ file` reads as the command `file`.
-- A continuation pattern may hide a main prompt, as `<word>> ` hides psql's `<word>=> `. The
-  description is accepted, and that prompt never begins a command.
+- A line that fits both a continuation prompt and a main prompt of one program has the continuation
+  prompt. So `<word>> ` hides psql's `<word>=> `, and `> ` hides `> db: `. The description is accepted,
+  and the hidden prompt never begins a command. Directly after a command line, `> db: b` adds `db: b`.
 - A line with no prompt only continues a command after a line joiner. So a here-document that was
   pasted without its prompts reads as output.
 - If a program's prompt is the shell's continuation prompt, as Node's `> ` is, only a command in its
@@ -318,4 +324,4 @@ and `mismatch` always finish.
   putting a block in a list changes no exchange. These are checked on random documents.
 - Speed, on transcripts and documents that are very long or deeply nested.
 
-NOTES.md has the open questions and the finer rules.
+NOTES.md has the finer rules.

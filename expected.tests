@@ -1,3 +1,5 @@
+import ./tests/helpers { sequences }
+
 fn expecting(text: Str, wildcards: Wildcards = Wildcards {}) -> Expected {
   var printed = List<Line>()
   for at, line in text.lines() {
@@ -73,13 +75,6 @@ test "each mismatch has its own message" {
   expect "{Mismatch.extra(2)}" == "the output from line 2 on isn't in the transcript"
 }
 
-// Returns every text of up to `size` of the pieces.
-fn texts(pieces: [Text], size: Int) -> List<Text> {
-  if size == 0 { return [""] }
-  shorter = texts(pieces, size - 1)
-  pieces.flat_map(piece => shorter.map(rest => piece + rest)) + [""]
-}
-
 // The model tries every amount that each wildcard could take.
 fn model_line(wanted: [u8], line: [u8]) -> Bool {
   if wanted.strip_prefix("[..]") is some(rest) {
@@ -105,16 +100,18 @@ fn model(wanted: [Str], fresh: [Str]) -> Bool {
 }
 
 test "every small line agrees with the model" {
-  lines = texts(["a", "é"], 5)
-  for wanted in texts(["a", "é", "[..]"], 6) {
+  lines = sequences(["a", "é"], 5).map(pieces => pieces.join(""))
+  for shown in sequences(["a", "é", "[..]"], 6) {
+    wanted = shown.join("")
     parsed = parse_line(wanted, Wildcards {})
     for line in lines { expect parsed.accepts(line) == model_line(wanted, line) }
   }
 }
 
 test "every small output agrees with the model" {
-  outputs = texts(["a\n", "b\n", "\n"], 4)
-  for wanted in texts(["a\n", "b\n", "\n", "[..]\n", "...\n"], 5) {
+  outputs = sequences(["a\n", "b\n", "\n"], 4).map(pieces => pieces.join(""))
+  for shown in sequences(["a\n", "b\n", "\n", "[..]\n", "...\n"], 5) {
+    wanted = shown.join("")
     parsed = expecting(wanted)
     wanted_lines = wanted.lines()
     for fresh in outputs {
@@ -148,8 +145,9 @@ fn model_mismatch(wanted: [Str], fresh: [Str]) -> Mismatch {
 }
 
 test "every small mismatch after the last wildcard agrees with the model" {
-  outputs = texts(["a\n", "b\n", "\n"], 6)
-  for wanted in texts(["a\n", "b\n", "\n", "[..]\n"], 3) {
+  outputs = sequences(["a\n", "b\n", "\n"], 6).map(pieces => pieces.join(""))
+  for shown in sequences(["a\n", "b\n", "\n", "[..]\n"], 3) {
+    wanted = shown.join("")
     parsed = expecting("...\n{wanted}")
     wanted_lines = wanted.trim_end().lines()
     for fresh in outputs {

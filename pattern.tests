@@ -1,3 +1,5 @@
+import ./tests/helpers { sequences }
+
 fn prompt_of(sources: [Str], line: Str) -> Text? {
   size = try prompt_size(sources.map(source => parse_prompt(source)), line)
   line[..size]
@@ -51,17 +53,6 @@ test "a faulty pattern is refused" {
 
 test "many variable parts don't make a near miss slow" {
   expect prompt_of(["<text>a".repeat(20) + "b<text>$ "], "a".repeat(2000) + "$ ") is none
-}
-
-// Returns every sequence of up to `size` of the pieces.
-fn sequences(pieces: [Text], size: Int) -> List<List<Text>> {
-  var all: List<List<Text>> = [[]], done = 0
-  while all[done].size < size {
-    for piece in pieces { all.push(all[done] + [piece]) }
-    done += 1
-  }
-
-  all
 }
 
 // The model tries every way to share the characters among the parts.

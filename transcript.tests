@@ -1,6 +1,4 @@
-fn shell() -> Program {
-  Program { name: "shell", prompts: ["$ "], continuations: ["> "], line_joiner: '\\' }
-}
+import ./tests/helpers { commands, commented_shell, shell }
 
 fn kinds(program: Program, text: Str) -> List<Kind> {
   Splitter([program]).split(text).lines.map(line => line.kind)
@@ -75,10 +73,6 @@ test "a comment marker is refused if it's empty or begins with whitespace" {
     == "shell's comment marker is empty or begins with whitespace"
   expect refusal([Program { ..shell(), comment_marker: each("#", "REM ", "<!--", "⍝") }])
     == "accepted"
-}
-
-fn commands(program: Program, text: Str) -> List<Text> {
-  Splitter([program]).split(text).exchanges().map(exchange => exchange.command())
 }
 
 fn python() -> Program {
@@ -182,7 +176,7 @@ test "fresh output is compared with an exchange's, by the transcript's line numb
 
 test "fresh output needn't have the blank lines that would end it" {
   text = "$ git log\nInitial commit\n\n...\n$ echo $EDITOR\n[..]\n$ make\n[..]\ndone\n"
-  splitter = Splitter([Program { ..shell(), comment_marker: "#" }])
+  splitter = Splitter([commented_shell()])
   session = splitter.split(text)
   expect session.rebuild() == text
 
@@ -197,7 +191,7 @@ test "fresh output needn't have the blank lines that would end it" {
 }
 
 test "after the last wildcard, a mismatch names the line that changed" {
-  splitter = Splitter([Program { ..shell(), comment_marker: "#" }])
+  splitter = Splitter([commented_shell()])
   wanted = splitter.split("$ make test\n...\n12 passed\ndone\n").exchanges()[0].expected()
   expect wanted.mismatch("cc a.c\n12 passed\nFAILED\nsee log") == :differs(4, 3)
   expect wanted.mismatch("cc a.c\n12 passed\ndone\nwarning: old") == :extra(4)

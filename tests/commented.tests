@@ -2,6 +2,7 @@
 // out by a splitter that has no marker.
 import random
 import transcript { Exchange, Line, Mismatch, Program, Splitter }
+import ./helpers { one_of }
 
 fn programs(has_markers: Bool) -> List<Program> {
   [
@@ -25,8 +26,6 @@ fn programs(has_markers: Bool) -> List<Program> {
     },
   ]
 }
-
-fn one_of(edit rng: random.Rng, choices: [Text]) -> Text { choices[rng.below(choices.size)] }
 
 const words: List<Text> = ["", "sh", "node", "exit", "\\", "a # b", "[..]", "..."]
 

@@ -1,14 +1,5 @@
 import transcript { Kind, Mismatch, Program, Splitter, Wildcards }
-
-fn shell() -> Program {
-  Program {
-    name: "shell",
-    prompts: ["$ "],
-    continuations: ["> "],
-    line_joiner: '\\',
-    comment_marker: "#",
-  }
-}
+import ./helpers { checked_split, commented_shell }
 
 fn psql() -> Program {
   Program {
@@ -22,11 +13,9 @@ fn psql() -> Program {
 
 data Found { commands: List<Text>, outputs: List<Text>, comments: List<Int> }
 
-fn split(text: Str, outermost: Program = shell()) -> Found {
+fn split(text: Str, outermost: Program = commented_shell()) -> Found {
   splitter = Splitter([outermost, psql()])
-  session = splitter.split(text)
-  if session.rebuild() != text { panic("the transcript wasn't rebuilt") }
-
+  session = checked_split(splitter, text)
   Found {
     commands: session.exchanges().map(exchange => exchange.command()),
     outputs: session.exchanges().map(exchange => exchange.output()),
@@ -35,7 +24,7 @@ fn split(text: Str, outermost: Program = shell()) -> Found {
 }
 
 // Compares fresh output with that of the first command.
-fn compare(text: Str, fresh: Str, outermost: Program = shell()) -> Mismatch? {
+fn compare(text: Str, fresh: Str, outermost: Program = commented_shell()) -> Mismatch? {
   Splitter([outermost, psql()]).split(text).exchanges()[0].expected().mismatch(fresh)
 }
 
@@ -62,7 +51,7 @@ test "comments between commands aren't output" {
 }
 
 test "a comment stays in the preamble or the exchange where it stands" {
-  splitter = Splitter([shell(), psql()])
+  splitter = Splitter([commented_shell(), psql()])
   session = splitter.split(between)
   expect session.preamble().map(line => line.number) == [1]
 
@@ -72,7 +61,7 @@ test "a comment stays in the preamble or the exchange where it stands" {
 }
 
 test "with no marker, they're output" {
-  plain = Program { ..shell(), comment_marker: none }
+  plain = Program { ..commented_shell(), comment_marker: none }
   expect split(between, plain).comments.is_empty()
   expect split(between, plain).outputs[0] == "ok [..]\n\n# Then run it\n"
   expect compare(between, "ok 3", plain) == :missing(4)
@@ -95,7 +84,11 @@ test "a wrapped command goes on past a comment, and a joiner in a comment does n
     comments: [2, 5],
   }
 
-  expect Splitter([shell()]).split(wrapped).exchanges()[0].command_lines().map(line => line.number)
+  expect Splitter([commented_shell()])
+      .split(wrapped)
+      .exchanges()[0]
+      .command_lines()
+      .map(line => line.number)
     == [1, 3]
   expect split("$ ls\n# a \\\nb").outputs == ["b\n"]
 }
@@ -148,7 +141,7 @@ test "a prompt comes first" {
 
     """
 
-  expect split(text, Program { ..shell(), prompts: ["$ ", "# "] }) == Found {
+  expect split(text, Program { ..commented_shell(), prompts: ["$ ", "# "] }) == Found {
     commands: ["su", "if true\n# why not\nthen id; fi"],
     outputs: ["", ""],
     comments: [5],
@@ -156,15 +149,15 @@ test "a prompt comes first" {
 }
 
 test "a prompt that couldn't come next doesn't keep a line from being a comment" {
-  zsh = Program { ..shell(), continuations: ["<text>> "] }
+  zsh = Program { ..commented_shell(), continuations: ["<text>> "] }
   expect split("$ a\n# a > b\nok\n# a > b\n# a > b", zsh).comments == [4, 5]
 
-  like_psql = Program { ..shell(), comment_marker: "db" }
+  like_psql = Program { ..commented_shell(), comment_marker: "db" }
   expect split("$ a\ndb=# 1\n$ psql\ndb=# 1", like_psql).comments == [2]
 }
 
 test "only spaces and tabs may come before the marker, and all of it has to be there" {
-  spaced = Program { ..shell(), comment_marker: "# " }
+  spaced = Program { ..commented_shell(), comment_marker: "# " }
   expect split("$ a\n \t# b\n#\n#c\nd # e\n\u{a0}# f\n\u{feff}# g\n# ", spaced).comments == [2, 8]
 }
 
@@ -231,7 +224,7 @@ test "only the comments below the command's last line are put back, with their i
 }
 
 test "a comment that's put back has the caller's wildcards, which may take whole lines" {
-  splitter = Splitter([shell()])
+  splitter = Splitter([commented_shell()])
   session = splitter.split("$ a\n# at *\n# snip\nb")
   wanted = session.exchanges()[0].expected(Wildcards { any_text: "*", any_lines: "# snip" })
   expect wanted.lines == [:exact("b")]
@@ -250,7 +243,7 @@ test "prose is never a comment" {
 
     """
 
-  splitter = Splitter([shell(), psql()])
+  splitter = Splitter([commented_shell(), psql()])
   document = splitter.split_document(text)
   expect document.rebuild() == text
   expect document.lines.filter(line => line is :prose(_)).map(line => line.number())
@@ -262,7 +255,10 @@ test "prose is never a comment" {
 }
 
 fn commands_in(text: Str) -> List<Text> {
-  Splitter([shell(), psql()]).split_document(text).exchanges().map(exchange => exchange.command())
+  Splitter([commented_shell(), psql()])
+    .split_document(text)
+    .exchanges()
+    .map(exchange => exchange.command())
 }
 
 test "a comment neither opens an indented block nor keeps one open" {
@@ -270,7 +266,7 @@ test "a comment neither opens an indented block nor keeps one open" {
 }
 
 test "a command that's cut off after a joiner and comments starts nothing" {
-  splitter = Splitter([Program { ..shell(), started_by: ["sh"], starts_itself: true }])
+  splitter = Splitter([Program { ..commented_shell(), started_by: ["sh"], starts_itself: true }])
   document = splitter.split_document("```\n$ sh\n> a \\\n# b\n```\n```\n$ c\n```")
   expect document.exchanges().map(exchange => exchange.depth()) == [0, 0]
 }

@@ -1,4 +1,5 @@
 import transcript { Program, Splitter }
+import ./helpers { checked_split_document }
 
 fn programs() -> List<Program> {
   [
@@ -26,9 +27,7 @@ data Found {
 
 fn split(text: Str, labels: [Text]? = none, described: [Program] = programs()) -> Found {
   splitter = Splitter(described)
-  document = splitter.split_document(text, labels)
-  if document.rebuild() != text { panic("the document wasn't rebuilt") }
-
+  document = checked_split_document(splitter, text, labels)
   exchanges = document.exchanges()
   Found {
     commands: exchanges.map(each => {

@@ -2,6 +2,7 @@
 // its line numbers, and neither what the prose says nor a list around a block changes anything.
 import random
 import transcript { Exchange, Line, Program, Splitter }
+import ./helpers { one_of }
 
 fn programs(extra_prompt: Str) -> List<Program> {
   [
@@ -34,8 +35,6 @@ const starts: List<Text> = [
 
 const words: List<Text> = ["", "é", "bash", "node", "db a", "exit", "a \\", "a > b", "```", "\r "]
 const endings: List<Text> = ["\n", "\n", "\r\n", "\r\r\n"]
-
-fn one_of(edit rng: random.Rng, choices: [Text]) -> Text { choices[rng.below(choices.size)] }
 
 fn any_line(edit rng: random.Rng) -> Text {
   one_of(edit rng, starts) + one_of(edit rng, words) + one_of(edit rng, endings)

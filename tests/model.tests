@@ -3,6 +3,7 @@
 // shows.
 import random
 import transcript { Kind, Line, Program, Splitter }
+import ./helpers { one_of }
 
 const prompts: List<Text> = ["a> ", "b> ", "c> ", "d> "]
 const words: List<Text> = ["x", "y", "z"]
@@ -22,8 +23,6 @@ fn some_of(edit rng: random.Rng, choices: [Text]) -> List<Text> {
 
   chosen
 }
-
-fn one_of(edit rng: random.Rng, choices: [Text]) -> Text { choices[rng.below(choices.size)] }
 
 fn any_program(edit rng: random.Rng, name: Str) -> Program {
   Program {

@@ -1,16 +1,5 @@
 import transcript { Program, Splitter }
-
-fn shell() -> Program {
-  Program {
-    name: "sh",
-    prompts: ["$ ", "<word>@<word>:<text>$ "],
-    continuations: ["> "],
-    line_joiner: '\\',
-    started_by: ["bash", "ssh <word>"],
-    starts_itself: true,
-    ended_by: ["exit"],
-  }
-}
+import ./helpers { nesting_shell }
 
 fn python() -> Program {
   Program {
@@ -29,7 +18,10 @@ fn node() -> Program {
 fn pdb() -> Program { Program { name: "pdb", prompts: ["(Pdb) "] } }
 
 // Shows each command with its program and depth.
-fn follow(text: Str, programs: [Program] = [shell(), python(), node(), pdb()]) -> List<Text> {
+fn follow(
+  text: Str,
+  programs: [Program] = [nesting_shell(), python(), node(), pdb()],
+) -> List<Text> {
   Splitter(programs)
     .split(text)
     .exchanges()
@@ -47,13 +39,13 @@ test "whitespace around a command doesn't hide an exit" {
 }
 
 test "a start that's continued over several lines is followed" {
-  programs = [shell(), Program { ..python(), started_by: ["docker run <text> python"] }]
+  programs = [nesting_shell(), Program { ..python(), started_by: ["docker run <text> python"] }]
   expect follow("$ docker run -it \\\n> python\nPython 3\n>>> 1", programs)
     == ["sh0 docker run -it \\\npython", "py1 1"]
 }
 
 test "a command starts nothing until it's finished" {
-  programs = [shell(), Program { ..mysql(), started_by: ["mysql <text>"] }]
+  programs = [nesting_shell(), Program { ..mysql(), started_by: ["mysql <text>"] }]
   expect follow("$ mysql -e \\\n  'select 2 > 1'\n1", programs)
     == ["sh0 mysql -e \\\n  'select 2 > 1'"]
   expect follow("$ ssh \\\n> db uptime\nup\n$ ls") == ["sh0 ssh \\\ndb uptime", "sh0 ls"]
@@ -81,7 +73,7 @@ test "an outer prompt ends any number of programs" {
 }
 
 test "a program that needs an exit can print an outer prompt" {
-  programs = [shell(), Program { ..python(), needs_exit: true }, pdb()]
+  programs = [nesting_shell(), Program { ..python(), needs_exit: true }, pdb()]
   expect follow(">>> price\n$ 5\n>>> f()\n(Pdb) p\n$ 6\n>>> exit()\n$ ls", programs)
     == ["py1 price", "py1 f()", "pdb2 p", "py1 exit()", "sh0 ls"]
 }
@@ -113,11 +105,13 @@ fn mysql() -> Program {
 }
 
 test "a continuation prompt doesn't enter its own program" {
-  expect follow("$ mysql\nWelcome\n    -> drop\ndb> 1", [shell(), mysql()])
+  expect follow("$ mysql\nWelcome\n    -> drop\ndb> 1", [nesting_shell(), mysql()])
     == ["sh0 mysql", "mysql1 1"]
-  expect follow("Notes\n    -> drop\ndb> 1", [shell(), mysql()]) == ["mysql1 1"]
-  expect follow("$ cat log\na\n    -> drop", [shell(), Program { ..mysql(), started_by: [] }])
-    == ["sh0 cat log"]
+  expect follow("Notes\n    -> drop\ndb> 1", [nesting_shell(), mysql()]) == ["mysql1 1"]
+  expect follow("$ cat log\na\n    -> drop", [
+    nesting_shell(),
+    Program { ..mysql(), started_by: [] },
+  ]) == ["sh0 cat log"]
 }
 
 test "a continuation prompt doesn't return to its own program" {
@@ -131,7 +125,7 @@ test "a continuation prompt is still one after a command that starts the same pr
 }
 
 test "a command may hold the text that ends another program's prompt" {
-  batch = [shell(), Program { ..mysql(), started_by: ["mysql <text>"] }]
+  batch = [nesting_shell(), Program { ..mysql(), started_by: ["mysql <text>"] }]
   expect follow("$ mysql -e 'select 1'\n1\n$ echo done > log", batch)
     == ["sh0 mysql -e 'select 1'", "sh0 echo done > log"]
 
@@ -142,7 +136,7 @@ test "a command may hold the text that ends another program's prompt" {
 test "a command may hold the text that ends a prompt of the program that has just ended" {
   ghci = Program { name: "ghci", prompts: ["<text>> "], continuations: ["<text>| "] }
   command = each("ls > a", "ls | wc")
-  expect follow("Prelude> 1\nLeaving GHCi.\n$ {command}", [shell(), ghci])
+  expect follow("Prelude> 1\nLeaving GHCi.\n$ {command}", [nesting_shell(), ghci])
     == ["ghci1 1", "sh0 {command}"]
 }
 
@@ -173,6 +167,6 @@ test "the prompt of a program that can't come next doesn't cut another's short" 
 
 test "a program that's asked for doesn't take a continuation line by reaching into it" {
   root = Program { name: "root", prompts: ["<text># "], started_by: ["sudo <text>"] }
-  expect follow("$ sudo sh <<END\n> ls # all\n> END", [shell(), root])
+  expect follow("$ sudo sh <<END\n> ls # all\n> END", [nesting_shell(), root])
     == ["sh0 sudo sh <<END\nls # all\nEND"]
 }

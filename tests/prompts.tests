@@ -1,22 +1,6 @@
 // Prompts of one program that are written as another with more after it.
 import transcript { Program, Splitter }
-
-fn shell() -> Program {
-  Program {
-    name: "shell",
-    prompts: ["$ "],
-    continuations: ["> "],
-    line_joiner: '\\',
-    comment_marker: "#",
-  }
-}
-
-fn commands(program: Program, text: Str) -> List<Text> {
-  splitter = Splitter([program])
-  session = splitter.split(text)
-  if session.rebuild() != text { panic("the transcript wasn't rebuilt") }
-  session.exchanges().map(exchange => exchange.command())
-}
+import ./helpers { commands, commented_shell }
 
 test "the part that one prompt adds to another isn't copied, in whatever order they're listed" {
   var prompts: List<Text> = ["➜  <word> "]
@@ -30,17 +14,18 @@ test "the part that one prompt adds to another isn't copied, in whatever order t
 
     """
 
-  expect commands(Program { ..shell(), prompts }, text)
+  expect commands(Program { ..commented_shell(), prompts }, text)
     == ["cd shop", "touch a", "  git log git:(x) b", ""]
 }
 
 test "nor is the part that one continuation prompt adds to another" {
-  counting = Program { ..shell(), continuations: ["> ", "> <number>: "] }
+  counting = Program { ..commented_shell(), continuations: ["> ", "> <number>: "] }
   expect commands(counting, "$ for a in b\n> 2: do echo\n> done\n") == ["for a in b\ndo echo\ndone"]
 }
 
 test "a command that begins like the added part loses that part" {
-  expect commands(Program { ..shell(), prompts: ["$ ", "$ <number>: "] }, "$ 1: a") == ["a"]
+  expect commands(Program { ..commented_shell(), prompts: ["$ ", "$ <number>: "] }, "$ 1: a")
+    == ["a"]
 }
 
 test "a longer prompt doesn't count if it only matches by running past the shorter" {
@@ -49,24 +34,26 @@ test "a longer prompt doesn't count if it only matches by running past the short
 }
 
 test "a variable part of the longer prompt may take more than it does in the shorter" {
-  spaced = Program { ..shell(), prompts: ["➜  <text> ", "➜  <text> git:(<word>) "] }
+  spaced = Program { ..commented_shell(), prompts: ["➜  <text> ", "➜  <text> git:(<word>) "] }
   expect commands(spaced, "➜  my shop git:(main) make") == ["make"]
 }
 
 test "an unrelated prompt competes with the longer one, if the line has that" {
   prompts: List<Text> = ["<word> ", "<word> [<text>] ", "<text>: "]
-  expect commands(Program { ..shell(), prompts }, "~ ls a: b\n~ [main] ls a: b\n~ [a: b] ls")
-    == ["ls a: b", "ls a: b", "b] ls"]
+  expect commands(
+    Program { ..commented_shell(), prompts },
+    "~ ls a: b\n~ [main] ls a: b\n~ [a: b] ls",
+  ) == ["ls a: b", "ls a: b", "b] ls"]
 }
 
 test "among other prompts, the one that closes first still wins" {
-  either = Program { ..shell(), prompts: ["<text>$ ", "<text># "] }
+  either = Program { ..commented_shell(), prompts: ["<text>$ ", "<text># "] }
   expect commands(either, "root:/# echo $ x\n") == ["echo $ x"]
 }
 
 test "a prompt that begins with another program's doesn't take that one's commands" {
   splitter = Splitter([
-    Program { ..shell(), prompts: ["<text>$ ", "(<word>) <text>$ "] },
+    Program { ..commented_shell(), prompts: ["<text>$ ", "(<word>) <text>$ "] },
     Program { name: "gdb", prompts: ["(<word>) "], started_by: ["gdb <text>"] },
   ])
 

@@ -2,6 +2,7 @@
 // the session is followed.
 import random
 import transcript { Program, Splitter }
+import ./helpers { one_of }
 
 const commands: List<Text> = [
   "ssh db",
@@ -61,7 +62,7 @@ fn wrapped(edit rng: random.Rng, command: Str, breaks: [Text]) -> Text {
   var text = ""
   for word in command.words() {
     if not text.is_empty() {
-      text.add(if rng.below(2) == 0 { breaks[rng.below(breaks.size)] } else { " " })
+      text.add(if rng.below(2) == 0 { one_of(edit rng, breaks) } else { " " })
     }
 
     text.add(word)
@@ -74,7 +75,7 @@ test "wrapping a command changes no exchange's program, depth or output" (seed: 
   var rng = random.new(seed), plain = "", broken = ""
   for _ in 0..30 {
     app = App.all[rng.below(App.all.size)]
-    command = commands[rng.below(commands.size)]
+    command = one_of(edit rng, commands)
 
     // Once sql is open, a wrapped line with a "> " in it would show its prompt.
     if command.has('>') and (app is :sql or plain.contains(App.sql.prompt)) { continue }

@@ -1,0 +1,53 @@
+// What several files of tests share.
+import random
+import transcript { Document, Program, Splitter, Transcript }
+
+pub fn shell() -> Program {
+  Program { name: "shell", prompts: ["$ "], continuations: ["> "], line_joiner: '\\' }
+}
+
+pub fn commented_shell() -> Program { Program { ..shell(), comment_marker: "#" } }
+
+// It can be started inside itself, and may have a longer prompt there.
+pub fn nesting_shell() -> Program {
+  Program {
+    ..shell(),
+    name: "sh",
+    prompts: ["$ ", "<word>@<word>:<text>$ "],
+    started_by: ["bash", "ssh <word>"],
+    starts_itself: true,
+    ended_by: ["exit"],
+  }
+}
+
+// These two split the text, and fail the test unless its pieces rebuild it.
+pub fn checked_split(splitter: Splitter, text: Str) -> Transcript {
+  session = splitter.split(text)
+  expect session.rebuild() == text
+  session
+}
+
+pub fn checked_split_document(splitter: Splitter, text: Str, labels: [Text]? = none) -> Document {
+  from splitter, text
+
+  document = splitter.split_document(text, labels)
+  expect document.rebuild() == text
+  document
+}
+
+pub fn commands(program: Program, text: Str) -> List<Text> {
+  checked_split(Splitter([program]), text).exchanges().map(exchange => exchange.command())
+}
+
+pub fn one_of(edit rng: random.Rng, choices: [Text]) -> Text { choices[rng.below(choices.size)] }
+
+// Returns every sequence of up to `size` of the pieces.
+pub fn sequences(pieces: [Text], size: Int) -> List<List<Text>> {
+  var all: List<List<Text>> = [[]], done = 0
+  while all[done].size < size {
+    for piece in pieces { all.push(all[done] + [piece]) }
+    done += 1
+  }
+
+  all
+}

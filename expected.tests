@@ -1,4 +1,11 @@
-import ./tests/helpers { sequences }
+// Comparing fresh output with a transcript's: first output by itself, then an exchange's, and then
+// output that has comments.
+import random
+import ./transcript { Program, Splitter }
+import ./tests/helpers {
+  checked_split, commands, commented_shell, comments_between, comments_within, one_of, psql,
+  sequences, shell,
+}
 
 fn expecting(text: Str, wildcards: Wildcards = Wildcards {}) -> Expected {
   var printed = List<Line>()
@@ -170,5 +177,223 @@ test "a mismatch names the one line that changed, however much output comes arou
 
   if not after.is_empty() and not shown.ends_with("...") {
     expect expecting(shown).mismatch("{before}a\nb\nc\n{after}") == :extra(before.count("\n") + 4)
+  }
+}
+
+test "fresh output is compared with an exchange's, by the transcript's line numbers" {
+  splitter = Splitter([shell()])
+  session = splitter.split("  $ cd\n  $ make \\\n  > all\n  ...\n  done in [..]s\n\n  $ ls")
+  wanted = session.exchanges()[1].expected()
+  expect wanted.matches("cc a.c\ndone in 3s\n")
+  expect wanted.mismatch("cc a.c\nfailed\n") == :differs(5, 2)
+  expect session.exchanges()[0].expected().mismatch("no such folder") == :extra(1)
+}
+
+test "fresh output needn't have the blank lines that would end it" {
+  text = "$ git log\nInitial commit\n\n...\n$ echo $EDITOR\n[..]\n$ make\n[..]\ndone\n"
+  splitter = Splitter([commented_shell()])
+  session = splitter.split(text)
+  expect session.rebuild() == text
+
+  [log, echo, make] = session.exchanges().map(exchange => exchange.expected()) else {
+    panic("there are three commands")
+  }
+
+  expect log.matches("Initial commit" + each("", "\n", "\n\n", "\n \n"))
+  expect log.mismatch("Initial commit\nx") == :differs(3, 2)
+  expect echo.matches(each("", "\n"))
+  expect not make.matches("done")
+}
+
+test "after the last wildcard, a mismatch names the line that changed" {
+  splitter = Splitter([commented_shell()])
+  wanted = splitter.split("$ make test\n...\n12 passed\ndone\n").exchanges()[0].expected()
+  expect wanted.mismatch("cc a.c\n12 passed\nFAILED\nsee log") == :differs(4, 3)
+  expect wanted.mismatch("cc a.c\n12 passed\ndone\nwarning: old") == :extra(4)
+  expect wanted.mismatch("cc a.c\n11 passed\ndone") == :differs(3, 2)
+  expect wanted.mismatch("12 passed\nx\n12 passed\nFAILED") == :differs(4, 4)
+}
+
+test "an exchange's output is parsed with the caller's wildcards" {
+  splitter = Splitter([shell()])
+  session = splitter.split("$ run\nv* [..]\n...\n<snip>\n")
+  wanted = session.exchanges()[0].expected(Wildcards { any_text: "*", any_lines: "<snip>" })
+  expect wanted.matches("v1 [..]\n...\na\nb\n")
+  expect not wanted.matches(each("v* a\n...\n<snip>\n", "v* [..]\na\n<snip>\n"))
+}
+
+fn matches_itself(output: Str) -> Bool {
+  splitter = Splitter([shell()]) catch _ { panic("the shell is well described") }
+  text = "$ run\n{output}"
+  session = splitter.split(text)
+  exchanges = session.exchanges()
+  wanted = exchanges[0].expected()
+
+  // Output that has a prompt in it is only partly this command's.
+  is_whole = exchanges.size == 1 and exchanges[0].command() == "run"
+  wanted.matches(exchanges[0].output()) and (not is_whole or wanted.matches(output))
+}
+
+test "any output matches itself" (output: Text) { expect matches_itself(output) }
+
+test "output with a byte order mark, a stray CR or a wildcard matches itself" {
+  expect matches_itself(each("\u{feff}a\n", "OK\r\r\n", "50%\r", "[[..]..]\n...\n"))
+}
+
+// Compares fresh output with that of the first command.
+fn mismatch_of(text: Str, fresh: Str, outermost: Program = commented_shell()) -> Mismatch? {
+  Splitter([outermost, psql()]).split(text).exchanges()[0].expected().mismatch(fresh)
+}
+
+test "comments between commands are only expected if there's no marker" {
+  text = each(comments_between, "\u{feff}" + comments_between.replace("\n", "\r\n"))
+  expect mismatch_of(text, "ok 3") is none
+  expect mismatch_of(comments_between, "ok 3", shell()) == :missing(4)
+}
+
+test "a mismatch's line number counts comments" {
+  expect mismatch_of(comments_within, "up\nfailed") == :differs(6, 2)
+  expect mismatch_of("$ a\n# b\n...\n# c\nd\n...", "e") == :missing(5)
+}
+
+const marked_output = """
+  $ cat conf
+  # made on [..]
+  port: 80
+  # the host
+  host: a
+
+  """
+
+test "fresh output may have all of the comments among its lines, or none" {
+  expect checked_split(Splitter([commented_shell()]), marked_output)
+      .exchanges()
+      .map(exchange => exchange.output())
+    == ["port: 80\nhost: a\n"]
+  expect mismatch_of(marked_output, "port: 80\nhost: a") is none
+  expect mismatch_of(marked_output, "# made on Monday\nport: 80\n# the host\nhost: a") is none
+  expect mismatch_of(marked_output, "port: 80\nhost: b") == :differs(5, 2)
+  expect mismatch_of(marked_output, "# made on Monday\nport: 80\nhost: a") == :differs(3, 1)
+}
+
+const remarked = """
+  $ cat conf
+  # made
+  port: 80
+  # end
+
+  # Now run it
+  $ ./shop
+
+  """
+
+test "output with the marker passes, though a comment comes after it" {
+  expect commands(commented_shell(), remarked) == ["cat conf", "./shop"]
+  expect mismatch_of(remarked, each("port: 80", "# made\nport: 80", "# made\nport: 80\n# end"))
+    is none
+  expect mismatch_of(remarked, "# made\nport: 80\n# end\n\n# Now run it\n") is none
+
+  query = "db=# select 1 a;\n a\n---\n 1\n(1 row)\n\n-- Now leave\n"
+  expect mismatch_of(query, " a\n---\n 1\n(1 row)\n") is none
+}
+
+test "it can't stop before the last line of output, or skip a comment" {
+  expect mismatch_of(remarked, "port: 80\n# end") == :extra(2)
+  expect mismatch_of(
+    remarked,
+    each("# made", "# made\nport: 81\n# end", "# made\nport: 80\n\n# Now run it"),
+  ) == :differs(3, 1)
+}
+
+test "only the comments below the command's last line are put back, with their indentation" {
+  text = "$ a \\\n# b\n  c\n  # d\n\n# e\n\n"
+  expect mismatch_of(text, each("", "  # d", "  # d\n\n# e\n")) is none
+  expect mismatch_of(text, each("# b\n  # d\n\n# e", "# d\n\n# e", "# b")) == :extra(1)
+}
+
+test "a comment that's put back has the caller's wildcards, which may take whole lines" {
+  splitter = Splitter([commented_shell()])
+  session = splitter.split("$ a\n# at *\n# snip\nb")
+  wanted = session.exchanges()[0].expected(Wildcards { any_text: "*", any_lines: "# snip" })
+  expect wanted.lines == [:exact("b")]
+  expect wanted.matches(each("b", "# at 1\nb", "# at 1\nx\ny\nb")) and not wanted.matches("x\nb")
+}
+
+fn mismatch_below(lines: [Text], fresh: Str, has_markers: Bool) -> Mismatch? {
+  mismatch_of(
+    "$ run\n" + lines.join(""),
+    fresh,
+    if has_markers { commented_shell() } else { shell() },
+  )
+}
+
+fn any_lines(edit rng: random.Rng, choices: [Text]) -> List<Text> {
+  var lines = List<Text>()
+  for _ in 0..rng.below(5) { lines.push("{one_of(edit rng, choices)}\n") }
+  lines
+}
+
+test "what a command printed passes, whatever remarks come after it" (seed: u64) {
+  var rng = random.new(seed), shown = List<Text>(), printed = ""
+  for _ in 0..rng.below(7) {
+    line = one_of(edit rng, ["a\n", "\n", "#a\n", " # b\n"])
+    printed.add(line)
+    shown.push(one_of(edit rng, [line, line, line, line.replace("a", "[..]"), "...\n"]))
+  }
+
+  remarks = any_lines(edit rng, ["", "#a", "# Now [..]"])
+  expect mismatch_below(shown + remarks, printed, has_markers: true) is none
+}
+
+test "blank lines at the end of fresh output never decide whether it passes" (seed: u64) {
+  var rng = random.new(seed), shown = List<Text>(), printed = ""
+  for _ in 0..rng.below(7) {
+    line = one_of(edit rng, ["a", "#a", "", " ", "\t "])
+    printed.add("{line}\n")
+    shown.push(one_of(edit rng, [line, line, line.replace(" ", "[..] [..]"), "[..]", "..."]) + "\n")
+  }
+
+  below = shown + any_lines(edit rng, ["", "# Now"])
+  ending = any_lines(edit rng, ["", " ", "\t ", "\r"]).join("")
+  trimmed = printed.trim_end()
+  expect mismatch_below(below, each(trimmed, "{trimmed}\n{ending}"), has_markers: true) is none
+
+  other = any_lines(edit rng, ["a", "#a", " "]).join("").trim_end()
+  passes = mismatch_below(below, other, has_markers: true) is none
+  expect passes == (mismatch_below(below, "{other}\n{ending}", has_markers: true) is none)
+}
+
+// Whether the fresh output matches with the comments put back, up to a place where it may stop.
+fn matches_with_comments(below: [Text], fresh: Str) -> Bool {
+  for end in reverse 0..=below.size {
+    if mismatch_below(below[..end], fresh, has_markers: false) is none { return true }
+    if end > 0 and not (below[end - 1].is_blank() or below[end - 1].starts_with("#")) { break }
+  }
+
+  false
+}
+
+test "fresh output is compared without the comments, unless it matches with them" (seed: u64) {
+  var rng = random.new(seed)
+  for _ in 0..30 {
+    below = any_lines(edit rng, ["a", "", "...", "[..]", "#a", "#[..]"])
+    fresh = any_lines(edit rng, ["a", "b", "", "#a"]).join("")
+
+    // The numbers that the lines have when the comments are there, from the command's on.
+    var numbers: List<Int> = [1]
+    for at, line in below {
+      if not line.starts_with("#") { numbers.push(at + 2) }
+    }
+
+    without =
+      mismatch_below(below.filter(line => not line.starts_with("#")), fresh, has_markers: false)
+    wanted: Mismatch? = match without {
+      _ if matches_with_comments(below, fresh) => none
+      some(:differs(number, fresh_line)) => :differs(numbers[number - 1], fresh_line)
+      some(:missing(number)) => :missing(numbers[number - 1])
+      else => without
+    }
+
+    expect mismatch_below(below, fresh, has_markers: true) == wanted
   }
 }

@@ -1,4 +1,4 @@
-import ./tests/helpers { commands, commented_shell, shell }
+import ./tests/helpers { commands, shell }
 
 fn kinds(program: Program, text: Str) -> List<Kind> {
   Splitter([program]).split(text).lines.map(line => line.kind)
@@ -163,64 +163,4 @@ test "a byte order mark doesn't hide the first prompt" {
   text = each("\u{feff}$ ls\n$ pwd", "\u{feff}\t$ ls\n\t$ pwd")
   expect commands(shell(), text) == ["ls", "pwd"]
   expect Splitter([shell()]).split(text).rebuild() == text
-}
-
-test "fresh output is compared with an exchange's, by the transcript's line numbers" {
-  splitter = Splitter([shell()])
-  session = splitter.split("  $ cd\n  $ make \\\n  > all\n  ...\n  done in [..]s\n\n  $ ls")
-  wanted = session.exchanges()[1].expected()
-  expect wanted.matches("cc a.c\ndone in 3s\n")
-  expect wanted.mismatch("cc a.c\nfailed\n") == :differs(5, 2)
-  expect session.exchanges()[0].expected().mismatch("no such folder") == :extra(1)
-}
-
-test "fresh output needn't have the blank lines that would end it" {
-  text = "$ git log\nInitial commit\n\n...\n$ echo $EDITOR\n[..]\n$ make\n[..]\ndone\n"
-  splitter = Splitter([commented_shell()])
-  session = splitter.split(text)
-  expect session.rebuild() == text
-
-  [log, echo, make] = session.exchanges().map(exchange => exchange.expected()) else {
-    panic("there are three commands")
-  }
-
-  expect log.matches("Initial commit" + each("", "\n", "\n\n", "\n \n"))
-  expect log.mismatch("Initial commit\nx") == :differs(3, 2)
-  expect echo.matches(each("", "\n"))
-  expect not make.matches("done")
-}
-
-test "after the last wildcard, a mismatch names the line that changed" {
-  splitter = Splitter([commented_shell()])
-  wanted = splitter.split("$ make test\n...\n12 passed\ndone\n").exchanges()[0].expected()
-  expect wanted.mismatch("cc a.c\n12 passed\nFAILED\nsee log") == :differs(4, 3)
-  expect wanted.mismatch("cc a.c\n12 passed\ndone\nwarning: old") == :extra(4)
-  expect wanted.mismatch("cc a.c\n11 passed\ndone") == :differs(3, 2)
-  expect wanted.mismatch("12 passed\nx\n12 passed\nFAILED") == :differs(4, 4)
-}
-
-test "an exchange's output is parsed with the caller's wildcards" {
-  splitter = Splitter([shell()])
-  session = splitter.split("$ run\nv* [..]\n...\n<snip>\n")
-  wanted = session.exchanges()[0].expected(Wildcards { any_text: "*", any_lines: "<snip>" })
-  expect wanted.matches("v1 [..]\n...\na\nb\n")
-  expect not wanted.matches(each("v* a\n...\n<snip>\n", "v* [..]\na\n<snip>\n"))
-}
-
-fn matches_itself(output: Str) -> Bool {
-  splitter = Splitter([shell()]) catch _ { panic("the shell is well described") }
-  text = "$ run\n{output}"
-  session = splitter.split(text)
-  exchanges = session.exchanges()
-  wanted = exchanges[0].expected()
-
-  // Output that has a prompt in it is only partly this command's.
-  is_whole = exchanges.size == 1 and exchanges[0].command() == "run"
-  wanted.matches(exchanges[0].output()) and (not is_whole or wanted.matches(output))
-}
-
-test "any output matches itself" (output: Text) { expect matches_itself(output) }
-
-test "output with a byte order mark, a stray CR or a wildcard matches itself" {
-  expect matches_itself(each("\u{feff}a\n", "OK\r\r\n", "50%\r", "[[..]..]\n...\n"))
 }

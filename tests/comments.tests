@@ -1,15 +1,8 @@
-import transcript { Kind, Mismatch, Program, Splitter, Wildcards }
-import ./helpers { checked_split, commented_shell }
-
-fn psql() -> Program {
-  Program {
-    name: "psql",
-    prompts: ["db=# "],
-    continuations: ["db-# "],
-    started_by: ["psql"],
-    comment_marker: "--",
-  }
-}
+// Which lines are comments, and how the others are read around them. expected.tests has what they
+// mean for fresh output.
+import random
+import transcript { Exchange, Kind, Line, Program, Splitter }
+import ./helpers { checked_split, commented_shell, comments_between, comments_within, one_of, psql }
 
 data Found { commands: List<Text>, outputs: List<Text>, comments: List<Int> }
 
@@ -23,36 +16,18 @@ fn split(text: Str, outermost: Program = commented_shell()) -> Found {
   }
 }
 
-// Compares fresh output with that of the first command.
-fn compare(text: Str, fresh: Str, outermost: Program = commented_shell()) -> Mismatch? {
-  Splitter([outermost, psql()]).split(text).exchanges()[0].expected().mismatch(fresh)
-}
-
-const between = """
-  # Build it
-  $ make
-  ok [..]
-
-  # Then run it
-  $ ./shop # on port 80
-  up
-
-  """
-
 test "comments between commands aren't output" {
-  text = each(between, "\u{feff}" + between.replace("\n", "\r\n"))
+  text = each(comments_between, "\u{feff}" + comments_between.replace("\n", "\r\n"))
   expect split(text) == Found {
     commands: ["make", "./shop # on port 80"],
     outputs: ["ok [..]\n\n", "up\n"],
     comments: [1, 5],
   }
-
-  expect compare(text, "ok 3") is none
 }
 
 test "a comment stays in the preamble or the exchange where it stands" {
   splitter = Splitter([commented_shell(), psql()])
-  session = splitter.split(between)
+  session = splitter.split(comments_between)
   expect session.preamble().map(line => line.number) == [1]
 
   make = session.exchanges()[0]
@@ -62,30 +37,19 @@ test "a comment stays in the preamble or the exchange where it stands" {
 
 test "with no marker, they're output" {
   plain = Program { ..commented_shell(), comment_marker: none }
-  expect split(between, plain).comments.is_empty()
-  expect split(between, plain).outputs[0] == "ok [..]\n\n# Then run it\n"
-  expect compare(between, "ok 3", plain) == :missing(4)
+  expect split(comments_between, plain).comments.is_empty()
+  expect split(comments_between, plain).outputs[0] == "ok [..]\n\n# Then run it\n"
 }
 
-const wrapped = """
-  $ docker run \\
-      # remove it afterwards
-      --rm shop
-  up
-  # see C:\\
-  done
-
-  """
-
 test "a wrapped command goes on past a comment, and a joiner in a comment does nothing" {
-  expect split(wrapped) == Found {
+  expect split(comments_within) == Found {
     commands: ["docker run \\\n    --rm shop"],
     outputs: ["up\ndone\n"],
     comments: [2, 5],
   }
 
   expect Splitter([commented_shell()])
-      .split(wrapped)
+      .split(comments_within)
       .exchanges()[0]
       .command_lines()
       .map(line => line.number)
@@ -167,70 +131,6 @@ test "comments count when the margin is found" {
   expect split("# a\n  $ b").commands.is_empty()
 }
 
-test "a mismatch's line number counts comments" {
-  expect compare(wrapped, "up\nfailed") == :differs(6, 2)
-  expect compare("$ a\n# b\n...\n# c\nd\n...", "e") == :missing(5)
-}
-
-const marked_output = """
-  $ cat conf
-  # made on [..]
-  port: 80
-  # the host
-  host: a
-
-  """
-
-test "fresh output may have all of the comments among its lines, or none" {
-  expect split(marked_output).outputs == ["port: 80\nhost: a\n"]
-  expect compare(marked_output, "port: 80\nhost: a") is none
-  expect compare(marked_output, "# made on Monday\nport: 80\n# the host\nhost: a") is none
-  expect compare(marked_output, "port: 80\nhost: b") == :differs(5, 2)
-  expect compare(marked_output, "# made on Monday\nport: 80\nhost: a") == :differs(3, 1)
-}
-
-const remarked = """
-  $ cat conf
-  # made
-  port: 80
-  # end
-
-  # Now run it
-  $ ./shop
-
-  """
-
-test "output with the marker passes, though a comment comes after it" {
-  expect split(remarked).commands == ["cat conf", "./shop"]
-  expect compare(remarked, each("port: 80", "# made\nport: 80", "# made\nport: 80\n# end")) is none
-  expect compare(remarked, "# made\nport: 80\n# end\n\n# Now run it\n") is none
-
-  query = "db=# select 1 a;\n a\n---\n 1\n(1 row)\n\n-- Now leave\n"
-  expect compare(query, " a\n---\n 1\n(1 row)\n") is none
-}
-
-test "it can't stop before the last line of output, or skip a comment" {
-  expect compare(remarked, "port: 80\n# end") == :extra(2)
-  expect compare(
-    remarked,
-    each("# made", "# made\nport: 81\n# end", "# made\nport: 80\n\n# Now run it"),
-  ) == :differs(3, 1)
-}
-
-test "only the comments below the command's last line are put back, with their indentation" {
-  text = "$ a \\\n# b\n  c\n  # d\n\n# e\n\n"
-  expect compare(text, each("", "  # d", "  # d\n\n# e\n")) is none
-  expect compare(text, each("# b\n  # d\n\n# e", "# d\n\n# e", "# b")) == :extra(1)
-}
-
-test "a comment that's put back has the caller's wildcards, which may take whole lines" {
-  splitter = Splitter([commented_shell()])
-  session = splitter.split("$ a\n# at *\n# snip\nb")
-  wanted = session.exchanges()[0].expected(Wildcards { any_text: "*", any_lines: "# snip" })
-  expect wanted.lines == [:exact("b")]
-  expect wanted.matches(each("b", "# at 1\nb", "# at 1\nx\ny\nb")) and not wanted.matches("x\nb")
-}
-
 test "prose is never a comment" {
   text = """
     # Install
@@ -269,4 +169,65 @@ test "a command that's cut off after a joiner and comments starts nothing" {
   splitter = Splitter([Program { ..commented_shell(), started_by: ["sh"], starts_itself: true }])
   document = splitter.split_document("```\n$ sh\n> a \\\n# b\n```\n```\n$ c\n```")
   expect document.exchanges().map(exchange => exchange.depth()) == [0, 0]
+}
+
+fn programs(has_markers: Bool) -> List<Program> {
+  [
+    Program {
+      name: "shell",
+      prompts: ["$ "],
+      continuations: ["> "],
+      line_joiner: '\\',
+      started_by: ["sh"],
+      starts_itself: true,
+      ended_by: ["exit"],
+      comment_marker: if has_markers { "#" } else { none },
+    },
+    Program {
+      name: "node",
+      prompts: ["> "],
+      continuations: ["+ "],
+      started_by: ["node"],
+      ended_by: ["exit"],
+      comment_marker: if has_markers { "//" } else { none },
+    },
+  ]
+}
+
+const words: List<Text> = ["", "sh", "node", "exit", "\\", "a # b", "[..]", "..."]
+
+// Whether the next line is a continuation only because of its prompt. A comment would end that.
+fn needs_prompt(line: Line, next: Line) -> Bool {
+  next.kind is :continuation and not (line.program == "shell" and line.text.ends_with("\\"))
+}
+
+fn summary(exchange: Exchange) -> (Text, Int, Text, Text) {
+  (exchange.program(), exchange.depth(), exchange.command(), exchange.output())
+}
+
+// What's right is worked out by a splitter that has no marker.
+test "comments change no command, output, program or depth" (seed: u64) {
+  var rng = random.new(seed), plain = "$ a\n"
+  for _ in 0..40 {
+    plain.add("{one_of(edit rng, ["", "", "$ ", "> ", "+ "])}{one_of(edit rng, words)}\n")
+  }
+
+  unmarked = Splitter(programs(has_markers: false))
+  before = unmarked.split(plain)
+  var text = "", count = 0
+  for at, line in before.lines {
+    text.add(line.rebuild())
+    if before.lines.get(at + 1) is some(next) and needs_prompt(line, next) { continue }
+    for _ in 0..rng.below(3) {
+      marker = if line.program == "shell" { "#" } else { "//" }
+      text.add("{one_of(edit rng, ["", " \t"])}{marker}{one_of(edit rng, words)}\n")
+      count += 1
+    }
+  }
+
+  splitter = Splitter(programs(has_markers: true))
+  after = splitter.split(text)
+  expect after.lines.count(line => line.kind is :comment) == count
+  expect after.exchanges().map(summary) == before.exchanges().map(summary)
+  expect after.exchanges().all(exchange => exchange.expected().matches(exchange.output()))
 }

@@ -20,6 +20,37 @@ pub fn nesting_shell() -> Program {
   }
 }
 
+pub fn psql() -> Program {
+  Program {
+    name: "psql",
+    prompts: ["db=# "],
+    continuations: ["db-# "],
+    started_by: ["psql"],
+    comment_marker: "--",
+  }
+}
+
+pub const comments_between = """
+  # Build it
+  $ make
+  ok [..]
+
+  # Then run it
+  $ ./shop # on port 80
+  up
+
+  """
+
+pub const comments_within = """
+  $ docker run \\
+      # remove it afterwards
+      --rm shop
+  up
+  # see C:\\
+  done
+
+  """
+
 // These two split the text, and fail the test unless its pieces rebuild it.
 pub fn checked_split(splitter: Splitter, text: Str) -> Transcript {
   session = splitter.split(text)

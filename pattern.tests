@@ -1,47 +1,40 @@
+// Parsing and matching one pattern. tests/prompts.tests has the choice among several.
 import ./tests/helpers { sequences }
 
-fn prompt_of(sources: [Str], line: Str) -> Text? {
-  size = try prompt_size(sources.map(source => parse_prompt(source)), line)
+fn prompt_of(source: Str, line: Str) -> Text? {
+  size = try prompt_size([parse_prompt(source)], line)
   line[..size]
 }
 
 test "variable parts take a directory or a counter" {
-  expect prompt_of(["In [<number>]: "], "In [12]: x") == "In [12]: "
-  expect prompt_of(["In [<number>]: "], "In []: x") is none
-  expect prompt_of(["<word>@<word>:<text>$ "], "zoë@pc:~/My Files$ ls") == "zoë@pc:~/My Files$ "
-  expect prompt_of(["<word>@<word>:<text>$ "], "mail zoë@pc: 5$ due") is none
-  expect prompt_of(["<spaces>...: "], "   ...:     pass") == "   ...: "
-  expect prompt_of(["<<<number>> "], "<3> go") == "<3> "
+  expect prompt_of("In [<number>]: ", "In [12]: x") == "In [12]: "
+  expect prompt_of("In [<number>]: ", "In []: x") is none
+  expect prompt_of("<word>@<word>:<text>$ ", "zoë@pc:~/My Files$ ls") == "zoë@pc:~/My Files$ "
+  expect prompt_of("<word>@<word>:<text>$ ", "mail zoë@pc: 5$ due") is none
+  expect prompt_of("<spaces>...: ", "   ...:     pass") == "   ...: "
+  expect prompt_of("<<<number>> ", "<3> go") == "<3> "
 }
 
 test "a tab is one of the spaces, and no whitespace is part of a word" {
-  expect prompt_of(["<spaces>: "], " \t : x") == " \t : "
-  expect prompt_of(["<spaces>: "], "\u{a0}: x") is none
-  expect prompt_of(["<word>: "], each("a\tb: x", "a\u{a0}b: x", "a\u{3000}b: x")) is none
+  expect prompt_of("<spaces>: ", " \t : x") == " \t : "
+  expect prompt_of("<spaces>: ", "\u{a0}: x") is none
+  expect prompt_of("<word>: ", each("a\tb: x", "a\u{a0}b: x", "a\u{3000}b: x")) is none
 }
 
 test "a number is made of the digits 0 to 9" {
-  expect prompt_of(["<number>> "], "0123456789> x") == "0123456789> "
-  expect prompt_of(["<number>> "], each("/> x", ":> x", "٣> x")) is none
+  expect prompt_of("<number>> ", "0123456789> x") == "0123456789> "
+  expect prompt_of("<number>> ", each("/> x", ":> x", "٣> x")) is none
 }
 
 test "a prompt doesn't run on into its command" {
-  expect prompt_of(["<text>$ "], "~$ echo 5$ each") == "~$ "
-  expect prompt_of(["<text>$ ", "<text># "], "root:/# echo $ x") == "root:/# "
-  expect prompt_of(["<text># ", "<text>$ "], "~$ ls # all") == "~$ "
-}
-
-test "a short prompt doesn't leave part of a longer one" {
-  expect prompt_of([">", ">>> "], ">>> 1") == ">>> "
-  expect prompt_of(["$ ", "$"], "$ ls") == "$ "
-  expect prompt_of([">", ">>> "], ">>>") == ">>>"
+  expect prompt_of("<text>$ ", "~$ echo 5$ each") == "~$ "
 }
 
 test "a prompt with nothing after it may have lost its spaces" {
-  expect prompt_of([">>> "], ">>>") == ">>>"
-  expect prompt_of([">>> "], ">>>1") is none
-  expect prompt_of(["    "], "") is none
-  expect prompt_of(["<number> "], "12") is none
+  expect prompt_of(">>> ", ">>>") == ">>>"
+  expect prompt_of(">>> ", ">>>1") is none
+  expect prompt_of("    ", "") is none
+  expect prompt_of("<number> ", "12") is none
 }
 
 test "a faulty pattern is refused" {
@@ -52,7 +45,7 @@ test "a faulty pattern is refused" {
 }
 
 test "many variable parts don't make a near miss slow" {
-  expect prompt_of(["<text>a".repeat(20) + "b<text>$ "], "a".repeat(2000) + "$ ") is none
+  expect prompt_of("<text>a".repeat(20) + "b<text>$ ", "a".repeat(2000) + "$ ") is none
 }
 
 // The model tries every way to share the characters among the parts.

@@ -1,4 +1,4 @@
-import ./tests/helpers { commands, shell }
+import ./tests/helpers { commands, python, shell }
 
 fn kinds(program: Program, text: Str) -> List<Kind> {
   Splitter([program]).split(text).lines.map(line => line.kind)
@@ -75,10 +75,6 @@ test "a comment marker is refused if it's empty or begins with whitespace" {
     == "accepted"
 }
 
-fn python() -> Program {
-  Program { name: "python", prompts: [">>> "], continuations: ["... "] }
-}
-
 test "an exchange has a command and the output up to the next one" {
   splitter = Splitter([shell()])
   session = splitter.split("Last login: Monday\n$ cd /\r\n$ ls\r\nbin\r\n\r\n  etc")
@@ -94,12 +90,6 @@ test "a continued command keeps its indentation, and the empty line that ends it
   expect commands(python(), ">>> if x:\n...     a()\n... \tb()\n...\n1\n...\n")
     == ["if x:\n    a()\n\tb()\n"]
   expect commands(shell(), "$  secret  ") == [" secret  "]
-}
-
-test "a command may hold the text that ends a continuation prompt" {
-  zsh = Program { name: "zsh", prompts: ["<text>% "], continuations: ["<text>> "] }
-  expect commands(zsh, "~ % cd\n~ % echo hi > a\nok\n~ % sort a > b")
-    == ["cd", "echo hi > a", "sort a > b"]
 }
 
 test "a prompt at which nothing was typed is an empty command" {

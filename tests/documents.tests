@@ -1,3 +1,4 @@
+// Finding the sessions in a document, by example. random_documents.tests has the general rules.
 import transcript { Program, Splitter }
 import ./helpers { checked_split_document }
 

@@ -20,6 +20,32 @@ pub fn nesting_shell() -> Program {
   }
 }
 
+pub fn python() -> Program {
+  Program {
+    name: "py",
+    prompts: [">>> "],
+    continuations: ["... "],
+    started_by: ["python3"],
+    ended_by: ["exit()"],
+  }
+}
+
+pub fn node() -> Program {
+  Program { name: "node", prompts: ["> "], started_by: ["node", "node <text>"] }
+}
+
+pub fn pdb() -> Program { Program { name: "pdb", prompts: ["(Pdb) "] } }
+
+// Its continuation prompt also fits the pattern of its main prompt.
+pub fn mysql() -> Program {
+  Program {
+    name: "mysql",
+    prompts: ["<text>> "],
+    continuations: ["    -> "],
+    started_by: ["mysql"],
+  }
+}
+
 pub fn psql() -> Program {
   Program {
     name: "psql",
@@ -68,6 +94,17 @@ pub fn checked_split_document(splitter: Splitter, text: Str, labels: [Text]? = n
 
 pub fn commands(program: Program, text: Str) -> List<Text> {
   checked_split(Splitter([program]), text).exchanges().map(exchange => exchange.command())
+}
+
+// Shows each command with its program and depth.
+pub fn follow(
+  text: Str,
+  programs: [Program] = [nesting_shell(), python(), node(), pdb()],
+) -> List<Text> {
+  Splitter(programs)
+    .split(text)
+    .exchanges()
+    .map(each => "{each.program()}{each.depth()} {each.command()}")
 }
 
 pub fn one_of(edit rng: random.Rng, choices: [Text]) -> Text { choices[rng.below(choices.size)] }

@@ -1,32 +1,6 @@
-import transcript { Program, Splitter }
-import ./helpers { nesting_shell }
-
-fn python() -> Program {
-  Program {
-    name: "py",
-    prompts: [">>> "],
-    continuations: ["... "],
-    started_by: ["python3"],
-    ended_by: ["exit()"],
-  }
-}
-
-fn node() -> Program {
-  Program { name: "node", prompts: ["> "], started_by: ["node", "node <text>"] }
-}
-
-fn pdb() -> Program { Program { name: "pdb", prompts: ["(Pdb) "] } }
-
-// Shows each command with its program and depth.
-fn follow(
-  text: Str,
-  programs: [Program] = [nesting_shell(), python(), node(), pdb()],
-) -> List<Text> {
-  Splitter(programs)
-    .split(text)
-    .exchanges()
-    .map(each => "{each.program()}{each.depth()} {each.command()}")
-}
+// Following the session into and out of programs.
+import transcript { Program }
+import ./helpers { follow, mysql, nesting_shell, node, pdb, python }
 
 test "a program is entered and left" {
   expect follow("$ python3 \nPython 3\n>>> 1\n1\n>>> exit()\n$ ls")
@@ -94,16 +68,6 @@ test "a transcript may begin inside a program" {
   expect follow("Python 3\n>>> 1\n1\n$ ls") == ["py1 1", "sh0 ls"]
 }
 
-// Its continuation prompt also fits the pattern of its main prompt.
-fn mysql() -> Program {
-  Program {
-    name: "mysql",
-    prompts: ["<text>> "],
-    continuations: ["    -> "],
-    started_by: ["mysql"],
-  }
-}
-
 test "a continuation prompt doesn't enter its own program" {
   expect follow("$ mysql\nWelcome\n    -> drop\ndb> 1", [nesting_shell(), mysql()])
     == ["sh0 mysql", "mysql1 1"]
@@ -122,51 +86,4 @@ test "a continuation prompt is still one after a command that starts the same pr
   programs = [Program { ..mysql(), starts_itself: true }]
   expect follow("db> mysql\nError\n    -> drop", programs) == ["mysql0 mysql"]
   expect follow("db> mysql\n    -> more", programs) == ["mysql0 mysql\nmore"]
-}
-
-test "a command may hold the text that ends another program's prompt" {
-  batch = [nesting_shell(), Program { ..mysql(), started_by: ["mysql <text>"] }]
-  expect follow("$ mysql -e 'select 1'\n1\n$ echo done > log", batch)
-    == ["sh0 mysql -e 'select 1'", "sh0 echo done > log"]
-
-  zsh = Program { name: "zsh", prompts: ["<text>% "] }
-  expect follow(">>> 7 % 2\n1\n>>> 3", [zsh, python()]) == ["py1 7 % 2", "py1 3"]
-}
-
-test "a command may hold the text that ends a prompt of the program that has just ended" {
-  ghci = Program { name: "ghci", prompts: ["<text>> "], continuations: ["<text>| "] }
-  command = each("ls > a", "ls | wc")
-  expect follow("Prelude> 1\nLeaving GHCi.\n$ {command}", [nesting_shell(), ghci])
-    == ["ghci1 1", "sh0 {command}"]
-}
-
-test "a prompt may go on past another's, if its pattern has that one's closing text" {
-  tcsh = Program { name: "tcsh", prompts: ["[<text>] "] }
-  pry = Program { name: "pry", prompts: ["[<number>] pry(<text>)> "], started_by: ["pry"] }
-  expect follow("[me ~] pry\n[1] pry(main)> 1\n[2] pry(main)> 2\n[me ~] ls", [tcsh, pry])
-    == ["tcsh0 pry", "pry1 1", "pry1 2", "tcsh0 ls"]
-
-  counted = Program { name: "db", prompts: ["db: "], continuations: ["db: <number>> "] }
-  expect follow("db: a\ndb: 2> b", [counted]) == ["db0 a\nb"]
-}
-
-test "one pattern that spells out another program's prompt is enough to keep it" {
-  gdb = Program { name: "gdb", prompts: ["(<word>) "] }
-  bash = Program { name: "bash", prompts: ["<text>$ "] }
-  expect follow("(venv) ~$ ls", [bash, gdb]) == ["gdb1 ~$ ls"]
-
-  spelled = Program { ..bash, prompts: ["<text>$ ", "(<word>) <text>$ "] }
-  expect follow("(venv) ~$ ls", [spelled, gdb]) == ["bash0 ls"]
-}
-
-test "the prompt of a program that can't come next doesn't cut another's short" {
-  bash = Program { name: "bash", prompts: ["<text>$ "] }
-  gdb = Program { name: "gdb", prompts: ["(<word>) "], started_by: ["gdb"] }
-  expect follow("~$ . activate\n(venv) ~$ ls", [bash, gdb]) == ["bash0 . activate", "bash0 ls"]
-}
-
-test "a program that's asked for doesn't take a continuation line by reaching into it" {
-  root = Program { name: "root", prompts: ["<text># "], started_by: ["sudo <text>"] }
-  expect follow("$ sudo sh <<END\n> ls # all\n> END", [nesting_shell(), root])
-    == ["sh0 sudo sh <<END\nls # all\nEND"]
 }

@@ -1,6 +1,75 @@
-// Prompts of one program that are written as another with more after it.
+// Choosing among the prompts that fit a line: the one that closes first, those that run past
+// another, and those that are written as another with more after it.
 import transcript { Program, Splitter }
-import ./helpers { commands, commented_shell }
+import ./helpers { commands, commented_shell, follow, mysql, nesting_shell, python }
+
+fn chosen(prompts: [Text], line: Str) -> Text {
+  Splitter([Program { name: "sh", prompts }]).split(line).lines[0].prompt
+}
+
+test "the prompt that closes first wins, in whatever order they're listed" {
+  expect chosen(["<text>$ ", "<text># "], "root:/# echo $ x") == "root:/# "
+  expect chosen(["<text># ", "<text>$ "], "~$ ls # all") == "~$ "
+}
+
+test "a short prompt doesn't leave part of a longer one" {
+  expect chosen([">", ">>> "], ">>> 1") == ">>> "
+  expect chosen(["$ ", "$"], "$ ls") == "$ "
+  expect chosen([">", ">>> "], ">>>") == ">>>"
+}
+
+test "a command may hold the text that ends a continuation prompt" {
+  zsh = Program { name: "zsh", prompts: ["<text>% "], continuations: ["<text>> "] }
+  expect commands(zsh, "~ % cd\n~ % echo hi > a\nok\n~ % sort a > b")
+    == ["cd", "echo hi > a", "sort a > b"]
+}
+
+test "a command may hold the text that ends another program's prompt" {
+  batch = [nesting_shell(), Program { ..mysql(), started_by: ["mysql <text>"] }]
+  expect follow("$ mysql -e 'select 1'\n1\n$ echo done > log", batch)
+    == ["sh0 mysql -e 'select 1'", "sh0 echo done > log"]
+
+  zsh = Program { name: "zsh", prompts: ["<text>% "] }
+  expect follow(">>> 7 % 2\n1\n>>> 3", [zsh, python()]) == ["py1 7 % 2", "py1 3"]
+}
+
+test "a command may hold the text that ends a prompt of the program that has just ended" {
+  ghci = Program { name: "ghci", prompts: ["<text>> "], continuations: ["<text>| "] }
+  command = each("ls > a", "ls | wc")
+  expect follow("Prelude> 1\nLeaving GHCi.\n$ {command}", [nesting_shell(), ghci])
+    == ["ghci1 1", "sh0 {command}"]
+}
+
+test "a prompt may go on past another's, if its pattern has that one's closing text" {
+  tcsh = Program { name: "tcsh", prompts: ["[<text>] "] }
+  pry = Program { name: "pry", prompts: ["[<number>] pry(<text>)> "], started_by: ["pry"] }
+  expect follow("[me ~] pry\n[1] pry(main)> 1\n[2] pry(main)> 2\n[me ~] ls", [tcsh, pry])
+    == ["tcsh0 pry", "pry1 1", "pry1 2", "tcsh0 ls"]
+
+  counted = Program { name: "db", prompts: ["db: "], continuations: ["db: <number>> "] }
+  expect follow("db: a\ndb: 2> b", [counted]) == ["db0 a\nb"]
+}
+
+test "one pattern that spells out another program's prompt is enough to keep it" {
+  gdb = Program { name: "gdb", prompts: ["(<word>) "] }
+  bash = Program { name: "bash", prompts: ["<text>$ "] }
+  expect follow("(venv) ~$ ls", [bash, gdb]) == ["gdb1 ~$ ls"]
+
+  spelled = Program { ..bash, prompts: ["<text>$ ", "(<word>) <text>$ "] }
+  expect follow("(venv) ~$ ls", [spelled, gdb]) == ["bash0 ls"]
+}
+
+test "the prompt of a program that can't come next doesn't cut another's short" {
+  bash = Program { name: "bash", prompts: ["<text>$ "] }
+  gdb = Program { name: "gdb", prompts: ["(<word>) "], started_by: ["gdb"] }
+  expect follow("~$ . activate\n(venv) ~$ ls", [bash, gdb]) == ["bash0 . activate", "bash0 ls"]
+}
+
+test "a program that's asked for doesn't take a continuation line by reaching into it" {
+  root = Program { name: "root", prompts: ["<text># "], started_by: ["sudo <text>"] }
+  expect follow("$ sudo sh <<END\n> ls # all\n> END", [nesting_shell(), root])
+    == ["sh0 sudo sh <<END\nls # all\nEND"]
+}
 
 test "the part that one prompt adds to another isn't copied, in whatever order they're listed" {
   var prompts: List<Text> = ["➜  <word> "]

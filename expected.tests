@@ -214,6 +214,13 @@ test "after the last wildcard, a mismatch names the line that changed" {
   expect wanted.mismatch("12 passed\nx\n12 passed\nFAILED") == :differs(4, 4)
 }
 
+test "a mismatch isn't reported among lines that came before the wildcard" {
+  splitter = Splitter([commented_shell()])
+  session = checked_split(splitter, "$ make test\nok 1\n...\nok [..]\ndone\n")
+  expect session.exchanges()[0].expected().mismatch("ok 1\ncc a.c\nFAILED\nsee log")
+    == :differs(4, 3)
+}
+
 test "an exchange's output is parsed with the caller's wildcards" {
   splitter = Splitter([shell()])
   session = splitter.split("$ run\nv* [..]\n...\n<snip>\n")

@@ -57,6 +57,11 @@ test "a wrapped command goes on past a comment, and a joiner in a comment does n
   expect split("$ ls\n# a \\\nb").outputs == ["b\n"]
 }
 
+test "if a comment ends a wrapped command, the line after it is joined" {
+  expect split("$ rm -r build \\\n    # --verbose\nremoved build\n")
+    == Found { commands: ["rm -r build \\\nremoved build"], outputs: [""], comments: [2] }
+}
+
 test "a continuation prompt is cut off after a joiner and comments" {
   expect split("$ a \\\n# one\n\t# two\n> b\n> c\n").commands == ["a \\\nb\nc"]
 }
@@ -93,6 +98,33 @@ test "each program has its own marker" {
 test "the marker is the outermost program's before any command, and until its prompt changes" {
   expect split("-- a\n# b\ndb=# 1").comments == [2]
   expect split("$ psql\n-- a\n# b\ndb=# 1").comments == [3]
+}
+
+test "an exit doesn't change the marker, and isn't seen on a continuation line" {
+  needs_exit = each(false, true)
+  splitter = Splitter([commented_shell(), Program { ..psql(), ended_by: ["\\q"], needs_exit }])
+  text = """
+    $ psql
+    db=# \\q
+    # Back in the shell
+    $ psql
+    db=# select
+    db-# \\q
+    $ ls
+
+    """
+
+  expect checked_split(splitter, text).lines
+      .map(line => "{line.kind} {line.program}{line.depth} {line.text}")
+    == [
+      "command shell0 psql",
+      "command psql1 \\q",
+      "output psql1 # Back in the shell",
+      "command shell0 psql",
+      "command psql1 select",
+      "continuation psql1 \\q",
+      if needs_exit { "output psql1 $ ls" } else { "command shell0 ls" },
+    ]
 }
 
 test "a prompt comes first" {

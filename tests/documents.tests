@@ -1,6 +1,6 @@
 // Finding the sessions in a document, by example. random_documents.tests has the general rules.
 import transcript { Program, Splitter }
-import ./helpers { checked_split_document }
+import ./helpers { checked_split_document, commented_shell }
 
 fn programs() -> List<Program> {
   [
@@ -396,6 +396,17 @@ test "the running program's pattern doesn't run past a block's first prompt" {
     == ["shell0 ls > a", "shell0 ls > b"]
 }
 
+test "an outer program's continuation prompt has no say in a block's first command" {
+  splitter =
+    Splitter([commented_shell(), Program { name: "db", prompts: ["<text>: "], started_by: ["db"] }])
+
+  text = "```\n$ db\nmain: use\n```\nThen:\n```\n> shop: list\n```\n"
+  expect checked_split_document(splitter, text)
+      .exchanges()
+      .map(each => (each.program(), each.depth(), each.prompt(), each.command()))
+    == [("shell", 0, "$ ", "db"), ("db", 1, "main: ", "use"), ("db", 1, "> shop: ", "list")]
+}
+
 test "a bug report's indented sessions are found" {
   text = """
     Steps:
@@ -460,4 +471,9 @@ test "a session at the left edge, between tildes or in a block quote is prose" {
 
 test "prose that's indented as far as the session before it reads as output" {
   expect split("1. Run:\n\n   $ ls\n\n   Now look.\n").outputs == ["\nNow look.\n"]
+}
+
+test "a fence that no reader sees is still read" {
+  expect split("<!--\n```\n$ rm -r old\n```\n-->\n", described: [commented_shell()])
+    == Found { commands: ["3 shell0 rm -r old"], outputs: [""], blocks: ["2"], prose: [1, 2, 4, 5] }
 }

@@ -1,7 +1,7 @@
 // Choosing among the prompts that fit a line: the one that closes first, those that run past
 // another, and those that are written as another with more after it.
 import transcript { Program, Splitter }
-import ./helpers { commands, commented_shell, follow, mysql, nesting_shell, python }
+import ./helpers { checked_split, commands, commented_shell, follow, mysql, nesting_shell, python }
 
 fn chosen(prompts: [Text], line: Str) -> Text {
   Splitter([Program { name: "sh", prompts }]).split(line).lines[0].prompt
@@ -102,6 +102,11 @@ test "a longer prompt doesn't count if it only matches by running past the short
   expect commands(windows, "C:\\>dir > a\nPS C:\\> dir > b") == ["dir > a", "dir > b"]
 }
 
+test "it does count if the added part is variable, even further on in the command" {
+  counting = Program { name: "sh", prompts: ["<text>$ ", "<text>$ <number>: "] }
+  expect commands(counting, "~$ echo $ 1: a") == ["a"]
+}
+
 test "a variable part of the longer prompt may take more than it does in the shorter" {
   spaced = Program { ..commented_shell(), prompts: ["➜  <text> ", "➜  <text> git:(<word>) "] }
   expect commands(spaced, "➜  my shop git:(main) make") == ["make"]
@@ -113,6 +118,14 @@ test "an unrelated prompt competes with the longer one, if the line has that" {
     Program { ..commented_shell(), prompts },
     "~ ls a: b\n~ [main] ls a: b\n~ [a: b] ls",
   ) == ["ls a: b", "ls a: b", "b] ls"]
+}
+
+test "a continuation prompt hides a main prompt that adds to it" {
+  splitter = Splitter([Program { ..commented_shell(), prompts: ["$ ", "> db: "] }])
+  session = checked_split(splitter, "$ a\n> db: b\nx\n> db: c\n")
+  [only] = session.exchanges() else panic("there's one command")
+  expect only.command() == "a\ndb: b"
+  expect only.output_lines().map(line => line.number) == [3, 4]
 }
 
 test "among other prompts, the one that closes first still wins" {
@@ -129,6 +142,14 @@ test "a prompt that begins with another program's doesn't take that one's comman
   session = splitter.split("(venv) ~$ gdb shop\n(gdb) print $ + 1\n$2 = 43\n")
   expect session.exchanges().map(exchange => "{exchange.program()} {exchange.command()}")
     == ["shell gdb shop", "gdb print $ + 1"]
+}
+
+test "output and comments that only fit a broad prompt are commands" {
+  splitter = Splitter([Program { ..commented_shell(), prompts: ["<text>% "] }])
+  session = checked_split(splitter, "pc% coverage report\nTOTAL 80%\n# over 75% is enough\n")
+  expect session.exchanges().map(exchange => exchange.command())
+    == ["coverage report", "", "is enough"]
+  expect session.lines.all(line => line.kind is :command)
 }
 
 // A prompt is a stem and any number of additions. `shown` is how each looks on the screen.

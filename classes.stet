@@ -47,7 +47,8 @@ spec fn continuation_prompt_rule(
     :command => line.program != running.name
       and (running.runs_past_any_of(programs, line.content())
         or (latest_command(before, programs) is some(command) and any next in programs {
-          next.name == line.program and (next.is_start(command) or running.is_exit(command))
+          next.name == line.program
+            and (next.is_started_by_spec(command) or running.is_ended_by_spec(command))
         }))
   }
 }
@@ -76,7 +77,7 @@ spec fn joiner_rule(line: Line, before: [Line], running: Rules) -> Bool {
 // Only a line with the running program's marker is a comment. Such a line is never output, and is
 // only part of a command if it has a prompt.
 spec fn comment_rule(line: Line, running: Rules) -> Bool {
-  if not running.is_marked(line.content()) { return line.kind is not :comment }
+  if not running.has_comment_marker_spec(line.content()) { return line.kind is not :comment }
   line.kind is :comment | :command
     or (line.kind is :continuation and running.has_continuation_prompt(line.content()))
 }
@@ -88,7 +89,7 @@ spec fn unstarted_program_rule(line: Line, before: [Line], programs: [Rules]) ->
   command = latest_command(before, programs) else return true
   every index, rules in programs {
     if rules.name == line.program and index > 0 and not rules.started_by.is_empty() {
-      (rules.is_start(command) and not is_unfinished(before, programs))
+      (rules.is_started_by_spec(command) and not is_unfinished(before, programs))
         or was_typed_into(before, rules)
     }
   }
@@ -102,7 +103,7 @@ pub spec fn was_typed_into(lines: [Line], rules: Rules) -> Bool {
 pub spec fn ends_with_joiner(lines: [Line], running: Rules) -> Bool {
   line = lines.last() else return false
   if line.kind is :comment { return ends_with_joiner(lines[..lines.size - 1], running) }
-  line.is_typed() and running.is_joined(line.text)
+  line.is_typed() and running.joins_next_line_spec(line.text)
 }
 
 pub spec fn running_after(lines: [Line], programs: [Rules]) -> [u8] {
@@ -138,6 +139,7 @@ pub spec fn is_unfinished(lines: [Line], programs: [Rules]) -> Bool {
 }
 
 spec fn has_joiner(line: Line, programs: [Rules]) -> Bool {
-  line.is_typed()
-    and any rules in programs { rules.name == line.program and rules.is_joined(line.text) }
+  line.is_typed() and any rules in programs {
+    rules.name == line.program and rules.joins_next_line_spec(line.text)
+  }
 }

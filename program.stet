@@ -1,4 +1,9 @@
 // How a caller describes a program: its prompts, and how it's entered and left.
+//
+// In this package, a name that ends in `_spec` says what the function of that name is proved to
+// return. The two are kept apart on purpose, so that one slip can't change both.
+
+part proofs/program
 
 import ./pattern { Pattern }
 
@@ -186,7 +191,7 @@ pub fn Rules.main_prompt(self, line: Str) -> Size? {
 }
 
 // Whether the line is some spaces and tabs, or none, and then the comment marker.
-pub spec fn Rules.is_marked(self, line: [u8]) -> Bool {
+pub spec fn Rules.has_comment_marker_spec(self, line: [u8]) -> Bool {
   opaque
   @comment_marker is some(marker) and any at in 0..=line.size {
     line[at..].starts_with(marker)
@@ -196,13 +201,13 @@ pub spec fn Rules.is_marked(self, line: [u8]) -> Bool {
 }
 
 pub fn Rules.has_comment_marker(self, line: Str) -> Bool {
-  claim result == @is_marked(line)
+  claim result == @has_comment_marker_spec(line)
 
   @comment_marker is some(marker) and line.trim_start_chars(ascii_set(" \t")).starts_with(marker)
 }
 
 // Whether this line of a command says that another follows.
-pub spec fn Rules.is_joined(self, typed: [u8]) -> Bool {
+pub spec fn Rules.joins_next_line_spec(self, typed: [u8]) -> Bool {
   opaque
   @line_joiner is some(joiner) and ends_with_odd_run(utf8_chars(typed), Int(joiner))
 }
@@ -212,13 +217,14 @@ spec fn ends_with_odd_run(points: [Int], point: Int) -> Bool {
 }
 
 pub fn Rules.joins_next_line(self, typed: Str) -> Bool {
-  claim result == @is_joined(typed)
+  claim result == @joins_next_line_spec(typed)
 
   joiner = @line_joiner else return false
   var rest = typed, is_odd = false
   loop {
     // Each joiner that's taken off flips the answer.
-    invariant @is_joined(typed) == (is_odd != ends_with_odd_run(utf8_chars(rest), Int(joiner)))
+    invariant @joins_next_line_spec(typed)
+      == (is_odd != ends_with_odd_run(utf8_chars(rest), Int(joiner)))
 
     spec whole = rest
     last = rest.next_back() else return is_odd
@@ -226,16 +232,6 @@ pub fn Rules.joins_next_line(self, typed: Str) -> Bool {
     if last != joiner { return is_odd }
     is_odd = not is_odd
   }
-}
-
-proof fn last_char(text: Str, at: Int) {
-  require 0 <= at < text.size,
-    text.is_boundary(at),
-    utf8_whole(text, at),
-    at + utf8_width(text[at]) == text.size
-  claim utf8_chars(text) == utf8_chars(text.bytes[..at]) + [utf8_point(text, at)]
-
-  utf8_chars_cut(text, at)
 }
 
 // A command as `started_by` and `ended_by` see it, once this line is added. A joiner, its line
@@ -259,24 +255,24 @@ fn without_last_char(text: Str) -> Str {
   rest
 }
 
-pub spec fn Rules.is_start(self, command: [u8]) -> Bool {
+pub spec fn Rules.is_started_by_spec(self, command: [u8]) -> Bool {
   opaque
   any start in @started_by { start.stands_for(command.trim()) }
 }
 
-pub spec fn Rules.is_exit(self, command: [u8]) -> Bool {
-  opaque
-  any exit in @ended_by { exit.stands_for(command.trim()) }
-}
-
 pub fn Rules.is_started_by(self, command: Str) -> Bool {
-  claim result == @is_start(command)
+  claim result == @is_started_by_spec(command)
 
   @started_by.any(start => start.matches(command.trim()))
 }
 
+pub spec fn Rules.is_ended_by_spec(self, command: [u8]) -> Bool {
+  opaque
+  any exit in @ended_by { exit.stands_for(command.trim()) }
+}
+
 pub fn Rules.is_ended_by(self, command: Str) -> Bool {
-  claim result == @is_exit(command)
+  claim result == @is_ended_by_spec(command)
 
   @ended_by.any(end => end.matches(command.trim()))
 }

@@ -122,7 +122,7 @@ pub fn Tracker.read(edit self, line: Str) -> (Kind, Size) {
     == if result.0 is :comment {
       (old self).is_after_joiner()
     } else {
-      result.0 is not :output and @running().is_joined(line.bytes[result.1..])
+      result.0 is not :output and @running().joins_next_line_spec(line.bytes[result.1..])
     }
 
   claim if (old self).is_after_joiner() {
@@ -132,7 +132,7 @@ pub fn Tracker.read(edit self, line: Str) -> (Kind, Size) {
   }
 
   // A line is a comment if it has the marker and no prompt.
-  claim if (old self).running().is_marked(line) {
+  claim if (old self).running().has_comment_marker_spec(line) {
     result.0 is :comment | :command
       or (result.0 is :continuation and @running().has_continuation_prompt(line))
   } else {
@@ -185,7 +185,7 @@ pub fn Tracker.read_first(edit self, line: Str) -> Size? {
       and is_cut_at_prompt(@running(), line, :command, size)
       and @has_seen_command
       and @is_after_command()
-      and @is_after_joiner() == @running().is_joined(line.bytes[size..])
+      and @is_after_joiner() == @running().joins_next_line_spec(line.bytes[size..])
       and @has_noted(program.unwrapped([], line[size..], @is_after_joiner()))
   }
 
@@ -239,8 +239,8 @@ pub spec fn Tracker.has_noted(self, command: [u8]) -> Bool {
 
 spec fn Tracker.is_asked_by(self, move: Move, command: [u8]) -> Bool {
   match move {
-    :to_depth(_) => @running().is_exit(command)
-    :enter(index) => index < @programs.size and @programs[index].is_start(command)
+    :to_depth(_) => @running().is_ended_by_spec(command)
+    :enter(index) => index < @programs.size and @programs[index].is_started_by_spec(command)
   }
 }
 

@@ -17,15 +17,15 @@ spec fn Tracker.is_right_reading(self, reading: Reading, line: [u8]) -> Bool {
       and if running.has_continuation_prompt(line) {
         @is_after_command()
       } else {
-        @is_after_joiner() and not running.is_marked(line)
+        @is_after_joiner() and not running.has_comment_marker_spec(line)
       }
     :output => not running.has_main_prompt(line)
       and not @is_after_joiner()
       and not (@is_after_command() and running.has_continuation_prompt(line))
-      and not running.is_marked(line)
+      and not running.has_comment_marker_spec(line)
     :comment => not running.has_main_prompt(line)
       and not (@is_after_command() and running.has_continuation_prompt(line))
-      and running.is_marked(line)
+      and running.has_comment_marker_spec(line)
   }
 }
 

@@ -1,5 +1,5 @@
 // Fixed text with variable parts, such as "In [<number>]: ". Patterns describe prompts, and the
-// commands that start and end programs.
+// commands that start and end programs. This file parses and matches one of them.
 
 part proofs/pattern
 
@@ -12,11 +12,11 @@ type Step { class: Class, repeats: Bool = false }
 // `opening` and `closing` are the fixed text before the first variable part and after the last. If
 // there's no variable part, each is the whole text. `earlier` has the fixed text before each one.
 pub type Pattern {
-  source: Text,
+  pub readonly source: Text,
   steps: List<Step>,
   opening: Text,
-  earlier: List<Text>,
-  closing: Text,
+  pub readonly earlier: List<Text>,
+  pub readonly closing: Text,
 }
   claim @closing.size - @closing.trim_end_chars(" ").size <= @steps.size
   claim begin_with(@steps, utf8_chars(@opening)) and end_with(@steps, utf8_chars(@closing))
@@ -247,7 +247,7 @@ pub fn Pattern.matches(self, text: Str) -> Bool {
 }
 
 // Where a prompt's closing text begins in a line, and where the prompt ends.
-type Found { closing_at: Int, end: Size }
+pub data Found { closing_at: Int, end: Size }
 
 // Whether the line begins with this prompt.
 pub spec fn Pattern.begins(self, line: [u8]) -> Bool {
@@ -274,12 +274,12 @@ spec fn Pattern.is_bare(self, line: [u8]) -> Bool {
 }
 
 // Where the closing text begins, if this prompt is the line's first `size` bytes.
-spec fn Pattern.closing_at(self, line: [u8], size: Int) -> Int {
+pub spec fn Pattern.closing_at(self, line: [u8], size: Int) -> Int {
   if @stands_for_start(line, size) { return size - @closing.size }
   line.trim_end_chars(" ").size - @closing.trim_end_chars(" ").size
 }
 
-fn Pattern.find_at_start(self, line: Str) -> Found? {
+pub fn Pattern.find_at_start(self, line: Str) -> Found? {
   claim (result is not none) == @begins(line)
   claim if result is some(found) {
     @is_prompt_of(line, found.end) and found.closing_at == @closing_at(line, found.end)
@@ -319,150 +319,4 @@ fn Pattern.find_at_start(self, line: Str) -> Found? {
   }
 
   none
-}
-
-pub spec fn has_prompt(prompts: [Pattern], line: [u8]) -> Bool {
-  opaque
-  any prompt in prompts { prompt.begins(line) }
-}
-
-// Whether the line's first `size` bytes are all of one of these prompts, and no more.
-//
-// If several match, one that's superseded doesn't count. Of the rest, the one whose closing text
-// comes first wins, so that "root:/# echo $ x" isn't cut at the "$ ". Among those the longest wins,
-// so that ">" doesn't leave ">>" of a ">>>".
-pub spec fn is_prompt(prompts: [Pattern], line: [u8], size: Int) -> Bool {
-  opaque
-  any prompt in prompts {
-    prompt.counts(prompts, line) and prompt.is_prompt_of(line, size) and every rival in prompts {
-      if rival.counts(prompts, line) { rival.gives_way(line, prompt.closing_at(line, size), size) }
-    }
-  }
-}
-
-// Whether the line has this prompt, and none of the others supersedes it.
-spec fn Pattern.counts(self, prompts: [Pattern], line: [u8]) -> Bool {
-  @begins(line) and every other in prompts { not other.supersedes(self, line) }
-}
-
-// Whether this prompt is written as the other with more after it, and the line has both. As ever, a
-// match that runs past the other isn't one, so "<text>> " leaves "C:\>ls > a" to "<text>>".
-spec fn Pattern.supersedes(self, shorter: Pattern, line: [u8]) -> Bool {
-  @source != shorter.source
-    and @source.bytes.starts_with(shorter.source)
-    and @begins(line)
-    and any size in 0..=line.size {
-      shorter.is_prompt_of(line, size) and not @closes_after(shorter, line, size)
-    }
-}
-
-fn Pattern.adds_to(self, shorter: Pattern) -> Bool {
-  @source.size > shorter.source.size and @source.starts_with(shorter.source)
-}
-
-// Finds this prompt at the start of the line, unless one of the others supersedes it.
-fn Pattern.find_among(self, prompts: [Pattern], line: Str) -> Found? {
-  claim (result is not none) == @counts(prompts, line)
-  claim if result is some(found) {
-    @is_prompt_of(line, found.end) and found.closing_at == @closing_at(line, found.end)
-  }
-
-  found = try @find_at_start(line)
-  is_superseded =
-    prompts.any(longer => longer.adds_to(self) and longer.stands_beside(self, found, line))
-  if is_superseded { none } else { found }
-}
-
-spec fn Pattern.gives_way(self, line: [u8], closing_at: Int, size: Int) -> Bool {
-  every own in 0..=line.size {
-    if @is_prompt_of(line, own) {
-      closing_at < @closing_at(line, own) or (closing_at == @closing_at(line, own) and own <= size)
-    }
-  }
-}
-
-// Returns the size of the prompt that the line begins with, if it begins with one of these.
-pub fn prompt_size(prompts: [Pattern], line: Str) -> Size? {
-  claim (result is not none) == has_prompt(prompts, line)
-  claim if result is some(size) { line.is_boundary(size) and is_prompt(prompts, line, size) }
-
-  // If a prompt supersedes each of the others that the line has, none of it is left to be copied.
-  claim every longest in prompts {
-    if longest.begins(line) and every other in prompts {
-      identical(other, longest) or not other.begins(line) or longest.supersedes(other, line)
-    } {
-      result is some(size) and longest.is_prompt_of(line, size)
-    }
-  }
-
-  proof longest_counts(prompts, line)
-  var best: Found? = none
-  for at, prompt in prompts {
-    // The best so far is one of the prompts that have been tried, and the others give way to it.
-    invariant if best is some(won) {
-      any tried in prompts[..at] {
-        tried.counts(prompts, line)
-          and tried.is_prompt_of(line, won.end)
-          and tried.closing_at(line, won.end) == won.closing_at
-      }
-    }
-
-    invariant every tried in prompts[..at] {
-      if tried.counts(prompts, line) {
-        best is some(won) and tried.gives_way(line, won.closing_at, won.end)
-      }
-    }
-
-    found = prompt.find_among(prompts, line) else continue
-    if best is some(other) and (other.closing_at, found.end) <= (found.closing_at, other.end) {
-      continue
-    }
-
-    best = found
-  }
-
-  best?.end
-}
-
-// Whether these prompts only match the line by running past one of the others and into its command,
-// as "<text>> " runs past the "$ " of "$ ls > a".
-pub spec fn only_run_past(prompts: [Pattern], others: [Pattern], line: [u8]) -> Bool {
-  opaque
-
-  claim if result { first_end(others, line, 0) < first_end(prompts, line, 0) }
-
-  any other in others {
-    any size in 0..=line.size {
-      other.is_prompt_of(line, size)
-        and every prompt in prompts { prompt.closes_after(other, line, size) }
-    }
-  }
-}
-
-// Whether this prompt, if the line has it, closes after the other has ended at `size`.
-spec fn Pattern.closes_after(self, other: Pattern, line: [u8], size: Int) -> Bool {
-  every own in 0..=line.size {
-    if @is_prompt_of(line, own) { size <= @closing_at(line, own) < own and not @extends(other) }
-  }
-}
-
-// Whether this pattern expects the other's closing text before its own. "[<number>] pry<text>> "
-// doesn't run past "[<text>] ", since it says that the "] " is part of it.
-fn Pattern.extends(self, other: Pattern) -> Bool {
-  @earlier.any(fixed => fixed.contains(other.closing))
-}
-
-pub fn run_past(prompts: [Pattern], others: [Pattern], line: Str) -> Bool {
-  claim result == only_run_past(prompts, others, line)
-
-  others.any(
-    other => other.find_at_start(line) is some(inner)
-      and not prompts.any(prompt => prompt.stands_beside(other, inner, line))
-  )
-}
-
-// Whether the line has this prompt too, without running past the other, which was found at `inner`.
-fn Pattern.stands_beside(self, other: Pattern, inner: Found, line: Str) -> Bool {
-  found = @find_at_start(line) else return false
-  not (inner.end <= found.closing_at < found.end) or @extends(other)
 }

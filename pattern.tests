@@ -1,4 +1,5 @@
 // Parsing and matching one pattern. tests/prompts.tests has the choice among several.
+import ./prompt_choice { prompt_size }
 import ./tests/helpers { sequences }
 
 fn prompt_of(source: Str, line: Str) -> Text? {

@@ -6,6 +6,7 @@
 part proofs/program
 
 import ./pattern { Pattern }
+import ./prompt_choice
 
 // A program that shows prompts. In a pattern, <number> stands for one or more digits, <word> for
 // one or more characters that aren't whitespace, <spaces> for any spaces and tabs, <text> for any
@@ -145,37 +146,39 @@ fn Program.parse_all(
 
 // A match doesn't count if it runs past a main prompt, as "<text>> " would in "% ls > a".
 pub spec fn Rules.has_continuation_prompt(self, line: [u8]) -> Bool {
-  pattern.has_prompt(@continuations, line)
-    and not pattern.only_run_past(@continuations, @prompts, line)
+  prompt_choice.has_prompt(@continuations, line)
+    and not prompt_choice.all_run_past_spec(@continuations, @prompts, line)
 }
 
 // If the line has a continuation prompt, returns its size.
 pub fn Rules.continuation_prompt(self, line: Str) -> Size? {
   claim (result is not none) == @has_continuation_prompt(line)
   claim if result is some(size) {
-    line.is_boundary(size) and pattern.is_prompt(@continuations, line, size)
+    line.is_boundary(size) and prompt_choice.is_prompt(@continuations, line, size)
   }
 
-  size = try pattern.prompt_size(@continuations, line)
-  if pattern.run_past(@continuations, @prompts, line) { none } else { size }
+  size = try prompt_choice.prompt_size(@continuations, line)
+  if prompt_choice.all_run_past(@continuations, @prompts, line) { none } else { size }
 }
 
 // Whether the line begins with a prompt at which a command begins. A continuation prompt doesn't
 // count, even if it fits such a pattern, as "-> " fits "<text>> ".
 pub spec fn Rules.has_main_prompt(self, line: [u8]) -> Bool {
-  pattern.has_prompt(@prompts, line) and not @has_continuation_prompt(line)
+  prompt_choice.has_prompt(@prompts, line) and not @has_continuation_prompt(line)
 }
 
 // Whether these prompts would take in one of this program's, and some of what was typed after it.
 pub spec fn Rules.is_run_past_by(self, prompts: [Pattern], line: [u8]) -> Bool {
-  (@has_main_prompt(line) and pattern.only_run_past(prompts, @prompts, line))
-    or (@has_continuation_prompt(line) and pattern.only_run_past(prompts, @continuations, line))
+  (@has_main_prompt(line) and prompt_choice.all_run_past_spec(prompts, @prompts, line))
+    or (@has_continuation_prompt(line)
+      and prompt_choice.all_run_past_spec(prompts, @continuations, line))
 }
 
 // Whether the line only matches a continuation prompt by running past one of these main prompts.
 pub spec fn Rules.runs_past_any_of(self, programs: [Rules], line: [u8]) -> Bool {
   any other in programs {
-    other.has_main_prompt(line) and pattern.only_run_past(@continuations, other.prompts, line)
+    other.has_main_prompt(line)
+      and prompt_choice.all_run_past_spec(@continuations, other.prompts, line)
   }
 }
 
@@ -183,10 +186,10 @@ pub spec fn Rules.runs_past_any_of(self, programs: [Rules], line: [u8]) -> Bool 
 pub fn Rules.main_prompt(self, line: Str) -> Size? {
   claim (result is not none) == @has_main_prompt(line)
   claim if result is some(size) {
-    line.is_boundary(size) and pattern.is_prompt(@prompts, line, size)
+    line.is_boundary(size) and prompt_choice.is_prompt(@prompts, line, size)
   }
 
-  size = try pattern.prompt_size(@prompts, line)
+  size = try prompt_choice.prompt_size(@prompts, line)
   if @continuation_prompt(line) is none { size } else { none }
 }
 

@@ -4,6 +4,7 @@ part proofs/tracker
 
 import ./pattern { Pattern }
 import ./program { Rules }
+import ./prompt_choice
 
 pub type Kind = command | continuation | output | comment
 
@@ -72,9 +73,9 @@ pub fn Tracker.program(self) -> Size { @levels[@depth()].program }
 // Whether all of a line's prompt is cut off, and nothing else is, if it's cut after `size` bytes.
 pub spec fn is_cut_at_prompt(rules: Rules, line: [u8], kind: Kind, size: Int) -> Bool {
   match kind {
-    :command => rules.has_main_prompt(line) and pattern.is_prompt(rules.prompts, line, size)
+    :command => rules.has_main_prompt(line) and prompt_choice.is_prompt(rules.prompts, line, size)
     :continuation if rules.has_continuation_prompt(line) =>
-      pattern.is_prompt(rules.continuations, line, size)
+      prompt_choice.is_prompt(rules.continuations, line, size)
     :continuation => size == 0 and not rules.has_main_prompt(line)
     :output | :comment => size == 0
   }
@@ -342,9 +343,11 @@ fn Tracker.guesses_after(self, moves: [Move], line: Str) -> List<Guess> {
 
 // Whether the guess's prompt takes in all of another's, and some of the command after it.
 fn Guess.runs_past_any(self, all: [Guess], line: Str) -> Bool {
-  claim result == any other in all { pattern.only_run_past(@prompts, other.prompts, line) }
+  claim result == any other in all {
+    prompt_choice.all_run_past_spec(@prompts, other.prompts, line)
+  }
 
-  all.any(other => pattern.run_past(@prompts, other.prompts, line))
+  all.any(other => prompt_choice.all_run_past(@prompts, other.prompts, line))
 }
 
 fn Tracker.moves_announced_by(self, command: Str) -> List<Move> {

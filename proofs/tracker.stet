@@ -36,7 +36,7 @@ spec fn Tracker.is_sound(self, guess: Guess, line: [u8]) -> Bool {
       @is_command(guess, line) and (@announced.has(move) or @needs_no_command(move))
     :continuation(size) => @is_continuation(guess, line)
       and @is_after_command()
-      and pattern.is_prompt(guess.prompts, line, size)
+      and prompt_choice.is_prompt(guess.prompts, line, size)
       and line.is_boundary(size)
     :output => @is_continuation(guess, line) and not @is_after_command()
     :comment => false
@@ -96,13 +96,13 @@ proof fn one_runs_past_none(guesses: [Guess], line: [u8]) {
   require guesses.size <= Size.max_items()
   claim guesses.is_empty() or any guess in guesses {
     every other in guesses {
-      not pattern.only_run_past(guess.prompts, other.prompts, line)
+      not prompt_choice.all_run_past_spec(guess.prompts, other.prompts, line)
     }
   }
 
   claim every guess in guesses {
-    not pattern.only_run_past(guess.prompts, guess.prompts, line)
+    not prompt_choice.all_run_past_spec(guess.prompts, guess.prompts, line)
   }
 
-  spec first = guesses.min_by(guess => pattern.first_end(guess.prompts, line, 0))
+  spec first = guesses.min_by(guess => prompt_choice.first_end(guess.prompts, line, 0))
 }

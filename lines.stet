@@ -232,11 +232,11 @@ spec fn remembers(tracker: Tracker, lines: [Line]) -> Bool {
     and (if tracker.is_after_command() { follows_typing(lines, lines.size) })
     and tracker.is_after_joiner() == classes.ends_with_joiner(lines, tracker.running())
     and tracker.has_seen_command == (classes.latest_command(lines, tracker.programs) is not none)
-    and (tracker.unfinished is not none) == classes.is_unfinished(lines, tracker.programs)
+    and (tracker.unfinished() is not none) == classes.is_unfinished(lines, tracker.programs)
     and opened_only_by(tracker, lines)
     and if classes.latest_command(lines, tracker.programs) is some(command) {
       tracker.awaits_what_was_asked(command)
-        and if tracker.unfinished is some(so_far) { so_far == command }
+        and if tracker.unfinished() is some(so_far) { so_far == command }
     } else {
       every index in 0..tracker.programs.size { not tracker.awaits(index) }
     }

@@ -8,9 +8,15 @@ import ./prompt_choice
 
 pub type Kind = command | continuation | output | comment
 
-// What the line before was. A joined command is a command line that ended with a line joiner, and
-// any comments after it. Any other comment counts as output.
-type Previous = output | command | joined_command
+// What could carry the latest command on to the next line.
+type Carry =
+  // There's no command yet, or it has ended.
+  | nothing
+  // The line before was part of the command, so a continuation prompt would add to it.
+  | prompt
+  // The command's last line ended with a line joiner. If all of its lines have, `unfinished` is the
+  // command so far, unwrapped. If not, it's none, since the command has asked for its moves.
+  | joiner(unfinished: Text?)
 
 // A program that has been entered and not yet left.
 type Level {
@@ -35,17 +41,13 @@ type FirstCommand { move: Move, prompt_size: Size, is_afresh: Bool }
 pub type Tracker {
   pub readonly programs: [Rules],
   levels: List<Level> = [Level { program: 0, ways_out: [] }],
-  previous: Previous = :output,
-  // The latest command so far, unwrapped, while each of its lines has ended with a line joiner.
-  pub readonly unfinished: Text? = none,
+  carry: Carry = :nothing,
   // The moves that the latest command asked for.
   announced: List<Move> = [],
   pub readonly has_seen_command: Bool = false,
 }
   claim not @levels.is_empty()
-  claim if @unfinished is not none {
-    @has_seen_command and @previous is :joined_command and @announced.is_empty()
-  }
+  claim if @carry is :joiner(some(_)) { @has_seen_command and @announced.is_empty() }
   claim every depth, level in @levels {
     level.program < @programs.size and every way in level.ways_out { way < depth }
   }
@@ -95,11 +97,11 @@ pub fn Tracker.read(edit self, line: Str) -> (Kind, Size) {
   claim if result.0 is :command {
     @has_noted(program.unwrapped([], line[result.1..], @is_after_joiner()))
   } else if result.0 is :comment {
-    @announced == old @announced and @unfinished == old @unfinished
-  } else if old @unfinished is some(so_far) {
+    @announced == old @announced and @unfinished() == (old self).unfinished()
+  } else if (old self).unfinished() is some(so_far) {
     @has_noted(program.unwrapped(so_far, line[result.1..], @is_after_joiner()))
   } else {
-    @announced == old @announced and @unfinished is none
+    @announced == old @announced and @unfinished() is none
   }
 
   // A continuation prompt continues a command line, and is output anywhere else, unless the latest
@@ -157,16 +159,17 @@ pub fn Tracker.read(edit self, line: Str) -> (Kind, Size) {
       (:command, size)
     }
     :continuation(size) => {
-      @note_typing(line[size..], so_far: @unfinished.take())
+      so_far = if edit @carry is :joiner(unfinished) { unfinished.take() } else { none }
+      @note_typing(line[size..], so_far)
       (:continuation, size)
     }
     :output => {
-      @previous = :output
+      @carry = :nothing
       (:output, 0)
     }
     // It may be real output, so only a joiner carries a command past it.
     :comment => {
-      if @previous is :command { @previous = :output }
+      if @carry is :prompt { @carry = :nothing }
       (:comment, 0)
     }
   }
@@ -206,14 +209,17 @@ pub fn Tracker.end_block(edit self) {
   claim @programs == old @programs and @levels == old @levels and not @is_after_command()
   claim @announced == if (old self).is_after_joiner() { [] } else { old @announced }
 
-  if @previous is :joined_command { @announced.clear() }
-  @unfinished = none
-  @previous = :output
+  if @carry is :joiner(_) { @announced.clear() }
+  @carry = :nothing
 }
 
-pub spec fn Tracker.is_after_command(self) -> Bool { @previous is not :output }
+pub spec fn Tracker.is_after_command(self) -> Bool { @carry is not :nothing }
 
-pub spec fn Tracker.is_after_joiner(self) -> Bool { @previous is :joined_command }
+pub spec fn Tracker.is_after_joiner(self) -> Bool { @carry is :joiner(_) }
+
+pub spec fn Tracker.unfinished(self) -> Text? {
+  if @carry is :joiner(so_far) { so_far } else { none }
+}
 
 pub spec fn Tracker.running(self) -> Rules { @programs[@program()] }
 
@@ -235,7 +241,7 @@ pub spec fn Tracker.awaits_what_was_asked(self, command: [u8]) -> Bool {
 // Whether this is the command so far, if a joiner carries it on, or else the one that has asked.
 pub spec fn Tracker.has_noted(self, command: [u8]) -> Bool {
   @awaits_what_was_asked(command)
-    and if @unfinished is some(so_far) { so_far == command } else { not @is_after_joiner() }
+    and if @unfinished() is some(so_far) { so_far == command } else { not @is_after_joiner() }
 }
 
 spec fn Tracker.is_asked_by(self, move: Move, command: [u8]) -> Bool {
@@ -250,21 +256,19 @@ fn Tracker.begin_command(edit self, move: Move, typed: Str) {
 
   @go(move)
   @has_seen_command = true
-  @unfinished = none
   @note_typing(typed, so_far: "")
 }
 
 // Takes in a line of a command. `so_far` is none if the command has already asked for its moves.
 fn Tracker.note_typing(edit self, typed: Str, take so_far: Text?) {
-  proved require @unfinished is none
-    and (so_far is none or (@has_seen_command and @announced.is_empty()))
+  proved require so_far is none or (@has_seen_command and @announced.is_empty())
 
   is_joined = @programs[@program()].joins_next_line(typed)
-  @previous = if is_joined { :joined_command } else { :command }
+  @carry = if is_joined { :joiner(none) } else { :prompt }
 
   var command = take so_far else return
   program.add_unwrapped(edit command, typed, is_joined)
-  if is_joined { @unfinished = command } else { @announced = @moves_announced_by(command) }
+  if is_joined { @carry = :joiner(command) } else { @announced = @moves_announced_by(command) }
 }
 
 fn Tracker.classify(self, line: Str) -> Reading {
@@ -285,7 +289,7 @@ fn Tracker.classify(self, line: Str) -> Reading {
   if @programs[@program()].has_comment_marker(line) { return :comment }
 
   // This comes last, so that a stray joiner can't pull the next prompt into its command.
-  if @previous is :joined_command { :continuation(0) } else { :output }
+  if @carry is :joiner(_) { :continuation(0) } else { :output }
 }
 
 // A block's first prompt is one that could come next, or else one that could begin a transcript.
@@ -310,11 +314,11 @@ fn Tracker.guesses(self, line: Str) -> List<Guess> {
 
   // This comes before continuation prompts, since Node's "> " looks like the shell's. A command
   // that a joiner carries on hasn't run yet.
-  var guesses = if @previous is :joined_command { [] } else { @guesses_after(@announced, line) }
+  var guesses = if @carry is :joiner(_) { [] } else { @guesses_after(@announced, line) }
 
   running = @programs[@program()]
   if running.continuation_prompt(line) is some(size) {
-    reading: Reading = if @previous is :output { :output } else { :continuation(size) }
+    reading: Reading = if @carry is :nothing { :output } else { :continuation(size) }
     guesses.push(Guess { reading, prompts: running.continuations })
   }
 

@@ -32,8 +32,10 @@ type Move = to_depth(Size) | enter(Size)
 // What a line turned out to be. The sizes are those of its prompt.
 type Reading = command(Move, Size) | continuation(Size) | output | comment
 
-// A way to read a line, and the patterns that its prompt is one of.
-type Guess { reading: Reading, prompts: [Pattern] }
+type PromptKind = main(Move) | continuation
+
+// A prompt that fits the line, and the patterns that it's one of.
+type Guess { kind: PromptKind, size: Size, prompts: [Pattern] }
 
 // A block's first command. If the nesting starts afresh, its move is made by a new tracker.
 type FirstCommand { move: Move, prompt_size: Size, is_afresh: Bool }
@@ -153,7 +155,7 @@ pub fn Tracker.read(edit self, line: Str) -> (Kind, Size) {
     if @is_open(index) { index == @program() or (old self).is_open(index) }
   }
 
-  match @classify(line) {
+  match @reading_of(line) {
     :command(move, size) => {
       @begin_command(move, line[size..])
       (:command, size)
@@ -271,19 +273,16 @@ fn Tracker.note_typing(edit self, typed: Str, take so_far: Text?) {
   if is_joined { @carry = :joiner(command) } else { @announced = @moves_announced_by(command) }
 }
 
-fn Tracker.classify(self, line: Str) -> Reading {
+fn Tracker.reading_of(self, line: Str) -> Reading {
   claim @is_right_reading(result, line)
 
   guesses = @guesses(line)
-  proof one_runs_past_none(guesses, line)
+  if winner(guesses, line) is some(at) {
+    guess = guesses[at]
+    if guess.kind is :main(move) { return :command(move, guess.size) }
 
-  // Most lines have one guess at most, which saves matching it against itself.
-  for guess in guesses {
-    if guesses.size > 1 and guess.runs_past_any(guesses, line) { continue }
-
-    // A stray continuation prompt is no prompt, so the line may yet be a comment.
-    if guess.reading is :output { break }
-    return guess.reading
+    // With no command to carry on, a continuation prompt is just text.
+    if @carry is not :nothing { return :continuation(guess.size) }
   }
 
   if @programs[@program()].has_comment_marker(line) { return :comment }
@@ -298,17 +297,26 @@ fn Tracker.first_command(self, line: Str) -> FirstCommand? {
     (if first.is_afresh { Tracker(@programs) } else { self }).leads_to_prompt(first, line)
   }
 
-  fresh = Tracker(@programs)
   var guesses = @guesses(line)
   carried_over = guesses.size
-  if fresh.classify(line) is :command(..) { guesses.append(fresh.guesses(line)) }
 
-  at = try guesses.find_where(guess => not guess.runs_past_any(guesses, line))
-  :command(move, prompt_size) = guesses[at].reading else return none
-  FirstCommand { move, prompt_size, is_afresh: at >= carried_over }
+  // A new transcript's guesses only have a say if the line would be its first command. Otherwise
+  // the outermost program's continuation prompt, which can't come next, could rule out the running
+  // program's prompt for running past it. Then all of them count, since none may be run past.
+  fresh = Tracker(@programs)
+  afresh = fresh.guesses(line)
+  if winner(afresh, line) is some(first) and afresh[first].kind is :main(_) {
+    guesses.append(afresh)
+  }
+
+  at = try winner(guesses, line)
+  :main(move) = guesses[at].kind else return none
+  FirstCommand { move, prompt_size: guesses[at].size, is_afresh: at >= carried_over }
 }
 
 // Returns a guess for each prompt that could come next and matches the line, the likeliest first.
+// The running program's continuation prompt is among them even if there's no command to carry on,
+// so that a stray one isn't taken for a main prompt.
 fn Tracker.guesses(self, line: Str) -> List<Guess> {
   claim (every guess in result { @is_sound(guess, line) }) and @has_own_prompts(result, line)
 
@@ -318,8 +326,7 @@ fn Tracker.guesses(self, line: Str) -> List<Guess> {
 
   running = @programs[@program()]
   if running.continuation_prompt(line) is some(size) {
-    reading: Reading = if @carry is :nothing { :output } else { :continuation(size) }
-    guesses.push(Guess { reading, prompts: running.continuations })
+    guesses.push(Guess { kind: :continuation, size, prompts: running.continuations })
   }
 
   guesses.append(@guesses_after(@unannounced_moves(), line))
@@ -339,10 +346,21 @@ fn Tracker.guesses_after(self, moves: [Move], line: Str) -> List<Guess> {
 
     rules = @programs[@program_after(move)]
     size = rules.main_prompt(line) else continue
-    guesses.push(Guess { reading: :command(move, size), prompts: rules.prompts })
+    guesses.push(Guess { kind: :main(move), size, prompts: rules.prompts })
   }
 
   guesses
+}
+
+// Returns the index of the first guess that runs past none of the others.
+fn winner(guesses: [Guess], line: Str) -> Size? {
+  claim (result is none) == guesses.is_empty()
+  claim if result is some(at) { is_winner(guesses, at, line) }
+
+  proof one_runs_past_none(guesses, line)
+
+  // Most lines have one guess at most, which saves matching it against itself.
+  guesses.find_where(guess => guesses.size == 1 or not guess.runs_past_any(guesses, line))
 }
 
 // Whether the guess's prompt takes in all of another's, and some of the command after it.

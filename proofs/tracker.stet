@@ -6,8 +6,11 @@ part of tracker
 spec fn Tracker.is_right_reading(self, reading: Reading, line: [u8]) -> Bool {
   running = @running()
   match reading {
-    :command(move, _) => move.is_within(@levels.size, @programs.size)
-      and @is_sound(Guess { reading, prompts: @programs[@program_after(move)].prompts }, line)
+    :command(move, size) => move.is_within(@levels.size, @programs.size)
+      and @is_sound(
+        Guess { kind: :main(move), size, prompts: @programs[@program_after(move)].prompts },
+        line,
+      )
       and not running.is_run_past_by(@programs[@program_after(move)].prompts, line)
       and if running.has_continuation_prompt(line) {
         @announced.has(move) or running.runs_past_any_of(@programs, line)
@@ -29,27 +32,23 @@ spec fn Tracker.is_right_reading(self, reading: Reading, line: [u8]) -> Bool {
   }
 }
 
-// Whether the line has the guess's prompt, and that could come next.
+// Whether the line has the guess's prompt, and that's the running program's or could come next.
 spec fn Tracker.is_sound(self, guess: Guess, line: [u8]) -> Bool {
-  match guess.reading {
-    :command(move, _) =>
-      @is_command(guess, line) and (@announced.has(move) or @needs_no_command(move))
-    :continuation(size) => @is_continuation(guess, line)
-      and @is_after_command()
-      and prompt_choice.is_prompt(guess.prompts, line, size)
-      and line.is_boundary(size)
-    :output => @is_continuation(guess, line) and not @is_after_command()
-    :comment => false
+  match guess.kind {
+    :main(move) => @is_command(guess, line) and (@announced.has(move) or @needs_no_command(move))
+    :continuation => @is_continuation(guess, line)
+      and prompt_choice.is_prompt(guess.prompts, line, guess.size)
+      and line.is_boundary(guess.size)
   }
 }
 
 // Whether the guess is of a main prompt of the program that its move leads to.
 spec fn Tracker.is_command(self, guess: Guess, line: [u8]) -> Bool {
-  guess.reading is :command(move, size)
+  guess.kind is :main(move)
     and move.is_within(@levels.size, @programs.size)
     and identical(guess.prompts, @programs[@program_after(move)].prompts[..])
-    and is_cut_at_prompt(@programs[@program_after(move)], line, :command, size)
-    and line.is_boundary(size)
+    and is_cut_at_prompt(@programs[@program_after(move)], line, :command, guess.size)
+    and line.is_boundary(guess.size)
 }
 
 // Whether the move can be made, and the line has that program's prompt.
@@ -62,7 +61,7 @@ spec fn Tracker.leads_to_prompt(self, first: FirstCommand, line: [u8]) -> Bool {
 // Whether these guesses come from these moves, and don't leave out the running program's prompt.
 spec fn Tracker.are_guesses_after(self, guesses: [Guess], moves: [Move], line: [u8]) -> Bool {
   (every guess in guesses {
-    @is_command(guess, line) and guess.reading is :command(move, _) and moves.has(move)
+    @is_command(guess, line) and guess.kind is :main(move) and moves.has(move)
   })
     and if moves.has(:to_depth(@depth())) and @running().has_main_prompt(line) {
       any guess in guesses { identical(guess.prompts, @running().prompts[..]) }
@@ -71,7 +70,7 @@ spec fn Tracker.are_guesses_after(self, guesses: [Guess], moves: [Move], line: [
 
 // Whether the guess is of the running program's continuation prompt.
 spec fn Tracker.is_continuation(self, guess: Guess, line: [u8]) -> Bool {
-  guess.reading is not :command(..)
+  guess.kind is :continuation
     and @running().has_continuation_prompt(line)
     and identical(guess.prompts, @running().continuations[..])
 }
@@ -85,10 +84,18 @@ spec fn Tracker.has_own_prompts(self, guesses: [Guess], line: [u8]) -> Bool {
     and if @running().has_continuation_prompt(line) {
       any at, guess in guesses {
         @is_continuation(guess, line) and every earlier in guesses[..at] {
-          earlier.reading is :command(move, _) and @announced.has(move)
+          earlier.kind is :main(move) and @announced.has(move)
         }
       }
     }
+}
+
+spec fn is_winner(guesses: [Guess], at: Int, line: [u8]) -> Bool {
+  0 <= at < guesses.size and every tried in 0..=at {
+    (tried < at) == any other in guesses {
+      prompt_choice.all_run_past_spec(guesses[tried].prompts, other.prompts, line)
+    }
+  }
 }
 
 // The guess whose prompt ends first is always left.

@@ -1,6 +1,7 @@
 // Finds the blocks of a document, which are the only places where its sessions can be.
 
 import ./lines
+import ./margins
 import ./program { Rules }
 import ./tracker { Tracker }
 
@@ -36,16 +37,18 @@ pub spec fn Block.ends_with(self, all: [Str], start: Int, end: Int) -> Bool {
   @label is none and not margin.is_empty() and is_indented_run(all, @line_number, end, margin)
 }
 
-// Whether `end` is just past the last line from `start` on that has the margin, where only blank
-// lines may come between.
+// Whether `end` is just past the last line from `start` on that has the margin, where only lines
+// with nothing but indentation may come between.
 spec fn is_indented_run(all: [Str], start: Int, end: Int, margin: [u8]) -> Bool {
   0 <= start <= end <= all.size
-    and (every at in start..end { lines.is_blank(all[at]) or all[at].bytes.starts_with(margin) })
-    and (end == start or not lines.is_blank(all[end - 1]))
+    and (every at in start..end {
+      lines.is_only_indentation(all[at]) or all[at].bytes.starts_with(margin)
+    })
+    and (end == start or not lines.is_only_indentation(all[end - 1]))
     and every next in end..all.size {
-      lines.is_blank(all[next])
+      lines.is_only_indentation(all[next])
         or not all[next].bytes.starts_with(margin)
-        or any at in end..next { not lines.is_blank(all[at]) }
+        or any at in end..next { not lines.is_only_indentation(all[at]) }
     }
 }
 
@@ -67,7 +70,7 @@ pub fn opened_at(all: [Str], at: Size, tracker: Tracker) -> Extent? {
   claim if result is some(extent) {
     at <= extent.start <= extent.end <= extent.next <= all.size
       and at < extent.next
-      and lines.is_margin_of(extent.margin, all[extent.start..extent.end])
+      and margins.is_margin_of(extent.margin, all[extent.start..extent.end])
       and extent.block.ends_with(all, extent.start, extent.end)
   }
 
@@ -83,7 +86,7 @@ pub fn opened_at(all: [Str], at: Size, tracker: Tracker) -> Extent? {
 fn text_at(all: [Str], at: Size) -> Str {
   proved require at < all.size
 
-  lines.without_ending(lines.unmarked(all[at], is_first: at == 0))
+  lines.without_ending(lines.without_byte_order_mark(all[at], is_first: at == 0))
 }
 
 fn indented(all: [Str], start: Size, margin: Str) -> Extent {
@@ -92,7 +95,7 @@ fn indented(all: [Str], start: Size, margin: Str) -> Extent {
 
   var end = start + 1
   for at in start + 1..all.size {
-    if lines.is_blank(all[at]) { continue }
+    if lines.is_only_indentation(all[at]) { continue }
     if not all[at].starts_with(margin) { break }
     end = at + 1
   }
@@ -111,7 +114,7 @@ fn fenced(all: [Str], at: Size, fence: Fence, programs: [Rules]) -> Extent {
     start,
     end,
     next: if end < all.size { end + 1 } else { end },
-    margin: lines.margin_of(all[start..end], programs),
+    margin: margins.margin_of(all[start..end], programs),
   }
 }
 

@@ -4,6 +4,7 @@ import ./blocks { Block }
 import ./classes
 import ./lines { Line, PlainLine }
 import ./program { Rules }
+import ./reader
 import ./tracker { Tracker }
 
 // Prose has no margin, apart from any byte order mark on the first line.
@@ -65,7 +66,7 @@ pub spec fn lines_in(sessions: [Session]) -> List<Line> {
 // Whether the sessions are runs of the first `end` lines, in order, and share none.
 spec fn lie_within(sessions: [Session], all: [Str], end: Int) -> Bool {
   (every session in sessions {
-    session.end() <= end and lines.are_just_before(session.lines, all, session.end())
+    session.end() <= end and reader.are_just_before(session.lines, all, session.end())
   }) and every at in 1..sessions.size { sessions[at - 1].end() < sessions[at].line_number() }
 }
 
@@ -92,12 +93,12 @@ pub fn find_sessions(programs: [Rules], all: [Str], labels: [Text]?) -> List<Ses
   proved require program.have_own_names(programs)
   claim lie_within(result, all, all.size) and follow_the_rules(result, programs)
   claim every session in result { session.is_in_block(all, labels) }
-  claim every line in lines_in(result) { lines.is_cut_right(line, programs) }
+  claim every line in lines_in(result) { reader.is_cut_right(line, programs) }
 
   var sessions = List<Session>(), tracker = Tracker(programs), at = 0
   while at < all.size {
     invariant at <= all.size and lie_within(sessions, all, at)
-    invariant tracker.programs == programs and lines.opened_only_by(tracker, lines_in(sessions))
+    invariant tracker.programs == programs and reader.opened_only_by(tracker, lines_in(sessions))
 
     extent = blocks.opened_at(all, at, tracker) else {
       at += 1
@@ -107,7 +108,7 @@ pub fn find_sessions(programs: [Rules], all: [Str], labels: [Text]?) -> List<Ses
     at = extent.next
     if not extent.block.is_read(labels) { continue }
 
-    found = lines.read_block(
+    found = reader.read_block(
       edit tracker,
       all,
       extent.start,

@@ -1,8 +1,6 @@
 // Cuts a transcript into lines, and each line into its pieces.
 
-import ./classes
-import ./program { Rules }
-import ./tracker { Kind, Tracker, is_cut_at_prompt }
+import ./tracker { Kind }
 
 // A line as it was pasted is its margin, prompt, text and ending, in that order.
 pub data Line {
@@ -56,21 +54,21 @@ pub spec fn continuations_follow_commands(lines: [Line]) -> Bool {
   }
 }
 
-spec fn follows_typing(lines: [Line], at: Int) -> Bool {
+pub spec fn follows_typing(lines: [Line], at: Int) -> Bool {
   at <= lines.size and any typed in 0..at {
     lines[typed].is_typed() and every between in typed + 1..at { lines[between].kind is :comment }
   }
 }
 
 // Whether the margins and endings hold nothing that was typed or printed. A margin is only spaces
-// and tabs, and no line has more of one than a line that isn't blank, so those all lose the same.
-// Only the first line may also lose a byte order mark.
+// and tabs, and no line has more of one than a line that's more than indentation, so those all lose
+// the same. Only the first line may also lose a byte order mark.
 pub spec fn only_layout_is_set_aside(lines: [Line]) -> Bool {
   (every at, line in lines {
     line.has_plain_layout() and (at == 0 or is_spacing(line.margin))
   })
     and every line in lines {
-      line.is_blank()
+      line.is_only_indentation()
         or every other in lines { line.indentation().starts_with(other.indentation()) }
     }
 }
@@ -84,115 +82,23 @@ spec fn Line.has_plain_layout(self) -> Bool {
 // The line between its margin and its ending.
 pub spec fn Line.content(self) -> List<u8> { @prompt.bytes + @text }
 
-spec fn Line.is_blank(self) -> Bool { is_spacing(@content()) }
+spec fn Line.is_only_indentation(self) -> Bool { is_spacing(@content()) }
 
 // The margin, without a byte order mark.
 spec fn Line.indentation(self) -> [u8] {
   if @margin.bytes.starts_with(byte_order_mark) { @margin.bytes[3..] } else { @margin.bytes }
 }
 
-spec fn is_spacing(text: [u8]) -> Bool {
+pub spec fn is_spacing(text: [u8]) -> Bool {
   every byte in text { byte is ' ' | '\t' }
 }
 
-// Whether the line's `prompt` is just the prompt that its program showed, if it was typed at one.
-pub spec fn is_cut_right(line: Line, programs: [Rules]) -> Bool {
-  any rules in programs {
-    rules.name == line.program
-      and is_cut_at_prompt(rules, line.content(), line.kind, line.prompt.size)
-  }
-}
-
-pub fn classify(programs: [Rules], text: Str) -> List<Line> {
-  require not programs.is_empty()
-  proved require program.have_own_names(programs)
-  claim are_lines_of(result, text) and continuations_follow_commands(result)
-  claim only_layout_is_set_aside(result)
-  claim every line in result { is_cut_right(line, programs) }
-  claim classes.follow_the_rules(result, programs)
-
-  all = cut_lines(text)
-  indentation = margin_of(all, programs)
-
-  var lines = List<Line>(), tracker = Tracker(programs)
-  for at, pasted in all {
-    // The lines so far are just the text that's done.
-    invariant lines.size == at
-      and lines.flat_map(line => line.pasted()) == all[..at].flat_map(line => line.bytes)
-    invariant every done, line in lines { line.number == done + 1 and line.pasted() == all[done] }
-    invariant every done, line in lines {
-      line.has_margin(indentation, is_first: done == 0) and is_cut_right(line, programs)
-    }
-
-    // The tracker remembers all that the rules need of the lines so far.
-    invariant tracker.programs == programs and remembers(tracker, lines)
-
-    plain = cut_layout(pasted, at + 1, indentation, is_first: at == 0)
-    lines.push(read_line(edit tracker, plain, proof_only(lines)))
-  }
-
-  lines
-}
-
-// Reads the block that holds `all[start..end]`, and returns its lines from the first command on.
-pub fn read_block(
-  edit tracker: Tracker,
-  all: [Str],
-  start: Size,
-  end: Size,
-  margin: Str,
-  earlier: ProofOnly<List<Line>>,
-) -> List<Line> {
-  proved require start <= end <= all.size and is_margin_of(margin, all[start..end])
-  proved require program.have_own_names(tracker.programs) and opened_only_by(tracker, earlier)
-  claim tracker.programs == old tracker.programs and opened_only_by(tracker, earlier + result)
-  claim result.size <= end - start and are_just_before(result, all, end)
-  claim result.is_empty() or result[0].kind is :command
-  claim continuations_follow_commands(result) and only_layout_is_set_aside(result)
-  claim every line in result { is_cut_right(line, tracker.programs) }
-  claim classes.block_follows_the_rules(result, earlier, tracker.programs)
-
-  var lines = List<Line>()
-  for at in start..end {
-    invariant lines.size <= at - start and are_just_before(lines, all, at)
-    invariant every done, line in lines {
-      line.has_margin(margin, is_first: done == 0) and is_cut_right(line, tracker.programs)
-    }
-
-    // Once there's a command, the tracker remembers the sessions as if they were one transcript.
-    invariant if lines.is_empty() {
-      opened_only_by(tracker, earlier)
-    } else {
-      lines[0].kind is :command and remembers(tracker, earlier + lines)
-    }
-
-    plain = cut_layout(all[at], at + 1, margin, is_first: at == start)
-    line = if lines.is_empty() {
-      read_first_line(edit tracker, plain, earlier) else continue
-    } else {
-      read_line(edit tracker, plain, proof_only(earlier + lines))
-    }
-
-    lines.push(line)
-  }
-
-  tracker.end_block()
-  lines
-}
-
-// Whether these are the last lines of `all[..end]`, with their numbers.
-pub spec fn are_just_before(lines: [Line], all: [Str], end: Int) -> Bool {
-  lines.size <= end <= all.size and every at, line in lines {
-    line.number == end - lines.size + at + 1 and line.pasted() == all[end - lines.size + at]
-  }
-}
-
-// Whether the margin is this indentation, or in a blank line, some of it.
-spec fn Line.has_margin(self, indentation: [u8], is_first: Bool) -> Bool {
+// Whether the margin is this indentation, or some of it if the line is only indentation.
+internal spec fn Line.has_margin(self, indentation: [u8], is_first: Bool) -> Bool {
   @has_plain_layout()
     and (is_first or is_spacing(@margin))
     and indentation.starts_with(@indentation())
-    and (@is_blank() or @indentation() == indentation)
+    and (@is_only_indentation() or @indentation() == indentation)
 }
 
 // Returns the lines of the text, with their endings.
@@ -226,63 +132,7 @@ fn first_line(text: Str) -> Str {
   if text.bytes.find('\n') is some(at) { text[..at + 1] } else { text }
 }
 
-spec fn remembers(tracker: Tracker, lines: [Line]) -> Bool {
-  tracker.running().name == classes.running_after(lines, tracker.programs)
-    and tracker.is_after_command() == classes.may_go_on(lines, tracker.running())
-    and (if tracker.is_after_command() { follows_typing(lines, lines.size) })
-    and tracker.is_after_joiner() == classes.ends_with_joiner(lines, tracker.running())
-    and tracker.has_seen_command == (classes.latest_command(lines, tracker.programs) is not none)
-    and (tracker.unfinished() is not none) == classes.is_unfinished(lines, tracker.programs)
-    and opened_only_by(tracker, lines)
-    and if classes.latest_command(lines, tracker.programs) is some(command) {
-      tracker.awaits_what_was_asked(command)
-        and if tracker.unfinished() is some(so_far) { so_far == command }
-    } else {
-      every index in 0..tracker.programs.size { not tracker.awaits(index) }
-    }
-}
-
-// Whether each open program but the outermost has had a command among these lines.
-pub spec fn opened_only_by(tracker: Tracker, lines: [Line]) -> Bool {
-  every index in 1..tracker.programs.size {
-    if tracker.is_open(index) { classes.was_typed_into(lines, tracker.programs[index]) }
-  }
-}
-
-// Returns none if the line is prose, since it can't be a block's first command.
-fn read_first_line(
-  edit tracker: Tracker,
-  plain: PlainLine,
-  before: ProofOnly<List<Line>>,
-) -> Line? {
-  proved require program.have_own_names(tracker.programs) and opened_only_by(tracker, before)
-  claim tracker.programs == old tracker.programs
-  claim if result is some(line) {
-    line.kind is :command
-      and line.is_cut_from(plain)
-      and is_cut_right(line, tracker.programs)
-      and remembers(tracker, before + [line])
-  } else {
-    identical(tracker, old tracker)
-  }
-
-  prompt_size = try tracker.read_first(plain.text)
-  plain.cut_prompt(:command, prompt_size, tracker.programs[tracker.program()].name, tracker.depth())
-}
-
-fn read_line(edit tracker: Tracker, plain: PlainLine, before: ProofOnly<List<Line>>) -> Line {
-  proved require program.have_own_names(tracker.programs) and remembers(tracker, before)
-  claim result.is_cut_from(plain)
-  claim tracker.programs == old tracker.programs and is_cut_right(result, tracker.programs)
-  claim if result.kind is :continuation { follows_typing(before, before.size) }
-  claim classes.follows_the_rules(result, before, tracker.programs)
-    and remembers(tracker, before + [result])
-
-  (kind, prompt_size) = tracker.read(plain.text)
-  plain.cut_prompt(kind, prompt_size, tracker.programs[tracker.program()].name, tracker.depth())
-}
-
-fn PlainLine.cut_prompt(self, kind: Kind, size: Size, program: Str, depth: Size) -> Line {
+internal fn PlainLine.cut_prompt(self, kind: Kind, size: Size, program: Str, depth: Size) -> Line {
   proved require @text.is_boundary(size)
 
   Line {
@@ -297,7 +147,7 @@ fn PlainLine.cut_prompt(self, kind: Kind, size: Size, program: Str, depth: Size)
   }
 }
 
-spec fn Line.is_cut_from(self, plain: PlainLine) -> Bool {
+internal spec fn Line.is_cut_from(self, plain: PlainLine) -> Bool {
   @number == plain.number
     and @margin == plain.margin
     and @content() == plain.text
@@ -307,57 +157,25 @@ spec fn Line.is_cut_from(self, plain: PlainLine) -> Bool {
 const spaces = ascii_set(" \t")
 const byte_order_mark = "\u{feff}"
 
-// Whether it's indentation that all the lines have, apart from blank ones.
-pub spec fn is_margin_of(margin: [u8], lines: [Str]) -> Bool {
-  is_spacing(margin) and every at, line in lines { is_indented_by(unmarked(line, at == 0), margin) }
-}
-
-pub fn margin_of(lines: [Str], programs: [Rules]) -> Str {
-  from lines
-  claim is_margin_of(result, lines)
-
-  // If a prompt begins with a space, the shared indentation may be part of it.
-  has_indented_prompt = programs.any(rules => rules.prompts.any(prompt => prompt.is_indented()))
-  if has_indented_prompt { "" } else { shared_indentation(lines) }
-}
-
-// Blank lines don't count, since editors strip their indentation.
-fn shared_indentation(lines: [Str]) -> Str {
-  claim is_margin_of(result, lines)
-
-  var shared: Str? = none
-  for at, pasted in lines {
-    invariant every done, line in lines[..at] {
-      if shared is some(text) {
-        is_indented_by(unmarked(line, done == 0), text)
-      } else {
-        is_blank_line(unmarked(line, done == 0))
-      }
-    }
-
-    (own, rest) = cut_indentation(unmarked(pasted, at == 0))
-    if without_ending(rest).is_empty() { continue }
-    shared = (shared else own).common_prefix(own)
-  }
-
-  shared else ""
-}
-
 // Returns the spaces and tabs that the line begins with, and the rest of it.
 pub fn cut_indentation(line: Str) -> (Str, Str) {
   rest = line.trim_start_chars(spaces)
   (line[..line.size - rest.size], rest)
 }
 
-pub fn is_blank(line: Str) -> Bool { without_ending(cut_indentation(line).1).is_empty() }
+// Whether the line has only spaces and tabs before its ending. A line that's blank to a comparison
+// may have other whitespace too.
+pub fn is_only_indentation(line: Str) -> Bool {
+  claim result == is_only_indentation_spec(line)
 
-spec fn is_blank_line(line: [u8]) -> Bool { is_spacing(line.trim_end_chars(endings)) }
-
-spec fn is_indented_by(line: [u8], indentation: [u8]) -> Bool {
-  line.starts_with(indentation) or is_blank_line(line)
+  without_ending(cut_indentation(line).1).is_empty()
 }
 
-pub fn unmarked(line: Str, is_first: Bool) -> Str {
+pub spec fn is_only_indentation_spec(line: [u8]) -> Bool {
+  is_spacing(line.trim_end_chars(endings))
+}
+
+pub fn without_byte_order_mark(line: Str, is_first: Bool) -> Str {
   if is_first { line.trim_prefix(byte_order_mark) } else { line }
 }
 
@@ -365,7 +183,7 @@ pub fn unmarked(line: Str, is_first: Bool) -> Str {
 pub fn cut_layout(pasted: Str, number: Size, indentation: Str, is_first: Bool) -> PlainLine {
   from pasted
 
-  rest = unmarked(pasted, is_first)
+  rest = without_byte_order_mark(pasted, is_first)
   size = pasted.size - rest.size + rest.common_prefix(indentation).size
   (text, ending) = cut_ending(pasted[size..])
   PlainLine { number, margin: pasted[..size], text, ending }

@@ -16,6 +16,7 @@ import ./expected
 import ./lines
 import ./pattern
 import ./program
+import ./reader
 import ./tracker
 
 pub type Program = program.Program
@@ -59,7 +60,7 @@ pub fn Splitter.split(self, text: Str) -> Transcript {
   claim classes.follow_the_rules(result.lines, @programs)
   claim terminates
 
-  Transcript { lines: lines.classify(@programs, text) }
+  Transcript { lines: reader.read_transcript(@programs, text) }
 }
 
 // Finds the sessions in a document's blocks, and classes every other line as prose. If `labels` are
@@ -85,7 +86,7 @@ pub fn Splitter.split_document(self, text: Str, labels: [Text]? = none) -> Docum
   Document { lines: document.among_prose(sessions, all), sessions }
 }
 
-pub spec fn Splitter.cuts_right(self, line: Line) -> Bool { lines.is_cut_right(line, @programs) }
+pub spec fn Splitter.cuts_right(self, line: Line) -> Bool { reader.is_cut_right(line, @programs) }
 
 pub type Transcript { pub readonly lines: List<Line> }
   claim lines.continuations_follow_commands(@lines)

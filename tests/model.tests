@@ -162,7 +162,7 @@ data Drawn {
   label: Text = "",
 }
 
-fn Drawn.is_blank(self) -> Bool { @prompt.is_empty() and @text.is_empty() }
+fn Drawn.is_only_indentation(self) -> Bool { @prompt.is_empty() and @text.is_empty() }
 
 fn Drawn.is_fence(self) -> Bool { @prompt.is_empty() and @text.starts_with("```") }
 
@@ -221,7 +221,7 @@ data Placed { number: Int, classed: Classed, text: Text, block: Int, label: Text
 
 // Reads the lines from `start` to `end` of the block that opens at `opening`.
 fn Model.read_block(edit self, all: [Drawn], opening: Int, start: Int, end: Int) -> List<Placed> {
-  filled = all[start..end].filter(line => not line.is_blank())
+  filled = all[start..end].filter(line => not line.is_only_indentation())
   var margin: Text = copy filled.first()?.indentation else ""
   while not filled.all(line => line.indentation.starts_with(margin)) { _ = margin.pop() }
 
@@ -261,11 +261,11 @@ fn Model.read_document(edit self, all: [Drawn], labels: [Text]?) -> List<Placed>
       end += 1
     } else if not line.indentation.is_empty() and trial.read_first(line.prompt, "") is not none {
       while all.get(end) is some(next)
-          and (next.is_blank() or next.indentation.starts_with(line.indentation)) {
+          and (next.is_only_indentation() or next.indentation.starts_with(line.indentation)) {
         end += 1
       }
 
-      while all[end - 1].is_blank() { end -= 1 }
+      while all[end - 1].is_only_indentation() { end -= 1 }
       placed.append(@read_block(all, at, at, end))
     }
 

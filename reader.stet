@@ -1,5 +1,6 @@
-// Gives the lines of a transcript or a block to a tracker, and makes a Line of each from its
-// answer.
+// Has a tracker read a transcript or a block, and makes a Line of each of its answers.
+
+part proofs/reader
 
 import ./classes
 import ./lines {
@@ -27,25 +28,18 @@ pub fn read_transcript(programs: [Rules], text: Str) -> List<Line> {
   claim classes.follow_the_rules(result, programs)
 
   all = cut_lines(text)
-  indentation = margin_of(all, programs)
+  var tracker = Tracker(programs)
+  lines = read_lines(
+    edit tracker,
+    all,
+    0,
+    all.size,
+    margin_of(all, programs),
+    proof_only([]),
+    skips_prose: false,
+  )
 
-  var lines = List<Line>(), tracker = Tracker(programs)
-  for at, pasted in all {
-    // The lines so far are just the text that's done.
-    invariant lines.size == at
-      and lines.flat_map(line => line.pasted()) == all[..at].flat_map(line => line.bytes)
-    invariant every done, line in lines { line.number == done + 1 and line.pasted() == all[done] }
-    invariant every done, line in lines {
-      line.has_margin(indentation, is_first: done == 0) and is_cut_right(line, programs)
-    }
-
-    // The tracker remembers all that the rules need of the lines so far.
-    invariant tracker.programs == programs and remembers(tracker, lines)
-
-    plain = cut_layout(pasted, at + 1, indentation, is_first: at == 0)
-    lines.push(read_line(edit tracker, plain, proof_only(lines)))
-  }
-
+  proof pasted_alike(lines, all)
   lines
 }
 
@@ -67,31 +61,61 @@ pub fn read_block(
   claim every line in result { is_cut_right(line, tracker.programs) }
   claim classes.block_follows_the_rules(result, earlier, tracker.programs)
 
+  lines = read_lines(edit tracker, all, start, end, margin, earlier, skips_prose: true)
+  tracker.end_block()
+  lines
+}
+
+// Reads `all[start..end]`. With `skips_prose`, it leaves out the lines before the first command.
+fn read_lines(
+  edit tracker: Tracker,
+  all: [Str],
+  start: Size,
+  end: Size,
+  margin: Str,
+  earlier: ProofOnly<List<Line>>,
+  skips_prose: Bool,
+) -> List<Line> {
+  proved require start <= end <= all.size and is_margin_of(margin, all[start..end])
+  proved require program.have_own_names(tracker.programs) and opened_only_by(tracker, earlier)
+  proved require skips_prose or (earlier.is_empty() and remembers(tracker, earlier))
+  claim tracker.programs == old tracker.programs and opened_only_by(tracker, earlier + result)
+  claim result.size <= end - start and are_just_before(result, all, end)
+  claim continuations_follow_commands(result) and only_layout_is_set_aside(result)
+  claim every line in result { is_cut_right(line, tracker.programs) }
+  claim if skips_prose {
+    (result.is_empty() or result[0].kind is :command)
+      and classes.block_follows_the_rules(result, earlier, tracker.programs)
+  } else {
+    result.size == end - start and classes.follow_the_rules(result, tracker.programs)
+  }
+
   var lines = List<Line>()
   for at in start..end {
     invariant lines.size <= at - start and are_just_before(lines, all, at)
+    invariant skips_prose or lines.size == at - start
     invariant every done, line in lines {
       line.has_margin(margin, is_first: done == 0) and is_cut_right(line, tracker.programs)
     }
 
-    // Once there's a command, the tracker remembers the sessions as if they were one transcript.
-    invariant if lines.is_empty() {
+    // Past any prose, the tracker remembers the sessions as if they were one transcript.
+    invariant if skips_prose and lines.is_empty() {
       opened_only_by(tracker, earlier)
     } else {
-      lines[0].kind is :command and remembers(tracker, earlier + lines)
+      (not skips_prose or lines[0].kind is :command) and remembers(tracker, earlier + lines)
     }
 
     plain = cut_layout(all[at], at + 1, margin, is_first: at == start)
-    line = if lines.is_empty() {
+    line = if skips_prose and lines.is_empty() {
       read_first_line(edit tracker, plain, earlier) else continue
     } else {
       read_line(edit tracker, plain, proof_only(earlier + lines))
     }
 
+    if lines.is_empty() { lines.reserve(end - at) }
     lines.push(line)
   }
 
-  tracker.end_block()
   lines
 }
 
@@ -100,22 +124,6 @@ pub spec fn are_just_before(lines: [Line], all: [Str], end: Int) -> Bool {
   lines.size <= end <= all.size and every at, line in lines {
     line.number == end - lines.size + at + 1 and line.pasted() == all[end - lines.size + at]
   }
-}
-
-spec fn remembers(tracker: Tracker, lines: [Line]) -> Bool {
-  tracker.running().name == classes.running_after(lines, tracker.programs)
-    and tracker.is_after_command() == classes.may_go_on(lines, tracker.running())
-    and (if tracker.is_after_command() { follows_typing(lines, lines.size) })
-    and tracker.is_after_joiner() == classes.ends_with_joiner(lines, tracker.running())
-    and tracker.has_seen_command == (classes.latest_command(lines, tracker.programs) is not none)
-    and (tracker.unfinished() is not none) == classes.is_unfinished(lines, tracker.programs)
-    and opened_only_by(tracker, lines)
-    and if classes.latest_command(lines, tracker.programs) is some(command) {
-      tracker.awaits_what_was_asked(command)
-        and if tracker.unfinished() is some(so_far) { so_far == command }
-    } else {
-      every index in 0..tracker.programs.size { not tracker.awaits(index) }
-    }
 }
 
 // Whether each open program but the outermost has had a command among these lines.

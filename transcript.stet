@@ -18,6 +18,7 @@ import ./pattern
 import ./program
 import ./reader
 import ./tracker
+import ./wildcards
 
 pub type Program = program.Program
 pub type BadDescription = program.BadDescription
@@ -27,10 +28,10 @@ pub type Kind = tracker.Kind
 pub type DocumentLine = document.DocumentLine
 pub type PlainLine = lines.PlainLine
 pub type Block = blocks.Block
-pub type Wildcards = expected.Wildcards
-pub type Marker = expected.Marker
+pub type Wildcards = wildcards.Wildcards
+pub type Marker = wildcards.Marker
 pub type Expected = expected.Expected
-pub type ExpectedLine = expected.ExpectedLine
+pub type ExpectedLine = wildcards.ExpectedLine
 pub type Mismatch = expected.Mismatch
 
 // Splits transcripts of the programs that it's given. Make one, and use it for many.

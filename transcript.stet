@@ -14,6 +14,7 @@ import ./classes
 import ./document
 import ./expected
 import ./lines
+import ./mismatch
 import ./pattern
 import ./program
 import ./reader
@@ -32,7 +33,7 @@ pub type Wildcards = wildcards.Wildcards
 pub type Marker = wildcards.Marker
 pub type Expected = expected.Expected
 pub type ExpectedLine = wildcards.ExpectedLine
-pub type Mismatch = expected.Mismatch
+pub type Mismatch = mismatch.Mismatch
 
 // Splits transcripts of the programs that it's given. Make one, and use it for many.
 pub type Splitter { programs: List<program.Rules> } where not programs.is_empty()

@@ -1,19 +1,19 @@
-// Why the earliest place for each part of the expected output is as good as any.
+// Why the earliest place for each segment is as good as any.
 
-part of expected
+part of comparison
 
 // Whether the wanted lines fit the fresh ones from `used` on, or from any later one.
 spec fn fits_from(wanted: [ExpectedLine], needed: Int, fresh: [Str], used: Int) -> Bool {
   any at in max(used, 0)..=fresh.size { fits(wanted, needed, fresh[at..]) }
 }
 
-spec fn is_block(wanted: [ExpectedLine], size: Int) -> Bool {
+spec fn is_segment(wanted: [ExpectedLine], size: Int) -> Bool {
   0 <= size <= wanted.size and every n in 0..size { wanted[n] is not :any_lines }
 }
 
-// What it takes for the wanted lines to fit, if their first block stands at `at`.
-proof fn block_at(wanted: [ExpectedLine], size: Int, needed: Int, fresh: [Str], at: Int) {
-  require is_block(wanted, size),
+// What it takes for the wanted lines to fit, if their first segment stands at `at`.
+proof fn segment_at(wanted: [ExpectedLine], size: Int, needed: Int, fresh: [Str], at: Int) {
+  require is_segment(wanted, size),
     size == wanted.size or wanted[size] is :any_lines,
     0 <= at <= fresh.size
   decreases size
@@ -23,12 +23,12 @@ proof fn block_at(wanted: [ExpectedLine], size: Int, needed: Int, fresh: [Str], 
         and run_matches(wanted[..size], fresh, at, size)
         and fits_from(wanted[size + 1..], needed - size - 1, fresh, at + size)))
 
-  if size > 0 and at < fresh.size { block_at(wanted[1..], size - 1, needed - 1, fresh, at + 1) }
+  if size > 0 and at < fresh.size { segment_at(wanted[1..], size - 1, needed - 1, fresh, at + 1) }
 }
 
-// The first block has only one place.
-proof fn first_block(wanted: [ExpectedLine], size: Int, needed: Int, fresh: [Str]) {
-  require is_block(wanted, size), size == wanted.size or wanted[size] is :any_lines
+// The first segment has only one place.
+proof fn first_segment(wanted: [ExpectedLine], size: Int, needed: Int, fresh: [Str]) {
+  require is_segment(wanted, size), size == wanted.size or wanted[size] is :any_lines
   claim fits(wanted, needed, fresh)
     == if size < wanted.size and run_matches(wanted[..size], fresh, 0, size) {
       fits_from(wanted[size + 1..], needed - size - 1, fresh, size)
@@ -36,11 +36,11 @@ proof fn first_block(wanted: [ExpectedLine], size: Int, needed: Int, fresh: [Str
       stops_at(wanted[..size], needed, fresh, 0)
     }
 
-  block_at(wanted, size, needed, fresh, 0)
+  segment_at(wanted, size, needed, fresh, 0)
 }
 
-// A block between two `any_lines` can be taken at the first place where it matches.
-proof fn middle_block(
+// A segment between two `any_lines` can be taken at the first place where it matches.
+proof fn middle_segment(
   wanted: [ExpectedLine],
   size: Int,
   needed: Int,
@@ -49,14 +49,14 @@ proof fn middle_block(
   at: Int,
   matched: Int,
 ) {
-  require is_block(wanted, size), size < wanted.size, wanted[size] is :any_lines, 0 <= used
+  require is_segment(wanted, size), size < wanted.size, wanted[size] is :any_lines, 0 <= used
   require is_best_place(wanted[..size], fresh, used, fresh.size, at, matched)
 
   spec goes_on = fits_from(wanted[size + 1..], needed - size - 1, fresh, at + size)
   spec stops = any other in used..=fresh.size { stops_at(wanted[..size], needed, fresh, other) }
   claim fits_from(wanted, needed, fresh, used) == if matched == size { goes_on } else { stops }
 
-  block_at(wanted, size, needed, fresh, at)
+  segment_at(wanted, size, needed, fresh, at)
 
   prove every other in used..=fresh.size {
     if matched == size {
@@ -65,12 +65,12 @@ proof fn middle_block(
       fits(wanted, needed, fresh[other..]) == stops_at(wanted[..size], needed, fresh, other)
     }
   } by {
-    block_at(wanted, size, needed, fresh, other)
+    segment_at(wanted, size, needed, fresh, other)
   }
 }
 
-// The last block fits if enough of it matches anywhere that leaves only blank lines after it.
-proof fn last_block(
+// The last segment fits if enough of it matches anywhere that leaves only blank lines after it.
+proof fn last_segment(
   wanted: [ExpectedLine],
   needed: Int,
   fresh: [Str],
@@ -81,7 +81,7 @@ proof fn last_block(
 ) {
   spec earliest = max(used, end - wanted.size)
 
-  require is_block(wanted, wanted.size), is_content_end(fresh, end), 0 <= used
+  require is_segment(wanted, wanted.size), is_content_end(fresh, end), 0 <= used
   require needed <= wanted.size, is_best_place(wanted, fresh, earliest, fresh.size, at, matched)
 
   claim fits_from(wanted, needed, fresh, used)
@@ -92,12 +92,12 @@ proof fn last_block(
     fits(wanted, needed, fresh[other..])
       == (other >= earliest and stops_at(wanted, needed, fresh, other))
   } by {
-    block_at(wanted, wanted.size, needed, fresh, other)
+    segment_at(wanted, wanted.size, needed, fresh, other)
   }
 }
 
 // The last line that's needed can't take a blank one, so those at the end are never what it took.
-proof fn blank_end(wanted: [ExpectedLine], needed: Int, fresh: [Str], end: Int) {
+pub proof fn blank_end(wanted: [ExpectedLine], needed: Int, fresh: [Str], end: Int) {
   require needed <= 0 or needs_no_blank_end(wanted, needed)
   require 0 <= end <= fresh.size, are_blank(fresh[end..])
   decreases wanted.size
@@ -120,7 +120,7 @@ proof fn blank_end(wanted: [ExpectedLine], needed: Int, fresh: [Str], end: Int) 
   }
 }
 
-proof fn needing_fewer(wanted: [ExpectedLine], needed: Int, fresh: [Str]) {
+pub proof fn needing_fewer(wanted: [ExpectedLine], needed: Int, fresh: [Str]) {
   require needed <= wanted.size
   decreases wanted.size
   claim if fits(wanted, wanted.size, fresh) { fits(wanted, needed, fresh) }

@@ -35,7 +35,6 @@ pub spec fn is_content_end(lines: [Str], end: Int) -> Bool {
     and (end == 0 or not lines[end - 1].bytes.trim().is_empty())
 }
 
-// Blank lines at the end don't count, since tutorials put them between exchanges.
 pub fn content_end(lines: [Str]) -> Size {
   claim is_content_end(lines, result)
 

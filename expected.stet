@@ -1,42 +1,43 @@
 // What the lines below a command say that it prints, with their comments and without.
 
 import ./comparison {
-  are_blank, blank_end, compare, content_end, fits, is_content_end, needing_fewer,
-  needs_no_blank_end, Misfit,
+  Misfit, blank_end, compare, content_end, fits, is_content_end, needing_fewer, needs_no_blank_end,
 }
 import ./lines { Line, without_ending }
 import ./mismatch { Mismatch, explain }
 import ./wildcards { ExpectedLine, Wildcards, parse_line }
 
+// What looks like a comment may be real output, so there can be two versions of what's expected. A
+// caller is given the one without comments, and that holds the other.
 pub type Expected {
   // The output, without comments.
   pub readonly lines: List<ExpectedLine>,
   // Where each of those is in the transcript.
   numbers: List<Size>,
-  // Fresh output may stop anywhere after this many, since the rest can stand for blank lines.
+  // Fresh output may stop anywhere after this many. The rest can stand for blank lines, or may be
+  // the author's remarks after what was printed.
   needed: Size,
-  // The output with its comments put back, if it has any.
-  with_comments: WithComments?,
+  // The version with the comments put back, if there are any.
+  with_comments: Box<Expected>? = none,
 }
-  claim @lines.size <= @numbers.size and is_needed_end(@lines, @needed)
-
-// Fresh output may stop anywhere after the first `needed` lines, since the author's remarks may
-// follow what was printed.
-type WithComments { lines: List<ExpectedLine>, needed: Size }
-  claim needs_no_blank_end(@lines, @needed)
+  claim @lines.size <= @numbers.size and needs_no_blank_end(@lines, @needed)
 
 // Whether this is what the lines below a command say, with these markers.
 pub spec fn is_parsed_from(parsed: Expected, below: [Line], wildcards: Wildcards) -> Bool {
-  printed = below.filter(line => line.kind is not :comment)
-  are_parsed_from(parsed.lines, printed.map(line => line.text), wildcards)
-    and parsed.numbers == printed.map(line => line.number)
-    and if parsed.with_comments is some(all) {
-      are_parsed_from(all.lines, below.map(line => line.text), wildcards)
-        and any end in 0..=all.lines.size {
-          is_output_end(below, end) and is_needed_end(all.lines[..end], all.needed)
-        }
+  parsed.is_version_of(below.filter(line => line.kind is not :comment), wildcards)
+    and is_needed_end(parsed.lines, parsed.needed)
+    and if parsed.with_comments is some(other) {
+      other.is_version_of(below, wildcards)
     } else {
       every line in below { line.kind is not :comment }
+    }
+}
+
+spec fn Expected.is_version_of(self, shown: [Line], wildcards: Wildcards) -> Bool {
+  are_parsed_from(@lines, shown.map(line => line.text), wildcards)
+    and @numbers == shown.map(line => line.number)
+    and any end in 0..=@lines.size {
+      is_output_end(shown, end) and is_needed_end(@lines[..end], @needed)
     }
 }
 
@@ -61,21 +62,41 @@ spec fn is_needed_end(wanted: [ExpectedLine], end: Int) -> Bool {
 pub fn parse(below: [Line], wildcards: Wildcards) -> Expected {
   claim is_parsed_from(result, below, wildcards)
 
-  var printed = List<Str>(), numbers = List<Size>()
-  for line in below {
-    if line.kind is :comment { continue }
-    printed.push(line.text)
+  var parsed = parse_version(below, wildcards, keeps_comments: false)
+  if parsed.numbers.size < below.size {
+    parsed.with_comments = Box.of(parse_version(below, wildcards, keeps_comments: true))
+  }
+
+  parsed
+}
+
+spec fn kept(below: [Line], keeps_comments: Bool) -> [Line] {
+  if keeps_comments { below } else { below.filter(line => line.kind is not :comment) }
+}
+
+fn parse_version(below: [Line], wildcards: Wildcards, keeps_comments: Bool) -> Expected {
+  spec shown = kept(below, keeps_comments)
+  claim result.is_version_of(shown, wildcards) and result.with_comments is none
+  claim keeps_comments or is_needed_end(result.lines, result.needed)
+
+  var texts = List<Str>(), numbers = List<Size>()
+  texts.reserve(below.size)
+  numbers.reserve(below.size)
+  for at, line in below {
+    invariant texts == kept(below[..at], keeps_comments).map(each => each.text)
+      and numbers == kept(below[..at], keeps_comments).map(each => each.number)
+
+    if line.kind is :comment and not keeps_comments { continue }
+    texts.push(line.text)
     numbers.push(line.number)
   }
 
-  var with_comments: WithComments? = none
-  if printed.size < below.size {
-    all = parse_lines(below.map(line => line.text), wildcards)
-    with_comments = WithComments { needed: needed_end(all[..output_end(below)]), lines: all }
-  }
+  // Blank lines at the end don't count, since tutorials put them between exchanges.
+  parsed = texts[..content_end(texts)].map(text => parse_line(text, wildcards))
 
-  parsed = parse_lines(printed, wildcards)
-  Expected { needed: needed_end(parsed), lines: parsed, numbers, with_comments }
+  // Comments after the output may be the author's remarks.
+  end = if keeps_comments { output_end(below) } else { parsed.size }
+  Expected { needed: needed_end(parsed[..end]), lines: parsed, numbers }
 }
 
 fn needed_end(wanted: [ExpectedLine]) -> Size {
@@ -92,16 +113,13 @@ fn output_end(below: [Line]) -> Size {
   last.map(at => at + 1) else 0
 }
 
-fn parse_lines(lines: [Str], wildcards: Wildcards) -> List<ExpectedLine> {
-  claim are_parsed_from(result, lines, wildcards)
-
-  lines[..content_end(lines)].map(line => parse_line(line, wildcards))
+spec fn Expected.versions(self) -> List<Expected> {
+  if @with_comments is some(other) { [self, other.value] } else { [self] }
 }
 
 // Whether the fresh lines fit the output with none of its comments, or with them put back.
 spec fn Expected.is_met_by(self, fresh: [Str]) -> Bool {
-  fits(@lines, @needed, fresh)
-    or (@with_comments is some(all) and fits(all.lines, all.needed, fresh))
+  any version in @versions() { fits(version.lines, version.needed, fresh) }
 }
 
 fn lines_of(fresh: Str) -> List<Str> {
@@ -120,15 +138,19 @@ pub fn Expected.matches(self, fresh: Str) -> Bool {
   claim result == @is_met_by(all[..content_end(all)])
 
   // Being allowed to stop early never counts against output that has every line.
-  claim if fits(@lines, @lines.size, all) { result }
-  claim if @with_comments is some(whole) and fits(whole.lines, whole.lines.size, all) { result }
+  claim every version in @versions() {
+    if fits(version.lines, version.lines.size, all) { result }
+  }
 
-  // Both facts are shown without the comments, and then with them.
-  proof blank_end(@lines, @needed, all, content_end(all))
-  proof needing_fewer(@lines, @needed, all)
-  proof if @with_comments is some(whole) {
-    blank_end(whole.lines, whole.needed, all, content_end(all))
-    needing_fewer(whole.lines, whole.needed, all)
+  prove every version in @versions() {
+    fits(version.lines, version.needed, all)
+        == fits(version.lines, version.needed, all[..content_end(all)])
+      and if fits(version.lines, version.lines.size, all) {
+        fits(version.lines, version.needed, all)
+      }
+  } by {
+    blank_end(version.lines, version.needed, all, content_end(all))
+    needing_fewer(version.lines, version.needed, all)
   }
 
   @misfit(lines_of(fresh)) is none
@@ -150,9 +172,9 @@ fn Expected.misfit(self, fresh: [Str]) -> Misfit? {
   claim (result is none) == @is_met_by(fresh)
   claim if result is some(misfit) { misfit.describes(@lines, fresh) }
 
-  misfit = try compare(@lines, @needed, fresh)
-
-  // What looks like a comment may be real output.
-  if @with_comments is some(all) and compare(all.lines, all.needed, fresh) is none { return none }
-  misfit
+  misfit = try @own_misfit(fresh)
+  if @with_comments is some(other) and other.own_misfit(fresh) is none { none } else { misfit }
 }
+
+// Compares the fresh lines with this version alone.
+fn Expected.own_misfit(self, fresh: [Str]) -> Misfit? { compare(@lines, @needed, fresh) }

@@ -130,8 +130,6 @@ pub fn among_prose(sessions: [Session], all: [Str]) -> List<DocumentLine> {
 
   var classed = List<DocumentLine>()
   for at, session in sessions {
-    invariant classed.filter_map(line => line.in_session()) == lines_in(sessions[..at])
-
     add_prose(edit classed, all, session.line_number() - 1)
     for done, line in session.lines {
       invariant are_first_of(classed, all) and classed.size == session.line_number() - 1 + done

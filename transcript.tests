@@ -1,3 +1,4 @@
+// Describing programs, and splitting a transcript into lines and exchanges.
 import ./tests/helpers { commands, python, shell }
 
 fn kinds(program: Program, text: Str) -> List<Kind> {

@@ -5,7 +5,7 @@
    transcript or the document byte for byte.
 2. A command that I copy has no prompt in it, has lost nothing to one, and is indented as it was typed.
    If I write one of a program's prompts as another of its kind with more after it, the added part is
-   cut off too, so long as the longer doesn't run past the shorter and no other prompt fits the line.
+   cut off too, so long as the longer adds to every other prompt that fits the line, and runs past none.
    README.md's limits give the lines that can't be read as they were meant.
 3. Output isn't joined to my command because it looks like a continuation prompt, unless it comes
    directly after a command line. Nor does it become a command, unless it's also the main prompt of

@@ -300,9 +300,9 @@ fn Tracker.first_command(self, line: Str) -> FirstCommand? {
   var guesses = @guesses(line)
   carried_over = guesses.size
 
-  // A new transcript's guesses only have a say if the line would be its first command. Otherwise
-  // the outermost program's continuation prompt, which can't come next, could rule out the running
-  // program's prompt for running past it. Then all of them count, since none may be run past.
+  // If the line could begin a transcript, all of a fresh tracker's guesses count, since none may be
+  // run past. If it couldn't, they have no say. Otherwise the outermost program's continuation
+  // prompt, which can't come next, could rule out the running program's prompt for running past it.
   fresh = Tracker(@programs)
   afresh = fresh.guesses(line)
   if winner(afresh, line) is some(first) and afresh[first].kind is :main(_) {
@@ -353,7 +353,7 @@ fn Tracker.guesses_after(self, moves: [Move], line: Str) -> List<Guess> {
 }
 
 // Returns the index of the first guess that runs past none of the others.
-fn winner(guesses: [Guess], line: Str) -> Size? {
+inline fn winner(guesses: [Guess], line: Str) -> Size? {
   claim (result is none) == guesses.is_empty()
   claim if result is some(at) { is_winner(guesses, at, line) }
 
